@@ -1,0 +1,23 @@
+// How objects are laid out in the heap's 32-bit words.
+//
+//     | link count | data size | links ... | data ... |
+//                              ^ the object's address
+//
+// An address points just past the header, so 0 is never one and can mean "no object".
+
+// A link is one word, so it can't address a larger heap than this.
+pub type Words = Int where 0 <= it <= 0xffff_ffff
+
+pub const header_size = 2
+pub const null: u32 = 0
+
+pub fn link_count(words: [u32], address: Int) -> u32 { words[address - 2] }
+
+pub fn data_size(words: [u32], address: Int) -> u32 { words[address - 1] }
+
+// Writes an object whose links are null and whose data is zero.
+pub fn write_blank(edit words: [u32], address: Int, links: Size, data: Size) {
+  words[address - 2] = u32(links)
+  words[address - 1] = u32(data)
+  words[address..address + links + data].fill(0)
+}

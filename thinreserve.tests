@@ -1,0 +1,41 @@
+test "a new object has no links set, and its data is zero" {
+  var heap = Collector.new(100)
+  object = heap.allocate(links: 2, data: 3)
+  expect heap.link_count(object) == 2
+  expect heap.link(object, 0) is none and heap.link(object, 1) is none
+  expect heap.data(object) == [0, 0, 0]
+  expect heap.used == 7
+}
+
+test "links and data are kept apart" {
+  var heap = Collector.new(100)
+  first = heap.allocate(links: 1, data: 2)
+  second = heap.allocate(links: 1, data: 1)
+  heap.set_link(first, 0, second)
+  heap.data(first).fill(7)
+  heap.data(second)[0] = 9
+  expect heap.link(first, 0) == second and heap.link(second, 0) is none
+  expect heap.data(first) == [7, 7] and heap.data(second) == [9]
+}
+
+test "the roots are a stack" {
+  var heap = Collector.new(100)
+  object = heap.allocate(links: 0, data: 0)
+  expect heap.push_root(none) == 0
+  expect heap.push_root(object) == 1
+  heap.set_root(0, object)
+  expect heap.pop_root() == object
+  expect heap.root_count() == 1 and heap.root(0) == object
+  heap.truncate_roots(0)
+  expect heap.root_count() == 0
+}
+
+test "one object can fill the whole heap" {
+  var heap = Collector.new(100)
+  heap.push_root(heap.allocate(links: 8, data: 90))
+  expect heap.allocate(links: 0, data: 0) fails OutOfMemory {
+    requested: 2,
+    live: 100,
+    capacity: 100,
+  }
+}
