@@ -3,12 +3,16 @@
 
 pub module
 
+import ./internal/copying
 import ./internal/layout { header_size, null }
 
 pub type Words = layout.Words
 
-// Refers to an object. Use it only with the Collector that it came from.
-pub type Ref { address: u32 }
+// Refers to an object until the next collection, which moves the objects. Any allocation may
+// collect, so keep what you need in a root and read it back. Using a stale Ref panics.
+//
+// Nothing ties a Ref to one Collector, so use it only with the one that it came from.
+pub type Ref { address: u32, collections: Int }
 
 pub Ref is Equal
 
@@ -20,32 +24,58 @@ OutOfMemory is Shown {
   }
 }
 
-// Objects fill words[..used], and new ones are added after them.
-pub unique type Collector { words: List<u32>, roots: List<u32>, pub readonly used: Words }
+// Objects fill words[..used], and new ones are added after them, up to the reserve at the end.
+pub unique type Collector {
+  words: List<u32>,
+  roots: List<u32> = [],
+  pub readonly used: Words = 0,
+  pub readonly collections: Int = 0,
+}
 
 pub fn Collector.new(capacity: Words) -> Collector {
-  Collector { words: List.filled(capacity, u32(0)), roots: [], used: 0 }
+  Collector { words: List.filled(capacity, u32(0)) }
 }
 
 pub fn Collector.capacity(self) -> Words { @words.size }
 
+// The room that's kept from the program, for the next collection's copies.
+pub fn Collector.reserve(self) -> Words { @capacity().ceil_div(2) }
+
 // The room that an object takes in the heap.
 pub fn object_size(links: Size, data: Size) -> Int { header_size + links + data }
 
-// Makes an object whose links are none and whose data is zero.
+// Makes an object whose links are none and whose data is zero. It collects first if the object
+// would reach into the reserve.
 pub fn Collector.allocate(edit self, links: Size, data: Size) -> Ref fails OutOfMemory {
   size = object_size(links, data)
-  if @used + size > @capacity() {
-    fail OutOfMemory { requested: size, live: @used, capacity: @capacity() }
+  if @used + size > @capacity() - @reserve() {
+    @collect()
+    if @used + size > @capacity() - @reserve() {
+      fail OutOfMemory { requested: size, live: @used, capacity: @capacity() }
+    }
   }
 
   address = @used + header_size
   layout.write_blank(edit @words, address, links, data)
   @used += size
-  Ref { address: u32(address) }
+  Ref { address: u32(address), collections: @collections }
 }
 
-pub fn Collector.link_count(self, object: Ref) -> Size { layout.link_count(@words, object.address) }
+// Frees every object that the roots don't reach.
+pub fn Collector.collect(edit self) {
+  progress = copying.copy_survivors(edit @words, edit @roots, @used)
+  if not progress.is_complete { panic("half of the heap holds any survivors") }
+  copying.move_copies_home(edit @words, progress)
+  @used = progress.copied()
+  @collections += 1
+}
+
+// Whether a Ref can still be used, because nothing has been collected since it was made.
+pub fn Collector.is_current(self, object: Ref) -> Bool { object.collections == @collections }
+
+pub fn Collector.link_count(self, object: Ref) -> Size {
+  layout.link_count(@words, @address_of(object))
+}
 
 pub fn Collector.link(self, object: Ref, index: Int) -> Ref? {
   require 0 <= index < @link_count(object)
@@ -94,8 +124,18 @@ pub fn Collector.set_root(edit self, index: Int, target: Ref?) {
   @roots[index] = @to_link(target)
 }
 
-fn Collector.to_ref(self, link: u32) -> Ref? {
-  if link == null { none } else { Ref { address: link } }
+fn Collector.address_of(self, object: Ref) -> u32 {
+  if not @is_current(object) {
+    panic("a Ref was kept across a collection: keep it in a root")
+  }
+
+  object.address
 }
 
-fn Collector.to_link(self, target: Ref?) -> u32 { target?.address else null }
+fn Collector.to_ref(self, link: u32) -> Ref? {
+  if link == null { none } else { Ref { address: link, collections: @collections } }
+}
+
+fn Collector.to_link(self, target: Ref?) -> u32 {
+  if target is some(object) { @address_of(object) } else { null }
+}

@@ -30,12 +30,38 @@ test "the roots are a stack" {
   expect heap.root_count() == 0
 }
 
-test "one object can fill the whole heap" {
-  var heap = Collector.new(100)
+test "one object can fill all but the reserve" {
+  var heap = Collector.new(200)
   heap.push_root(heap.allocate(links: 8, data: 90))
   expect heap.allocate(links: 0, data: 0) fails OutOfMemory {
     requested: 2,
     live: 100,
-    capacity: 100,
+    capacity: 200,
+  }
+}
+
+test "a collection keeps a cycle that a root reaches, and frees one that none does" {
+  var heap = Collector.new(100)
+  garbage = heap.allocate(links: 1, data: 5)
+  heap.set_link(garbage, 0, garbage)
+  kept = heap.allocate(links: 1, data: 1)
+  heap.set_link(kept, 0, kept)
+  heap.data(kept)[0] = 42
+  heap.push_root(kept)
+
+  heap.collect()
+
+  moved = heap.root(0) else panic("the root was set")
+  expect heap.used == 4 and heap.link(moved, 0) == moved and heap.data(moved) == [42]
+  expect heap.is_current(moved) and not heap.is_current(kept)
+}
+
+test "an object in reused memory is blank" {
+  var heap = Collector.new(100)
+  for _ in 0..100 {
+    object = heap.allocate(links: 1, data: 2)
+    expect heap.link(object, 0) is none and heap.data(object) == [0, 0]
+    heap.set_link(object, 0, object)
+    heap.data(object).fill(9)
   }
 }

@@ -21,3 +21,20 @@ pub fn write_blank(edit words: [u32], address: Int, links: Size, data: Size) {
   words[address - 1] = u32(data)
   words[address..address + links + data].fill(0)
 }
+
+pub fn object_size(words: [u32], address: Int) -> Int {
+  header_size + Int(link_count(words, address)) + Int(data_size(words, address))
+}
+
+// Once an object is copied, its old header holds this and then its new address. No object has room
+// for so many links.
+const forwarded: u32 = 0xffff_ffff
+
+pub fn is_forwarded(words: [u32], address: Int) -> Bool { words[address - 2] == forwarded }
+
+pub fn forwarding_address(words: [u32], address: Int) -> u32 { words[address - 1] }
+
+pub fn forward(edit words: [u32], address: Int, to: u32) {
+  words[address - 2] = forwarded
+  words[address - 1] = to
+}

@@ -1,0 +1,67 @@
+// The fast path: Cheney's breadth-first copy of the survivors into the reserve.
+//
+//     | objects, live and dead | copies |  room  |
+//     0                        base     free     words.size
+//
+// The copies move to the start of the heap in one block when the collection ends, which leaves the
+// free space in one piece. Links are given those final addresses from the start, so that the move
+// needn't look at them.
+
+import ./layout { Words, header_size, null }
+
+// How far the copying got. A link is finished once it holds its target's final address. Those are
+// the first roots_done roots, and the links of copies that lie before words[next_link].
+pub data Progress {
+  base: Words,
+  free: Words,
+  roots_done: Size = 0,
+  scan: Words,  // Where the first copy that may have unfinished links starts.
+  next_link: Words,
+  is_complete: Bool = false,
+}
+
+pub fn Progress.copied(self) -> Words { @free - @base }
+
+// Copies what the roots reach into words[base..], until that's done or an object doesn't fit.
+pub fn copy_survivors(edit words: [u32], edit roots: [u32], base: Words) -> Progress {
+  var free: Words = base
+  for index in 0..roots.size {
+    roots[index] = evacuate(edit words, roots[index], base, edit free)
+      else return Progress { base, free, roots_done: index, scan: base, next_link: base }
+  }
+
+  var scan: Words = base
+  while scan < free {
+    address = scan + header_size
+    links_end = address + layout.link_count(words, address)
+    for at in address..links_end {
+      words[at] = evacuate(edit words, words[at], base, edit free)
+        else return Progress { base, free, roots_done: roots.size, scan, next_link: at }
+    }
+
+    scan = links_end + layout.data_size(words, address)
+  }
+
+  Progress { base, free, roots_done: roots.size, scan, next_link: free, is_complete: true }
+}
+
+// Returns the final address of a link's target, and copies it if this is the first link to it.
+// Returns none, having changed nothing, if there's no room for the copy.
+inline fn evacuate(edit words: [u32], link: u32, base: Words, edit free: Words) -> u32? {
+  if link == null { return null }
+  if layout.is_forwarded(words, link) { return layout.forwarding_address(words, link) }
+
+  size = layout.object_size(words, link)
+  if size > words.size - free { return none }
+
+  words.copy_items(Int(link) - header_size, free, size)
+  final_address = u32(free - base + header_size)
+  layout.forward(edit words, link, final_address)
+  free += size
+  final_address
+}
+
+// Moves the copies to their final place, at the start of the heap.
+pub fn move_copies_home(edit words: [u32], progress: Progress) {
+  words.copy_items(progress.base, 0, progress.copied())
+}
