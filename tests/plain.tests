@@ -1,0 +1,51 @@
+// A plain version of the heap, in which nothing moves and nothing is freed.
+import thinreserve { Collector, Ref }
+
+pub data PlainObject { links: List<Int?>, data: List<u32> }
+
+// An object's id is its position in objects.
+pub data PlainHeap { objects: List<PlainObject> = [], roots: List<Int?> = [] }
+
+pub fn PlainHeap.live_words(self) -> Int {
+  var seen = Set<Int>(), waiting = copy @roots, total = 0
+  while waiting.pop() is some(link) {
+    id = link else continue
+    if seen.has(id) { continue }
+    seen.add(id)
+    total += 2 + @objects[id].links.size + @objects[id].data.size
+    waiting.extend(@objects[id].links)
+  }
+
+  total
+}
+
+// Whether the roots reach the same graph in both heaps. Objects have to pair off one to one, so
+// this is false if one was duplicated or two were merged, even if their contents are alike.
+pub fn PlainHeap.matches(self, heap: Collector) -> Bool {
+  if heap.root_count() != @roots.size { return false }
+
+  var partners = Map<Int, Ref>(), paired = Set<Ref>()
+  var waiting = List.filled_by(@roots.size, index => (@roots[index], heap.root(index)))
+  while waiting.pop() is some((plain_link, link)) {
+    if plain_link is none and link is none { continue }
+    id = plain_link else return false
+    object = link else return false
+    if partners.get(id) is some(partner) {
+      if partner != object { return false }
+      continue
+    }
+
+    if paired.has(object) { return false }
+    partners[id] = object
+    paired.add(object)
+
+    plain = @objects[id]
+    if heap.data(object) != plain.data or heap.link_count(object) != plain.links.size {
+      return false
+    }
+
+    for index, target in plain.links { waiting.push((target, heap.link(object, index))) }
+  }
+
+  true
+}

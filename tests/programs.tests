@@ -1,0 +1,120 @@
+// Runs generated programs on both the collector and the plain heap.
+import random
+import thinreserve { Collector, Ref }
+import ./plain { PlainHeap, PlainObject }
+
+const root_count = 4
+
+// With so few roots, steps often share objects and close cycles.
+type Root = Int where 0 <= it < root_count
+type Count = Int where 0 <= it <= 12
+
+type Step =
+  | allocate(Root, Count, Count)
+  | link(Root, Count, Root)
+  | follow(Root, Count, Root)
+  | forget(Root)
+  | collect
+
+type Twins { heap: Collector, plain: PlainHeap = PlainHeap {} }
+
+fn Twins.new(take heap: Collector) -> Twins {
+  var twins = Twins { heap }
+  for _ in 0..root_count {
+    twins.heap.push_root(none)
+    twins.plain.roots.push(none)
+  }
+
+  twins
+}
+
+// The new object's first link is whatever the root held, so that chains grow.
+fn Twins.allocate(edit self, root: Root, links: Count, data: Count) {
+  live = @plain.live_words()
+  fits = live + 2 + links + data <= @heap.capacity() / 2
+  object = @heap.allocate(links, data) catch error {
+    expect not fits and error.live == live
+    return
+  }
+
+  expect fits
+  id = @plain.objects.size
+  var plain = PlainObject {
+    links: List.filled(links, none),
+    data: List.filled_by(data, index => u32.max_value() - u32(id * index)),
+  }
+
+  @heap.data(object).copy_from(plain.data)
+  if links > 0 {
+    @heap.set_link(object, 0, @heap.root(root))
+    plain.links[0] = @plain.roots[root]
+  }
+
+  @heap.set_root(root, object)
+  @plain.roots[root] = id
+  @plain.objects.push(plain)
+}
+
+// Returns the id of a root's object, and the index of one of its links.
+fn Twins.pick_link(self, root: Root, pick: Count) -> (Int, Int)? {
+  id = try @plain.roots[root]
+  links = @plain.objects[id].links.size
+  if links == 0 { none } else { (id, pick % links) }
+}
+
+fn Twins.object_at(self, root: Root) -> Ref {
+  @heap.root(root) else panic("a root lost its object")
+}
+
+fn Twins.run(edit self, step: Step) {
+  collections = @heap.collections
+  match step {
+    :allocate(root, links, data) => @allocate(root, links, data)
+    :link(from, pick, to) => if @pick_link(from, pick) is some((id, index)) {
+      @plain.objects[id].links[index] = @plain.roots[to]
+      @heap.set_link(@object_at(from), index, @heap.root(to))
+    }
+    :follow(from, pick, to) => if @pick_link(from, pick) is some((id, index)) {
+      @plain.roots[to] = @plain.objects[id].links[index]
+      @heap.set_root(to, @heap.link(@object_at(from), index))
+    }
+    :forget(root) => {
+      @plain.roots[root] = none
+      @heap.set_root(root, none)
+    }
+    :collect => {
+      @heap.collect()
+      expect @heap.used == @plain.live_words()
+    }
+  }
+
+  if @heap.collections != collections { expect @plain.matches(@heap) }
+}
+
+test "any short program sees the same objects as in the plain heap" (
+  capacity: u8,
+  steps: List<Step>,
+) {
+  var twins = Twins.new(Collector.new(capacity))
+  for step in steps { twins.run(step) }
+  twins.run(:collect)
+}
+
+fn random_step(edit rng: random.Rng) -> Step {
+  root = rng.below(root_count)
+  match rng.below(100) {
+    0..=44 => :allocate(root, rng.below(5), rng.below(5))
+    45..=49 => :allocate(root, rng.below(13), rng.below(13))
+    50..=84 => :link(root, rng.below(13), rng.below(root_count))
+    85..=94 => :follow(root, rng.below(13), rng.below(root_count))
+    95..=98 => :forget(root)
+    else => :collect
+  }
+}
+
+test "a long program sees the same objects as in the plain heap" (seed: u32) {
+  var rng = random.new(seed)
+  var twins = Twins.new(Collector.new(20 + rng.below(600)))
+  for _ in 0..600 { twins.run(random_step(edit rng)) }
+  twins.run(:collect)
+}
