@@ -5,6 +5,8 @@ pub module
 
 import ./internal/copying
 import ./internal/layout { header_size, null }
+import ./internal/marking { Marker }
+import ./internal/sliding
 
 pub type Words = layout.Words
 
@@ -27,13 +29,14 @@ OutOfMemory is Shown {
 // Objects fill words[..used], and new ones are added after them, up to the reserve at the end.
 pub unique type Collector {
   words: List<u32>,
+  marker: Marker,
   roots: List<u32> = [],
   pub readonly used: Words = 0,
   pub readonly collections: Int = 0,
 }
 
 pub fn Collector.new(capacity: Words) -> Collector {
-  Collector { words: List.filled(capacity, u32(0)) }
+  Collector { words: List.filled(capacity, u32(0)), marker: Marker.new(capacity) }
 }
 
 pub fn Collector.capacity(self) -> Words { @words.size }
@@ -50,7 +53,7 @@ pub fn Collector.allocate(edit self, links: Size, data: Size) -> Ref fails OutOf
   size = object_size(links, data)
   if @used + size > @capacity() - @reserve() {
     @collect()
-    if @used + size > @capacity() - @reserve() {
+    if @used + size > @capacity() {
       fail OutOfMemory { requested: size, live: @used, capacity: @capacity() }
     }
   }
@@ -64,10 +67,17 @@ pub fn Collector.allocate(edit self, links: Size, data: Size) -> Ref fails OutOf
 // Frees every object that the roots don't reach.
 pub fn Collector.collect(edit self) {
   progress = copying.copy_survivors(edit @words, edit @roots, @used)
-  if not progress.is_complete { panic("half of the heap holds any survivors") }
+  slid = if progress.is_complete { 0 } else { @fall_back(progress) }
   copying.move_copies_home(edit @words, progress)
-  @used = progress.copied()
+  @used = progress.copied() + slid
   @collections += 1
+}
+
+// Finishes a collection whose reserve ran out. Returns the size of the survivors that weren't
+// copied.
+fn Collector.fall_back(edit self, progress: copying.Progress) -> Words {
+  @marker.mark_uncopied(edit @words, edit @roots, progress)
+  sliding.slide_marked(edit @words, edit @roots, edit @marker.marks, progress)
 }
 
 // Whether a Ref can still be used, because nothing has been collected since it was made.

@@ -30,13 +30,13 @@ test "the roots are a stack" {
   expect heap.root_count() == 0
 }
 
-test "one object can fill all but the reserve" {
-  var heap = Collector.new(200)
+test "one object can fill the whole heap" {
+  var heap = Collector.new(100)
   heap.push_root(heap.allocate(links: 8, data: 90))
   expect heap.allocate(links: 0, data: 0) fails OutOfMemory {
     requested: 2,
     live: 100,
-    capacity: 200,
+    capacity: 100,
   }
 }
 

@@ -22,6 +22,26 @@ pub data Progress {
 
 pub fn Progress.copied(self) -> Words { @free - @base }
 
+// Replaces each unfinished link, in the roots and in the copies, with what update returns for it.
+pub fn Progress.update_unfinished(
+  self,
+  edit words: [u32],
+  edit roots: [u32],
+  update: fn(edit [u32], u32) -> u32,
+) {
+  for index in @roots_done..roots.size { roots[index] = update(edit words, roots[index]) }
+
+  var scan = @scan
+  while scan < @free {
+    address = scan + header_size
+    for at in max(address, @next_link)..address + layout.link_count(words, address) {
+      words[at] = update(edit words, words[at])
+    }
+
+    scan += layout.object_size(words, address)
+  }
+}
+
 // Copies what the roots reach into words[base..], until that's done or an object doesn't fit.
 pub fn copy_survivors(edit words: [u32], edit roots: [u32], base: Words) -> Progress {
   var free: Words = base

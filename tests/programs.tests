@@ -31,7 +31,7 @@ fn Twins.new(take heap: Collector) -> Twins {
 // The new object's first link is whatever the root held, so that chains grow.
 fn Twins.allocate(edit self, root: Root, links: Count, data: Count) {
   live = @plain.live_words()
-  fits = live + 2 + links + data <= @heap.capacity() / 2
+  fits = live + 2 + links + data <= @heap.capacity()
   object = @heap.allocate(links, data) catch error {
     expect not fits and error.live == live
     return

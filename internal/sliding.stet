@@ -1,0 +1,57 @@
+// The fallback's second half: slides the marked objects together, next to where the copies will go.
+//
+//     | marked, dead and forwarded objects | copies |      before
+//     | room for the copies | marked |     | copies |      after
+//
+// The copies go first, so that the links which copying finished stay right. The marked objects
+// can't reach the reserve, since every copy left an original of the same size below it.
+
+import ./copying { Progress }
+import ./layout { Words, header_size, null }
+import ./marks { Marks }
+
+// Gives every remaining link its final address, and moves the marked objects. Returns their size.
+pub fn slide_marked(
+  edit words: [u32],
+  edit roots: [u32],
+  edit marks: Marks,
+  progress: Progress,
+) -> Words {
+  marked = marks.tally()
+  progress.update_unfinished(
+    edit words,
+    edit roots,
+    (edit _, link) => final_address(link, marks, progress),
+  )
+
+  // Sliding is only safe downward, so the objects gather at 0 and then move up as one block.
+  var from = 0, to = 0
+  while marks.next(from) is some(start) {
+    from = update_run(edit words, start, marks, progress)
+    words.copy_items(start, to, from - start)
+    to += from - start
+  }
+
+  words.copy_items(0, progress.copied(), marked)
+  marked
+}
+
+// Updates the links of the marked objects that lie side by side from start, and returns their end.
+inline fn update_run(edit words: [u32], start: Size, marks: Marks, progress: Progress) -> Size {
+  var end = start
+  while marks.has(end) {
+    address = end + header_size
+    links_end = address + layout.link_count(words, address)
+    for at in address..links_end { words[at] = final_address(words[at], marks, progress) }
+    end = links_end + layout.data_size(words, address)
+  }
+
+  end
+}
+
+// This doesn't read the link's target, which may have been overwritten by now.
+inline fn final_address(link: u32, marks: Marks, progress: Progress) -> u32 {
+  if link == null { return null }
+  if link > progress.base { return u32(Int(link) - progress.base) }
+  u32(progress.copied() + marks.count_before(link))
+}
