@@ -4,11 +4,15 @@
 pub module
 
 import ./internal/copying
+import ./internal/forecast { Forecast, Plan }
 import ./internal/layout { header_size, null }
 import ./internal/marking { Marker }
 import ./internal/sliding
 
+pub type Percent = forecast.Percent
+
 pub type Words = layout.Words
+pub type Policy = forecast.Policy
 
 // Refers to an object until the next collection, which moves the objects. Any allocation may
 // collect, so keep what you need in a root and read it back. Using a stale Ref panics.
@@ -30,19 +34,27 @@ OutOfMemory is Shown {
 pub unique type Collector {
   words: List<u32>,
   marker: Marker,
+  forecast: Forecast,
+  plan: Plan,
   roots: List<u32> = [],
   pub readonly used: Words = 0,
   pub readonly collections: Int = 0,
 }
 
-pub fn Collector.new(capacity: Words) -> Collector {
-  Collector { words: List.filled(capacity, u32(0)), marker: Marker.new(capacity) }
+pub fn Collector.new(capacity: Words, policy: Policy = Policy {}) -> Collector {
+  first_forecast = Forecast.new(policy)
+  Collector {
+    words: List.filled(capacity, u32(0)),
+    marker: Marker.new(capacity),
+    forecast: first_forecast,
+    plan: first_forecast.plan(capacity, live: 0, request: 0),
+  }
 }
 
 pub fn Collector.capacity(self) -> Words { @words.size }
 
 // The room that's kept from the program, for the next collection's copies.
-pub fn Collector.reserve(self) -> Words { @capacity().ceil_div(2) }
+pub fn Collector.reserve(self) -> Words { @plan.reserve }
 
 // The room that an object takes in the heap.
 pub fn object_size(links: Size, data: Size) -> Int { header_size + links + data }
@@ -52,7 +64,7 @@ pub fn object_size(links: Size, data: Size) -> Int { header_size + links + data 
 pub fn Collector.allocate(edit self, links: Size, data: Size) -> Ref fails OutOfMemory {
   size = object_size(links, data)
   if @used + size > @capacity() - @reserve() {
-    @collect()
+    @collect_for(size)
     if @used + size > @capacity() {
       fail OutOfMemory { requested: size, live: @used, capacity: @capacity() }
     }
@@ -65,12 +77,21 @@ pub fn Collector.allocate(edit self, links: Size, data: Size) -> Ref fails OutOf
 }
 
 // Frees every object that the roots don't reach.
-pub fn Collector.collect(edit self) {
+pub fn Collector.collect(edit self) { @collect_for(0) }
+
+// Collects, and then sets a reserve that leaves room for the request, if that can fit at all.
+fn Collector.collect_for(edit self, request: Int) {
   progress = copying.copy_survivors(edit @words, edit @roots, @used)
   slid = if progress.is_complete { 0 } else { @fall_back(progress) }
   copying.move_copies_home(edit @words, progress)
   @used = progress.copied() + slid
   @collections += 1
+
+  // The rate is of all the space that the program was given, even if it wasn't full. Otherwise two
+  // collections in a row would measure 100%.
+  @forecast.observe(@used, space: @capacity() - @reserve())
+  granted = if @used + request <= @capacity() { request } else { 0 }
+  @plan = @forecast.plan(@capacity(), live: @used, request: granted)
 }
 
 // Finishes a collection whose reserve ran out. Returns the size of the survivors that weren't

@@ -1,6 +1,6 @@
 // Runs generated programs on both the collector and the plain heap.
 import random
-import thinreserve { Collector, Ref }
+import thinreserve { Collector, Policy, Ref }
 import ./plain { PlainHeap, PlainObject }
 
 const root_count = 4
@@ -93,9 +93,10 @@ fn Twins.run(edit self, step: Step) {
 
 test "any short program sees the same objects as in the plain heap" (
   capacity: u8,
+  policy: Policy,
   steps: List<Step>,
 ) {
-  var twins = Twins.new(Collector.new(capacity))
+  var twins = Twins.new(Collector.new(capacity, policy))
   for step in steps { twins.run(step) }
   twins.run(:collect)
 }
@@ -112,9 +113,9 @@ fn random_step(edit rng: random.Rng) -> Step {
   }
 }
 
-test "a long program sees the same objects as in the plain heap" (seed: u32) {
+test "a long program sees the same objects as in the plain heap" (seed: u32, policy: Policy) {
   var rng = random.new(seed)
-  var twins = Twins.new(Collector.new(20 + rng.below(600)))
+  var twins = Twins.new(Collector.new(20 + rng.below(600), policy))
   for _ in 0..600 { twins.run(random_step(edit rng)) }
   twins.run(:collect)
 }

@@ -1,0 +1,65 @@
+// Predicts how much will survive the next collection, and sizes the reserve to match.
+
+import ./layout { Words }
+
+pub type Percent = Int where 0 <= it <= 100
+
+pub data Policy {
+  // The survival rate that's assumed until a collection has measured one.
+  first_guess_percent: Percent = 25,
+  // How much larger than the predicted survivors the reserve is.
+  margin_percent: u16 = 25,
+  // The most of the free space that the reserve may take. Without this limit, a crowded heap would
+  // leave the program no room, and collect on every allocation.
+  max_share_percent: Percent = 67,
+}
+
+pub data Plan { predicted: Words, reserve: Words }
+
+// A survival rate, in millionths.
+const whole = 1_000_000
+type Rate = Int where 0 <= it <= whole
+
+// The forecast goes by the highest of this many rates, since a reserve that's too small costs more
+// than one that's too large. So it rises at once, and falls only when survival has stayed low.
+const window = 4
+
+// rates has the latest first, and is none until there has been a collection.
+pub type Forecast { pub readonly policy: Policy, rates: [Rate; window]? = none }
+
+pub fn Forecast.new(policy: Policy) -> Forecast { Forecast { policy } }
+
+// Records that survived words were live, out of a space of this size.
+pub fn Forecast.observe(edit self, survived: Words, space: Words) {
+  require survived <= space
+
+  rate: Rate = if space == 0 { 0 } else { (survived * whole).ceil_div(space) }
+  earlier = @rates else [0; window]
+  @rates = [rate, earlier[0], earlier[1], earlier[2]]
+}
+
+fn Forecast.rate(self) -> Rate {
+  [a, b, c, d] = @rates else return @policy.first_guess_percent * (whole / 100)
+  max(max(a, b), max(c, d))
+}
+
+// Plans the next collection of a heap that has live words of survivors, and is about to give
+// request words to the program.
+pub fn Forecast.plan(self, capacity: Words, live: Words, request: Words) -> Plan {
+  require live + request <= capacity
+
+  scale = 100 + Int(@policy.margin_percent)
+
+  // The rate applies to the program's space, which is whatever the reserve leaves. This solves
+  // predicted = rate * (capacity - predicted * scale / 100).
+  rate = @rate()
+  by_rate = capacity * rate / (whole + rate * scale / 100)
+
+  // A larger reserve shrinks that space, but long-lived objects don't shrink with it.
+  predicted = max(by_rate, live)
+
+  // No more than half is ever needed, since the survivors all come from the rest.
+  wanted = min((predicted * scale).ceil_div(100), capacity / 2)
+  allowed = (capacity - live - request) * @policy.max_share_percent / 100
+  Plan { predicted, reserve: min(wanted, allowed) }
+}
