@@ -7,12 +7,14 @@ import ./internal/copying
 import ./internal/forecast { Forecast, Plan }
 import ./internal/layout { header_size, null }
 import ./internal/marking { Marker }
+import ./internal/reports { History }
 import ./internal/sliding
 
 pub type Percent = forecast.Percent
 
 pub type Words = layout.Words
 pub type Policy = forecast.Policy
+pub type Report = reports.Report
 
 // Refers to an object until the next collection, which moves the objects. Any allocation may
 // collect, so keep what you need in a root and read it back. Using a stale Ref panics.
@@ -36,18 +38,26 @@ pub unique type Collector {
   marker: Marker,
   forecast: Forecast,
   plan: Plan,
+  history: History,
   roots: List<u32> = [],
   pub readonly used: Words = 0,
   pub readonly collections: Int = 0,
+  pub readonly fallbacks: Int = 0,
 }
 
-pub fn Collector.new(capacity: Words, policy: Policy = Policy {}) -> Collector {
+// The capacity is for objects and the reserve together. The fallback's tables take 5.5% more.
+pub fn Collector.new(
+  capacity: Words,
+  policy: Policy = Policy {},
+  reports_kept: Size = 64,
+) -> Collector {
   first_forecast = Forecast.new(policy)
   Collector {
     words: List.filled(capacity, u32(0)),
     marker: Marker.new(capacity),
     forecast: first_forecast,
     plan: first_forecast.plan(capacity, live: 0, request: 0),
+    history: History.new(reports_kept),
   }
 }
 
@@ -77,11 +87,14 @@ pub fn Collector.allocate(edit self, links: Size, data: Size) -> Ref fails OutOf
 }
 
 // Frees every object that the roots don't reach.
-pub fn Collector.collect(edit self) { @collect_for(0) }
+pub fn Collector.collect(edit self) -> ignorable Report { @collect_for(0) }
 
 // Collects, and then sets a reserve that leaves room for the request, if that can fit at all.
-fn Collector.collect_for(edit self, request: Int) {
-  progress = copying.copy_survivors(edit @words, edit @roots, @used)
+fn Collector.collect_for(edit self, request: Int) -> ignorable Report {
+  occupied = @used
+  Plan { predicted, reserve } = @plan
+
+  progress = copying.copy_survivors(edit @words, edit @roots, base: occupied)
   slid = if progress.is_complete { 0 } else { @fall_back(progress) }
   copying.move_copies_home(edit @words, progress)
   @used = progress.copied() + slid
@@ -89,17 +102,35 @@ fn Collector.collect_for(edit self, request: Int) {
 
   // The rate is of all the space that the program was given, even if it wasn't full. Otherwise two
   // collections in a row would measure 100%.
-  @forecast.observe(@used, space: @capacity() - @reserve())
+  @forecast.observe(@used, space: @capacity() - reserve)
   granted = if @used + request <= @capacity() { request } else { 0 }
   @plan = @forecast.plan(@capacity(), live: @used, request: granted)
+
+  report = Report {
+    number: @collections,
+    occupied,
+    predicted,
+    reserve,
+    survived: @used,
+    copied: progress.copied(),
+    next_reserve: @reserve(),
+  }
+
+  @history.add(report)
+  report
 }
 
 // Finishes a collection whose reserve ran out. Returns the size of the survivors that weren't
 // copied.
 fn Collector.fall_back(edit self, progress: copying.Progress) -> Words {
+  @fallbacks += 1
   @marker.mark_uncopied(edit @words, edit @roots, progress)
   sliding.slide_marked(edit @words, edit @roots, edit @marker.marks, progress)
 }
+
+// The report on a collection, numbered from 1 to collections. It's none once reports_kept later
+// ones have replaced it. No call collects more than once.
+pub fn Collector.report(self, number: Int) -> Report? { @history.get(number) }
 
 // Whether a Ref can still be used, because nothing has been collected since it was made.
 pub fn Collector.is_current(self, object: Ref) -> Bool { object.collections == @collections }

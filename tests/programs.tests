@@ -68,6 +68,10 @@ fn Twins.object_at(self, root: Root) -> Ref {
 
 fn Twins.run(edit self, step: Step) {
   collections = @heap.collections
+  fallbacks = @heap.fallbacks
+  occupied = @heap.used
+  reserve = @heap.reserve()
+  live = @plain.live_words()
   match step {
     :allocate(root, links, data) => @allocate(root, links, data)
     :link(from, pick, to) => if @pick_link(from, pick) is some((id, index)) {
@@ -88,7 +92,15 @@ fn Twins.run(edit self, step: Step) {
     }
   }
 
-  if @heap.collections != collections { expect @plain.matches(@heap) }
+  if @heap.collections == collections { return }
+  expect @plain.matches(@heap)
+
+  report = @heap.report(collections + 1) else panic("a collection wasn't reported")
+  expect @heap.collections == collections + 1
+  expect report.occupied == occupied and report.survived == live
+  expect report.reserve == reserve and report.next_reserve == @heap.reserve()
+  expect report.fell_back() == (live > @heap.capacity() - occupied)
+  expect @heap.fallbacks == fallbacks + Int(report.fell_back())
 }
 
 test "any short program sees the same objects as in the plain heap" (

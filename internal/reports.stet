@@ -1,0 +1,39 @@
+// What each collection predicted and found.
+
+import ./layout { Words }
+
+pub data Report {
+  number: Int,  // A heap's first collection is number 1.
+  occupied: Words,  // The size of the objects beforehand, live or dead.
+  predicted: Words,  // The size of the survivors that were expected.
+  reserve: Words,  // The room set aside for them. Copies also use any that the program left unused.
+  survived: Words,
+  copied: Words,  // The other survivors were slid in place.
+  next_reserve: Words,
+}
+
+// Whether the reserve ran out.
+pub fn Report.fell_back(self) -> Bool { @copied < @survived }
+
+pub Report is Shown {
+  fn text(self) -> Text {
+    how = if @fell_back() { "fell back after copying {@copied}" } else { "all copied" }
+    planned = "predicted {@predicted}, reserved {@reserve}"
+    "#{@number}: {planned}, {@survived} of {@occupied} survived, {how}"
+  }
+}
+
+// The latest reports, in a ring, so that a program which never reads them doesn't leak.
+pub type History { ring: List<Report?> }
+
+pub fn History.new(size: Size) -> History { History { ring: List.filled(size, none) } }
+
+pub fn History.add(edit self, report: Report) {
+  if not @ring.is_empty() { @ring[report.number.floor_mod(@ring.size)] = report }
+}
+
+pub fn History.get(self, number: Int) -> Report? {
+  if @ring.is_empty() { return none }
+  report = try @ring[number.floor_mod(@ring.size)]
+  if report.number == number { report } else { none }
+}

@@ -1,0 +1,68 @@
+import thinreserve { Collector, Policy, Report }
+
+// Keeps count objects of 10 words each.
+fn keep_objects(edit heap: Collector, count: Int) {
+  for _ in 0..count { heap.push_root(heap.allocate(links: 0, data: 8)) }
+}
+
+fn churn_until_collected(edit heap: Collector) -> Report {
+  number = heap.collections + 1
+  while heap.collections < number { _ = heap.allocate(links: 0, data: 8) }
+  heap.report(number) else panic("the latest report is kept")
+}
+
+test "a wrong guess is reported, and the next reserve holds what really survived" {
+  var heap = Collector.new(1100, Policy { first_guess_percent: 8 })
+  keep_objects(edit heap, 30)
+
+  first = churn_until_collected(edit heap)
+  expect first == Report {
+    number: 1,
+    occupied: 1000,
+    predicted: 80,
+    reserve: 100,
+    survived: 300,
+    copied: 100,
+    next_reserve: 375,
+  }
+
+  expect "{first}"
+    == "#1: predicted 80, reserved 100, 300 of 1000 survived, fell back after copying 100"
+
+  second = churn_until_collected(edit heap)
+  expect "{second}" == "#2: predicted 300, reserved 375, 300 of 720 survived, all copied"
+  expect heap.fallbacks == 1
+}
+
+test "a steady program falls back only once, with up to 40% of the heap live" {
+  var heap = Collector.new(10_000, Policy { first_guess_percent: 0 })
+  keep_objects(edit heap, each(1, 50, 200, 333, 400))
+  for _ in 0..12 { _ = churn_until_collected(edit heap) }
+  expect heap.fallbacks == 1
+}
+
+test "the program gets the reserve back once its objects stop surviving" {
+  var heap = Collector.new(10_000)
+  keep_objects(edit heap, 300)
+  expect churn_until_collected(edit heap).next_reserve >= 3000
+
+  heap.truncate_roots(10)
+  for _ in 0..8 { _ = churn_until_collected(edit heap) }
+  expect 100 <= heap.reserve() < 140
+}
+
+test "collecting early doesn't inflate the reserve" {
+  var heap = Collector.new(10_000)
+  keep_objects(edit heap, 10)
+  heap.collect()
+  expect heap.collect().next_reserve < 200
+}
+
+test "only the latest reports are kept" {
+  kept = each(0, 1, 3)
+  var heap = Collector.new(100, reports_kept: kept)
+  for _ in 0..5 { heap.collect() }
+  for number in -1..8 {
+    expect heap.report(number)?.number == if 5 - kept < number <= 5 { some(number) } else { none }
+  }
+}
