@@ -1,0 +1,121 @@
+// Makes the reserve run out at chosen points of chosen graphs.
+import random
+import thinreserve { Collector, Policy, Report }
+import ./plain { PlainHeap, PlainObject }
+
+// Builds the graph in a heap with exactly this much room for copies, collects, and checks the heap.
+fn collect_with_room(plain: PlainHeap, room: Size) -> ignorable Report {
+  total = plain.objects.sum(object => 2 + object.links.size + object.data.size)
+  var heap = Collector.new(total + room, Policy { max_share_percent: 0 }, reports_kept: 0)
+  var refs = List<thinreserve.Ref>()
+  for object in plain.objects {
+    refs.push(heap.allocate(object.links.size, object.data.size))
+  }
+
+  for id, object in plain.objects {
+    heap.data(refs[id]).copy_from(object.data)
+    for index, link in object.links { heap.set_link(refs[id], index, link.map(to => refs[to])) }
+  }
+
+  for root in plain.roots { heap.push_root(root.map(to => refs[to])) }
+
+  report = heap.collect()
+  live = plain.live_words()
+  expect plain.matches(heap) and heap.used == live
+  expect report.fell_back() == (room < live)
+
+  // What a fallback leaves behind mustn't mislead the next collection.
+  heap.collect()
+  expect plain.matches(heap) and heap.used == live
+  report
+}
+
+fn check_every_room(plain: PlainHeap) {
+  for room in 0..=plain.live_words() { collect_with_room(plain, room) }
+}
+
+fn node(id: Int, take links: List<Int?>) -> PlainObject { PlainObject { links, data: [u32(id)] } }
+
+test "a ring that's half copied is still one ring" {
+  // Each node takes 5 words, and links to both of its neighbors.
+  ring = PlainHeap {
+    objects: List.filled_by(10, id => node(id, [(id + 1) % 10, (id + 9) % 10])),
+    roots: [3],
+  }
+
+  report = collect_with_room(ring, 25)
+  expect report.copied == 25 and report.survived == 50
+  check_every_room(ring)
+}
+
+test "every graph of three nodes with two links each survives, however many are copied" {
+  set_time_limit(120s)
+  targets: List<Int?> = [none, 0, 1, 2]
+  for code in 0..4096 {
+    links = List.filled_by(6, digit => targets[(code >> (2 * digit)) & 3])
+    objects = List.filled_by(3, id => node(id, copy links[2 * id..2 * id + 2]))
+    for copies in 0..=3 {
+      collect_with_room(PlainHeap { objects, roots: [1] }, 5 * copies)
+    }
+  }
+}
+
+test "roots that share an object still do when the reserve runs out between them" {
+  objects = [node(0, []), node(1, [0]), node(2, [1])]
+  check_every_room(PlainHeap { objects: objects.list(), roots: [0, none, 1, 0, 2, 1, 0] })
+}
+
+test "an empty object just below the reserve isn't taken for a copy" {
+  empty = PlainObject { links: [], data: [] }
+  check_every_room(PlainHeap { objects: [empty, node(1, [3, 2, 3]), empty, empty], roots: [1] })
+}
+
+fn random_link(edit rng: random.Rng, count: Int) -> Int? {
+  if rng.below(5) == 0 { none } else { rng.below(count) }
+}
+
+// Its data looks like addresses, and a few objects span several blocks of marks.
+fn random_graph(edit rng: random.Rng, count: Int) -> PlainHeap {
+  var plain = PlainHeap {}
+  for _ in 0..count {
+    data_size = rng.below(if rng.below(20) == 0 { 150 } else { 3 })
+    plain.objects.push(PlainObject {
+      links: List.filled_by(rng.below(5), _ => random_link(edit rng, count)),
+      data: List.filled_by(data_size, _ => u32(rng.below(5 * count))),
+    })
+  }
+
+  plain.roots = List.filled_by(1 + rng.below(4), _ => random_link(edit rng, count))
+  plain
+}
+
+test "a small graph survives wherever the reserve runs out" (seed: u32) {
+  var rng = random.new(seed)
+  check_every_room(random_graph(edit rng, 1 + rng.below(16)))
+}
+
+test "a large graph survives a fallback" (seed: u32) {
+  var rng = random.new(seed)
+  plain = random_graph(edit rng, 400)
+  collect_with_room(plain, rng.below(plain.live_words() + 1))
+}
+
+test "an object with more children than the mark stack holds keeps its grandchildren" {
+  count = 500
+  leaves = List.filled_by(count, id => node(id, []))
+  children = List.filled_by(count, id => node(count + id, [id]))
+  parent = node(2 * count, List.filled_by(count, id => some(count + id)))
+  plain = PlainHeap { objects: leaves + children + [parent], roots: [2 * count] }
+  collect_with_room(plain, each(0, 503, 700))
+}
+
+test "a list that fills the mark stack over and over is kept whole" {
+  // Each cell leaves its item on the stack, and leads to an earlier address.
+  var plain = PlainHeap { objects: [node(0, [])], roots: [2000] }
+  for id in 1..2000 by 2 {
+    plain.objects.push(node(id, [none]))
+    plain.objects.push(node(id + 1, [id, id - 1]))
+  }
+
+  collect_with_room(plain, each(0, 100))
+}
