@@ -73,17 +73,55 @@ pub fn object_size(links: Size, data: Size) -> Int { header_size + links + data 
 // would reach into the reserve.
 pub fn Collector.allocate(edit self, links: Size, data: Size) -> Ref fails OutOfMemory {
   size = object_size(links, data)
-  if @used + size > @capacity() - @reserve() {
-    @collect_for(size)
-    if @used + size > @capacity() {
-      fail OutOfMemory { requested: size, live: @used, capacity: @capacity() }
-    }
+  if not @has_room(size) { @make_room(size) }
+
+  address = @place(links, data)
+  @words[address..address + links + data].fill(0)
+  Ref { address: u32(address), collections: @collections }
+}
+
+// Makes an object with these links and data. The links' targets needn't be in roots, since they
+// survive any collection that this causes.
+pub fn Collector.allocate_from(edit self, links: [Ref?], data: [u32]) -> Ref fails OutOfMemory {
+  if not @has_room(object_size(links.size, data.size)) { return @collect_and_allocate(links, data) }
+
+  address = @place(links.size, data.size)
+  for index, target in links { @words[address + index] = @to_link(target) }
+  @words[address + links.size..][..data.size].copy_from(data)
+  Ref { address: u32(address), collections: @collections }
+}
+
+// Holds the links as roots while the objects move.
+fn Collector.collect_and_allocate(edit self, links: [Ref?], data: [u32]) -> Ref fails OutOfMemory {
+  first = @roots.size
+  for target in links { @push_root(target) }
+  @make_room(object_size(links.size, data.size)) catch error {
+    @roots.truncate(first)
+    fail error
   }
 
-  address = @used + header_size
-  layout.write_blank(edit @words, address, links, data)
-  @used += size
+  address = @place(links.size, data.size)
+  @words[address..][..links.size].copy_from(@roots[first..])
+  @words[address + links.size..][..data.size].copy_from(data)
+  @roots.truncate(first)
   Ref { address: u32(address), collections: @collections }
+}
+
+fn Collector.has_room(self, size: Int) -> Bool { @used + size <= @capacity() - @reserve() }
+
+fn Collector.make_room(edit self, size: Int) fails OutOfMemory {
+  @collect_for(size)
+  if not @has_room(size) {
+    fail OutOfMemory { requested: size, live: @used, capacity: @capacity() }
+  }
+}
+
+// Adds an object's header, and returns its address. The caller has to fill in the rest.
+fn Collector.place(edit self, links: Size, data: Size) -> Words {
+  address = @used + header_size
+  layout.write_header(edit @words, address, links, data)
+  @used += object_size(links, data)
+  address
 }
 
 // Frees every object that the roots don't reach.

@@ -65,3 +65,26 @@ test "an object in reused memory is blank" {
     heap.data(object).fill(9)
   }
 }
+
+test "an object's links survive the collection that makes room for it" {
+  var heap = Collector.new(20)
+  _ = heap.allocate(links: 0, data: 8)
+  item = heap.allocate_from([], [7])
+  pair = heap.allocate_from([item, none], [1, 2])
+
+  expect heap.collections == 1 and heap.root_count() == 0
+  expect heap.data(try heap.link(pair, 0)) == [7] and heap.link(pair, 1) is none
+  expect heap.data(pair) == [1, 2]
+}
+
+test "a request of any size is refused without harm" {
+  var heap = Collector.new(20)
+  heap.push_root(heap.allocate_from([], [7]))
+  size = each(16, 1 << 32, 1 << 55)
+  expect heap.allocate(links: size, data: size) fails OutOfMemory { live: 3, .. }
+  expect heap.data(try heap.root(0)) == [7]
+  expect heap.allocate(links: 0, data: 15) succeeds
+}
+
+expect "{OutOfMemory { requested: 9, live: 95, capacity: 100 }}"
+  == "no room for 9 words: 95 of the heap's 100 are live"

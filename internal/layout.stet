@@ -15,11 +15,9 @@ pub fn link_count(words: [u32], address: Int) -> u32 { words[address - 2] }
 
 pub fn data_size(words: [u32], address: Int) -> u32 { words[address - 1] }
 
-// Writes an object whose links are null and whose data is zero.
-pub fn write_blank(edit words: [u32], address: Int, links: Size, data: Size) {
+pub fn write_header(edit words: [u32], address: Int, links: Size, data: Size) {
   words[address - 2] = u32(links)
   words[address - 1] = u32(data)
-  words[address..address + links + data].fill(0)
 }
 
 pub fn object_size(words: [u32], address: Int) -> Int {

@@ -11,6 +11,7 @@ type Count = Int where 0 <= it <= 12
 
 type Step =
   | allocate(Root, Count, Count)
+  | pair(Root, Root)
   | link(Root, Count, Root)
   | follow(Root, Count, Root)
   | forget(Root)
@@ -55,6 +56,27 @@ fn Twins.allocate(edit self, root: Root, links: Count, data: Count) {
   @plain.objects.push(plain)
 }
 
+// Replaces a root by a pair of its object and another root's. While the pair is being made, the
+// first object may have no root at all.
+fn Twins.pair(edit self, root: Root, other: Root) {
+  live = @plain.live_words()
+  fits = live + 5 <= @heap.capacity()
+  id = @plain.objects.size
+  plain = PlainObject { links: [@plain.roots[root], @plain.roots[other]], data: [u32(id)] }
+  links = [@heap.root(root), @heap.root(other)]
+  @heap.set_root(root, none)
+  @plain.roots[root] = none
+  object = @heap.allocate_from(links, plain.data) catch error {
+    expect not fits and error.live == live
+    return
+  }
+
+  expect fits
+  @heap.set_root(root, object)
+  @plain.roots[root] = id
+  @plain.objects.push(plain)
+}
+
 // Returns the id of a root's object, and the index of one of its links.
 fn Twins.pick_link(self, root: Root, pick: Count) -> (Int, Int)? {
   id = try @plain.roots[root]
@@ -74,6 +96,7 @@ fn Twins.run(edit self, step: Step) {
   live = @plain.live_words()
   match step {
     :allocate(root, links, data) => @allocate(root, links, data)
+    :pair(root, other) => @pair(root, other)
     :link(from, pick, to) => if @pick_link(from, pick) is some((id, index)) {
       @plain.objects[id].links[index] = @plain.roots[to]
       @heap.set_link(@object_at(from), index, @heap.root(to))
@@ -116,7 +139,8 @@ test "any short program sees the same objects as in the plain heap" (
 fn random_step(edit rng: random.Rng) -> Step {
   root = rng.below(root_count)
   match rng.below(100) {
-    0..=44 => :allocate(root, rng.below(5), rng.below(5))
+    0..=29 => :allocate(root, rng.below(5), rng.below(5))
+    30..=44 => :pair(root, rng.below(root_count))
     45..=49 => :allocate(root, rng.below(13), rng.below(13))
     50..=84 => :link(root, rng.below(13), rng.below(root_count))
     85..=94 => :follow(root, rng.below(13), rng.below(root_count))
