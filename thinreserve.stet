@@ -44,6 +44,7 @@ pub unique type Collector {
   pub readonly collections: Int = 0,
   pub readonly fallbacks: Int = 0,
 }
+  claim 2 * @plan.reserve <= @words.size
 
 // The capacity is for objects and the reserve together. The fallback's tables take 5.5% more.
 pub fn Collector.new(
@@ -72,6 +73,11 @@ pub fn object_size(links: Size, data: Size) -> Int { header_size + links + data 
 // Makes an object whose links are none and whose data is zero. It collects first if the object
 // would reach into the reserve.
 pub fn Collector.allocate(edit self, links: Size, data: Size) -> Ref fails OutOfMemory {
+  // It fails only if what survived a fresh collection leaves too little room, even with no reserve.
+  claim if fails {
+    @collections == old @collections + 1 and @used + 2 + links + data > @capacity()
+  }
+
   size = object_size(links, data)
   if not @has_room(size) { @make_room(size) }
 
@@ -83,6 +89,10 @@ pub fn Collector.allocate(edit self, links: Size, data: Size) -> Ref fails OutOf
 // Makes an object with these links and data. The links' targets needn't be in roots, since they
 // survive any collection that this causes.
 pub fn Collector.allocate_from(edit self, links: [Ref?], data: [u32]) -> Ref fails OutOfMemory {
+  claim if fails {
+    @collections == old @collections + 1 and @used + 2 + links.size + data.size > @capacity()
+  }
+
   if not @has_room(object_size(links.size, data.size)) { return @collect_and_allocate(links, data) }
 
   address = @place(links.size, data.size)
@@ -129,6 +139,15 @@ pub fn Collector.collect(edit self) -> ignorable Report { @collect_for(0) }
 
 // Collects, and then sets a reserve that leaves room for the request, if that can fit at all.
 fn Collector.collect_for(edit self, request: Int) -> ignorable Report {
+  require request >= 0
+  claim never allocates
+  claim @capacity() == (old self).capacity() and @collections == old @collections + 1
+  claim if @used + request <= @capacity() { @has_room(request) }
+
+  // The new reserve holds the survivors, unless that's more than its share of the free space.
+  claim @reserve()
+    >= min(@used, (@capacity() - @used - request) * @forecast.policy.max_share_percent / 100)
+
   occupied = @used
   Plan { predicted, reserve } = @plan
 

@@ -18,6 +18,7 @@ const half = Policy { first_guess_percent: 100, margin_percent: 65_535, max_shar
 // With no reserve, every collection slides.
 const no_reserve = Policy { max_share_percent: 0 }
 
+// allow(deep-input): levels starts at the constant depth.
 fn grow_tree(edit heap: Collector, levels: Int, label: u32) -> Ref {
   decreases levels
 
@@ -28,6 +29,7 @@ fn grow_tree(edit heap: Collector, levels: Int, label: u32) -> Ref {
   heap.allocate_from([left, right], [label])
 }
 
+// allow(deep-input): levels starts at the constant depth.
 fn count_labeled(heap: Collector, tree: Ref?, levels: Int, label: u32) -> Int {
   decreases levels
 

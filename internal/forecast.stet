@@ -48,6 +48,16 @@ fn Forecast.rate(self) -> Rate {
 pub fn Forecast.plan(self, capacity: Words, live: Words, request: Words) -> Plan {
   require live + request <= capacity
 
+  // The reserve never costs the program its request, or more than half of the heap.
+  claim live + request + result.reserve <= capacity
+  claim 2 * result.reserve <= capacity
+
+  // It holds all that's live, unless that would take more than its share of the free space.
+  claim result.reserve >= min(live, (capacity - live - request) * @policy.max_share_percent / 100)
+
+  // It's never more than the prediction and the margin, rounded up.
+  claim 100 * (result.reserve - 1) < result.predicted * (100 + @policy.margin_percent)
+
   scale = 100 + Int(@policy.margin_percent)
 
   // The rate applies to the program's space, which is whatever the reserve leaves. This solves
