@@ -1,7 +1,7 @@
 # Notes
 
 ## Open questions
-- **What should the reserve be when survivors crowd the heap?** SPEC.md wants it to reflect the survival seen, but once about 40% of the heap is live, such a reserve would leave the program almost no room between collections. The reserve is then held to a share of the free space, and collections fall back until survival drops. Giving it up altogether would be faster there, but it would no longer follow survival. `Policy.max_share_percent` sets the share.
+- **What should the reserve be when survivors crowd the heap?** SPEC.md wants it to reflect the survival seen, but once about 40% of the heap is live, such a reserve would leave the program almost no room between collections. The reserve is then held to a share of the free space, and collections fall back until survival drops. Giving it up altogether would be about 2.5 times as fast there, but it would no longer follow survival. `Policy.max_share_percent` sets the share.
 
 ## Rules that must always hold
 1. Nothing that I can reach is lost or changed by a collection, wherever the reserve runs out.
@@ -9,5 +9,11 @@
 3. My allocation fails only if my live data and the request can't fit in the heap together.
 4. After a fallback, the reserve covers the survivors that were really seen, as far as there's room.
 5. The reserve never takes more than half of my heap, and shrinks when little survives.
-6. I hear of every collection, with what was predicted and whether it fell back.
+6. Every collection has a report, with what was predicted and whether it fell back.
 7. A collection needs no memory beyond what the heap took when it was made.
+
+## Other rules
+- A survival rate is measured against all the space that the program was given, so collecting early doesn't inflate the reserve.
+- Copies may use any room that's free, so an early `collect()` can copy more than the reserve without falling back.
+- A failed allocation always collects first, even if the request is larger than the heap. So it makes every Ref stale, and has a report.
+- No call collects more than once.

@@ -10,9 +10,8 @@ import ./internal/marking { Marker }
 import ./internal/reports { History }
 import ./internal/sliding
 
-pub type Percent = forecast.Percent
-
 pub type Words = layout.Words
+pub type Percent = forecast.Percent
 pub type Policy = forecast.Policy
 pub type Report = reports.Report
 
