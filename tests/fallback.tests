@@ -23,6 +23,7 @@ fn collect_with_room(plain: PlainHeap, room: Size) -> ignorable Report {
   live = plain.live_words()
   expect plain.matches(heap) and heap.used == live
   expect report.fell_back() == (room < live)
+  expect report.copied == plain.copied_words(room)
 
   // What a fallback leaves behind mustn't mislead the next collection.
   heap.collect()

@@ -19,6 +19,24 @@ pub fn PlainHeap.live_words(self) -> Int {
   total
 }
 
+// How much a breadth-first copy moves before it meets an object that doesn't fit in the room.
+pub fn PlainHeap.copied_words(self, room: Int) -> Int {
+  var seen = Set<Int>(), queue = copy @roots, next = 0, total = 0
+  while next < queue.size {
+    link = queue[next]
+    next += 1
+    id = link else continue
+    if seen.has(id) { continue }
+    seen.add(id)
+    size = 2 + @objects[id].links.size + @objects[id].data.size
+    if total + size > room { break }
+    total += size
+    queue.extend(@objects[id].links)
+  }
+
+  total
+}
+
 // Whether the roots reach the same graph in both heaps. Objects have to pair off one to one, so
 // this is false if one was duplicated or two were merged, even if their contents are alike.
 pub fn PlainHeap.matches(self, heap: Collector) -> Bool {
