@@ -5,7 +5,7 @@ pub module
 
 import ./internal/copying
 import ./internal/forecast { Forecast, Plan }
-import ./internal/layout { header_size, null }
+import ./internal/layout { first_address, header_size, null }
 import ./internal/marking { Marker }
 import ./internal/reports { History }
 import ./internal/sliding
@@ -19,7 +19,11 @@ pub type Report = reports.Report
 // collect, so keep what you need in a root and read it back. Using a stale Ref panics.
 //
 // Nothing ties a Ref to one Collector, so use it only with the one that it came from.
-pub type Ref { address: u32, collections: Int }
+pub type Ref { position: Position }
+
+// An object's address plus the heap's origin. Each collection moves the origin past every position
+// so far, so a single comparison shows that a Ref is both current and inside the heap.
+type Position = Int where it >= 0
 
 pub Ref is Equal
 
@@ -31,7 +35,7 @@ OutOfMemory is Shown {
   }
 }
 
-// Objects fill words[..used], and new ones are added after them, up to the reserve at the end.
+// Objects fill the start of words, and new ones are added after them, up to the reserve at the end.
 pub unique type Collector {
   words: List<u32>,
   marker: Marker,
@@ -39,11 +43,12 @@ pub unique type Collector {
   plan: Plan,
   history: History,
   roots: List<u32> = [],
+  origin: Position = 0,
   pub readonly used: Words = 0,
   pub readonly collections: Int = 0,
   pub readonly fallbacks: Int = 0,
 }
-  claim 2 * @plan.reserve <= @words.size
+  claim 2 * @plan.reserve <= @words.size - first_address
 
 // The capacity is for objects and the reserve together. The fallback's tables take 5.5% more.
 pub fn Collector.new(
@@ -53,7 +58,7 @@ pub fn Collector.new(
 ) -> Collector {
   first_forecast = Forecast.new(policy)
   Collector {
-    words: List.filled(capacity, u32(0)),
+    words: List.filled(first_address + capacity, u32(0)),
     marker: Marker.new(capacity),
     forecast: first_forecast,
     plan: first_forecast.plan(capacity, live: 0, request: 0),
@@ -61,7 +66,7 @@ pub fn Collector.new(
   }
 }
 
-pub fn Collector.capacity(self) -> Words { @words.size }
+pub fn Collector.capacity(self) -> Words { @words.size - first_address }
 
 // The room that's kept from the program, for the next collection's copies.
 pub fn Collector.reserve(self) -> Words { @plan.reserve }
@@ -73,7 +78,7 @@ pub fn object_size(links: Size, data: Size) -> Int { header_size + links + data 
 // would reach into the reserve.
 pub fn Collector.allocate(edit self, links: Size, data: Size) -> Ref fails OutOfMemory {
   // It fails only if what survived a fresh collection leaves too little room, even with no reserve.
-  claim if fails {
+  tested claim if fails {
     @collections == old @collections + 1 and @used + 2 + links + data > @capacity()
   }
 
@@ -81,23 +86,23 @@ pub fn Collector.allocate(edit self, links: Size, data: Size) -> Ref fails OutOf
   if not @has_room(size) { @make_room(size) }
 
   address = @place(links, data)
-  @words[address..address + links + data].fill(0)
-  Ref { address: u32(address), collections: @collections }
+  @words[address + header_size..address + size].fill(0)
+  Ref { position: @origin + address }
 }
 
 // Makes an object with these links and data. The links' targets needn't be in roots, since they
 // survive any collection that this causes.
 pub fn Collector.allocate_from(edit self, links: [Ref?], data: [u32]) -> Ref fails OutOfMemory {
-  claim if fails {
+  tested claim if fails {
     @collections == old @collections + 1 and @used + 2 + links.size + data.size > @capacity()
   }
 
   if not @has_room(object_size(links.size, data.size)) { return @collect_and_allocate(links, data) }
 
   address = @place(links.size, data.size)
-  for index, target in links { @words[address + index] = @to_link(target) }
-  @words[address + links.size..][..data.size].copy_from(data)
-  Ref { address: u32(address), collections: @collections }
+  for index, target in links { @words[address + header_size + index] = @to_link(target) }
+  @words[address + header_size + links.size..][..data.size].copy_from(data)
+  Ref { position: @origin + address }
 }
 
 // Holds the links as roots while the objects move.
@@ -110,10 +115,10 @@ fn Collector.collect_and_allocate(edit self, links: [Ref?], data: [u32]) -> Ref 
   }
 
   address = @place(links.size, data.size)
-  @words[address..][..links.size].copy_from(@roots[first..])
-  @words[address + links.size..][..data.size].copy_from(data)
+  @words[address + header_size..][..links.size].copy_from(@roots[first..])
+  @words[address + header_size + links.size..][..data.size].copy_from(data)
   @roots.truncate(first)
-  Ref { address: u32(address), collections: @collections }
+  Ref { position: @origin + address }
 }
 
 fn Collector.has_room(self, size: Int) -> Bool { @used + size <= @capacity() - @reserve() }
@@ -126,9 +131,9 @@ fn Collector.make_room(edit self, size: Int) fails OutOfMemory {
 }
 
 // Adds an object's header, and returns its address. The caller has to fill in the rest.
-fn Collector.place(edit self, links: Size, data: Size) -> Words {
-  address = @used + header_size
-  layout.write_header(edit @words, address, links, data)
+fn Collector.place(edit self, links: Size, data: Size) -> Size {
+  address = first_address + @used
+  layout.write_header(edit @words, address, object_size(links, data), links)
   @used += object_size(links, data)
   address
 }
@@ -140,20 +145,21 @@ pub fn Collector.collect(edit self) -> ignorable Report { @collect_for(0) }
 fn Collector.collect_for(edit self, request: Int) -> ignorable Report {
   require request >= 0
   claim never allocates
-  claim @capacity() == (old self).capacity() and @collections == old @collections + 1
-  claim if @used + request <= @capacity() { @has_room(request) }
+  tested claim @capacity() == (old self).capacity() and @collections == old @collections + 1
+  tested claim if @used + request <= @capacity() { @has_room(request) }
 
   // The new reserve holds the survivors, unless that's more than its share of the free space.
-  claim @reserve()
+  tested claim @reserve()
     >= min(@used, (@capacity() - @used - request) * @forecast.policy.max_share_percent / 100)
 
   occupied = @used
   Plan { predicted, reserve } = @plan
 
-  progress = copying.copy_survivors(edit @words, edit @roots, base: occupied)
+  progress = copying.copy_survivors(edit @words, edit @roots, base: first_address + occupied)
   slid = if progress.is_complete { 0 } else { @fall_back(progress) }
   copying.move_copies_home(edit @words, progress)
   @used = progress.copied() + slid
+  @origin += first_address + occupied
   @collections += 1
 
   // The rate is of all the space that the program was given, even if it wasn't full. Otherwise two
@@ -189,7 +195,7 @@ fn Collector.fall_back(edit self, progress: copying.Progress) -> Words {
 pub fn Collector.report(self, number: Int) -> Report? { @history.get(number) }
 
 // Whether a Ref can still be used, because nothing has been collected since it was made.
-pub fn Collector.is_current(self, object: Ref) -> Bool { object.collections == @collections }
+pub fn Collector.is_current(self, object: Ref) -> Bool { object.position >= @origin }
 
 pub fn Collector.link_count(self, object: Ref) -> Size {
   layout.link_count(@words, @address_of(object))
@@ -198,19 +204,20 @@ pub fn Collector.link_count(self, object: Ref) -> Size {
 pub fn Collector.link(self, object: Ref, index: Int) -> Ref? {
   require 0 <= index < @link_count(object)
 
-  @to_ref(@words[index + object.address])
+  @to_ref(@words[@address_of(object) + header_size + index])
 }
 
 pub fn Collector.set_link(edit self, object: Ref, index: Int, target: Ref?) {
   require 0 <= index < @link_count(object)
 
-  @words[index + object.address] = @to_link(target)
+  @words[@address_of(object) + header_size + index] = @to_link(target)
 }
 
 // The object's data, which can be changed in place. The collector never looks inside it.
 pub fn Collector.data(self, object: Ref) -> edit [u32] {
-  start = @link_count(object) + object.address
-  @words[start..start + layout.data_size(@words, object.address)]
+  address = @address_of(object)
+  start = address + header_size + layout.link_count(@words, address)
+  @words[start..address + layout.object_size(@words, address)]
 }
 
 // The roots are a stack of links that the program holds. Returns the new root's index.
@@ -242,18 +249,19 @@ pub fn Collector.set_root(edit self, index: Int, target: Ref?) {
   @roots[index] = @to_link(target)
 }
 
-fn Collector.address_of(self, object: Ref) -> u32 {
-  if not @is_current(object) {
+fn Collector.address_of(self, object: Ref) -> Size {
+  address = object.position - @origin
+  if not 0 <= address < @words.size - 1 {
     panic("a Ref was kept across a collection: keep it in a root")
   }
 
-  object.address
+  address
 }
 
 fn Collector.to_ref(self, link: u32) -> Ref? {
-  if link == null { none } else { Ref { address: link, collections: @collections } }
+  if link == null { none } else { Ref { position: @origin + link } }
 }
 
 fn Collector.to_link(self, target: Ref?) -> u32 {
-  if target is some(object) { @address_of(object) } else { null }
+  if target is some(object) { u32(@address_of(object)) } else { null }
 }

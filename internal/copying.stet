@@ -7,16 +7,16 @@
 // free space in one piece. Links are given those final addresses from the start, so that the move
 // needn't look at them.
 
-import ./layout { Words, header_size, null }
+import ./layout { Words, first_address, header_size }
 
 // How far the copying got. A link is finished once it holds its target's final address. Those are
 // the first roots_done roots, and the links of copies that lie before words[next_link].
 pub data Progress {
-  base: Words,
-  free: Words,
+  base: Size,
+  free: Size,
   roots_done: Size = 0,
-  scan: Words,  // Where the first copy that may have unfinished links starts.
-  next_link: Words,
+  scan: Size,  // Where the first copy that may have unfinished links starts.
+  next_link: Size,
   is_complete: Bool = false,
 }
 
@@ -33,33 +33,32 @@ pub fn Progress.update_unfinished(
 
   var scan = @scan
   while scan < @free {
-    address = scan + header_size
-    for at in max(address, @next_link)..address + layout.link_count(words, address) {
+    links = scan + header_size
+    for at in max(links, @next_link)..links + layout.link_count(words, scan) {
       words[at] = update(edit words, words[at])
     }
 
-    scan += layout.object_size(words, address)
+    scan += layout.object_size(words, scan)
   }
 }
 
 // Copies what the roots reach into words[base..], until that's done or an object doesn't fit.
-pub fn copy_survivors(edit words: [u32], edit roots: [u32], base: Words) -> Progress {
-  var free: Words = base
+pub fn copy_survivors(edit words: [u32], edit roots: [u32], base: Size) -> Progress {
+  var free: Size = base
   for index in 0..roots.size {
     roots[index] = evacuate(edit words, roots[index], base, edit free)
       else return Progress { base, free, roots_done: index, scan: base, next_link: base }
   }
 
-  var scan: Words = base
+  var scan: Size = base
   while scan < free {
-    address = scan + header_size
-    links_end = address + layout.link_count(words, address)
-    for at in address..links_end {
+    links = scan + header_size
+    for at in links..links + layout.link_count(words, scan) {
       words[at] = evacuate(edit words, words[at], base, edit free)
         else return Progress { base, free, roots_done: roots.size, scan, next_link: at }
     }
 
-    scan = links_end + layout.data_size(words, address)
+    scan += layout.object_size(words, scan)
   }
 
   Progress { base, free, roots_done: roots.size, scan, next_link: free, is_complete: true }
@@ -67,15 +66,14 @@ pub fn copy_survivors(edit words: [u32], edit roots: [u32], base: Words) -> Prog
 
 // Returns the final address of a link's target, and copies it if this is the first link to it.
 // Returns none, having changed nothing, if there's no room for the copy.
-inline fn evacuate(edit words: [u32], link: u32, base: Words, edit free: Words) -> u32? {
-  if link == null { return null }
+inline fn evacuate(edit words: [u32], link: u32, base: Size, edit free: Size) -> u32? {
   if layout.is_forwarded(words, link) { return layout.forwarding_address(words, link) }
 
   size = layout.object_size(words, link)
   if size > words.size - free { return none }
 
-  words.copy_items(Int(link) - header_size, free, size)
-  final_address = u32(free - base + header_size)
+  words.copy_items(link, free, size)
+  final_address = u32(free - base + first_address)
   layout.forward(edit words, link, final_address)
   free += size
   final_address
@@ -83,5 +81,5 @@ inline fn evacuate(edit words: [u32], link: u32, base: Words, edit free: Words) 
 
 // Moves the copies to their final place, at the start of the heap.
 pub fn move_copies_home(edit words: [u32], progress: Progress) {
-  words.copy_items(progress.base, 0, progress.copied())
+  words.copy_items(progress.base, first_address, progress.copied())
 }

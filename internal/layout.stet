@@ -1,38 +1,34 @@
 // How objects are laid out in the heap's 32-bit words.
 //
-//     | link count | data size | links ... | data ... |
-//                              ^ the object's address
+//     | size | link count | links ... | data ... |
+//     ^ the object's address
 //
-// An address points just past the header, so 0 is never one and can mean "no object".
+// Once an object is copied, its old header holds a size of 0 and then its new address.
 
 // A link is one word, so it can't address a larger heap than this.
 pub type Words = Int where 0 <= it <= 0xffff_ffff
 
 pub const header_size = 2
+
+// The heap starts with a header of zeros, which a null link points to. It reads as an object that
+// was already copied to null, so a collection needn't treat null links specially.
 pub const null: u32 = 0
+pub const first_address = header_size
 
-pub fn link_count(words: [u32], address: Int) -> u32 { words[address - 2] }
+pub fn object_size(words: [u32], address: Int) -> Words { words[address] }
 
-pub fn data_size(words: [u32], address: Int) -> u32 { words[address - 1] }
+pub fn link_count(words: [u32], address: Int) -> Words { words[address + 1] }
 
-pub fn write_header(edit words: [u32], address: Int, links: Size, data: Size) {
-  words[address - 2] = u32(links)
-  words[address - 1] = u32(data)
+pub fn is_forwarded(words: [u32], address: Int) -> Bool { words[address] == 0 }
+
+pub fn forwarding_address(words: [u32], address: Int) -> u32 { words[address + 1] }
+
+pub fn write_header(edit words: [u32], address: Int, size: Words, links: Words) {
+  words[address] = u32(size)
+  words[address + 1] = u32(links)
 }
-
-pub fn object_size(words: [u32], address: Int) -> Int {
-  header_size + Int(link_count(words, address)) + Int(data_size(words, address))
-}
-
-// Once an object is copied, its old header holds this and then its new address. No object has room
-// for so many links.
-const forwarded: u32 = 0xffff_ffff
-
-pub fn is_forwarded(words: [u32], address: Int) -> Bool { words[address - 2] == forwarded }
-
-pub fn forwarding_address(words: [u32], address: Int) -> u32 { words[address - 1] }
 
 pub fn forward(edit words: [u32], address: Int, to: u32) {
-  words[address - 2] = forwarded
-  words[address - 1] = to
+  words[address] = 0
+  words[address + 1] = to
 }

@@ -3,10 +3,10 @@
 // It carries on from the links that copying left unfinished. One that leads to an object that was
 // already copied is pointed at the copy in the reserve, so the original is never marked, and only
 // one of the two survives. Afterward each unfinished link, and each link of a marked object, is
-// null, or leads to a marked object, or is above base and leads to a copy.
+// null, or leads to a marked object, or is at least base and leads to a copy.
 
 import ./copying { Progress }
-import ./layout { Words, header_size, null }
+import ./layout { Words, first_address, header_size, null }
 import ./marks { Marks }
 
 // The stack has one entry for this many words of heap. An object that doesn't fit on it is found
@@ -22,7 +22,7 @@ pub type Marker { pub marks: Marks, stack: List<u32>, depth: Size = 0, overflow:
 
 pub fn Marker.new(capacity: Words) -> Marker {
   Marker {
-    marks: Marks.new(capacity),
+    marks: Marks.new(first_address + capacity),
     stack: List.filled(capacity / words_per_stack_entry + 1, null),
   }
 }
@@ -40,14 +40,14 @@ pub fn Marker.mark_uncopied(edit self, edit words: [u32], edit roots: [u32], pro
 }
 
 // Marks a link's target if it's new, and returns what the link should now hold.
-inline fn Marker.visit(edit self, words: [u32], link: u32, base: Words) -> u32 {
-  if link == null or link > base { return link }
+inline fn Marker.visit(edit self, words: [u32], link: u32, base: Size) -> u32 {
+  if link == null or link >= base { return link }
+  if @marks.has(link) { return link }
+  if layout.is_forwarded(words, link) {
+    return u32(base - first_address + layout.forwarding_address(words, link))
+  }
 
-  start = Int(link) - header_size
-  if @marks.has(start) { return link }
-  if layout.is_forwarded(words, link) { return u32(base + layout.forwarding_address(words, link)) }
-
-  @marks.add(start, start + layout.object_size(words, link))
+  @marks.add(link, link + layout.object_size(words, link))
   if layout.link_count(words, link) > 0 { @push(link) }
   link
 }
@@ -63,24 +63,24 @@ inline fn Marker.push(edit self, address: u32) {
 }
 
 // Follows links until the stack is empty.
-fn Marker.drain(edit self, edit words: [u32], base: Words) {
+fn Marker.drain(edit self, edit words: [u32], base: Size) {
   while @depth > 0 {
     @depth -= 1
     address = Int(@stack[@depth])
-    for at in address..address + layout.link_count(words, address) {
+    links = address + header_size
+    for at in links..links + layout.link_count(words, address) {
       words[at] = @visit(words, words[at], base)
     }
   }
 }
 
 // Follows the links of every marked object in the span. Doing that twice to one does no harm.
-fn Marker.revisit(edit self, edit words: [u32], span: Span, base: Words) {
-  var from = Int(span.first) - header_size
-  while from + header_size <= span.last {
-    start = @marks.next(from) else panic("the span ends at a marked object")
-    address = start + header_size
+fn Marker.revisit(edit self, edit words: [u32], span: Span, base: Size) {
+  var from = Int(span.first)
+  while from <= span.last {
+    address = @marks.next(from) else panic("the span ends at a marked object")
     @push(u32(address))
     @drain(edit words, base)
-    from = start + layout.object_size(words, address)
+    from = address + layout.object_size(words, address)
   }
 }

@@ -10,7 +10,7 @@ const all_bits = u64.max_value()
 pub type Marks { blocks: List<u64>, marked_before: List<u32> }
 
 // There's always a block for the position just past the heap, so that a search can start there.
-pub fn Marks.new(capacity: Words) -> Marks {
+pub fn Marks.new(capacity: Size) -> Marks {
   blocks = capacity / block_size + 1
   Marks { blocks: List.filled(blocks, u64(0)), marked_before: List.filled(blocks, u32(0)) }
 }

@@ -7,7 +7,7 @@
 // can't reach the reserve, since every copy left an original of the same size below it.
 
 import ./copying { Progress }
-import ./layout { Words, header_size, null }
+import ./layout { Words, first_address, header_size, null }
 import ./marks { Marks }
 
 // Gives every remaining link its final address, and moves the marked objects. Returns their size.
@@ -24,15 +24,15 @@ pub fn slide_marked(
     (edit _, link) => final_address(link, marks, progress),
   )
 
-  // Sliding is only safe downward, so the objects gather at 0 and then move up as one block.
-  var from = 0, to = 0
+  // Sliding is only safe downward, so the objects gather low and then move up as one block.
+  var from = 0, to = first_address
   while marks.next(from) is some(start) {
     from = update_run(edit words, start, marks, progress)
     words.copy_items(start, to, from - start)
     to += from - start
   }
 
-  words.copy_items(0, progress.copied(), marked)
+  words.copy_items(first_address, first_address + progress.copied(), marked)
   marked
 }
 
@@ -40,10 +40,12 @@ pub fn slide_marked(
 inline fn update_run(edit words: [u32], start: Size, marks: Marks, progress: Progress) -> Size {
   var end = start
   while marks.has(end) {
-    address = end + header_size
-    links_end = address + layout.link_count(words, address)
-    for at in address..links_end { words[at] = final_address(words[at], marks, progress) }
-    end = links_end + layout.data_size(words, address)
+    links = end + header_size
+    for at in links..links + layout.link_count(words, end) {
+      words[at] = final_address(words[at], marks, progress)
+    }
+
+    end += layout.object_size(words, end)
   }
 
   end
@@ -52,6 +54,6 @@ inline fn update_run(edit words: [u32], start: Size, marks: Marks, progress: Pro
 // This doesn't read the link's target, which may have been overwritten by now.
 inline fn final_address(link: u32, marks: Marks, progress: Progress) -> u32 {
   if link == null { return null }
-  if link > progress.base { return u32(Int(link) - progress.base) }
-  u32(progress.copied() + marks.count_before(link))
+  if link >= progress.base { return u32(link - progress.base + first_address) }
+  u32(first_address + progress.copied() + marks.count_before(link))
 }
