@@ -3,9 +3,11 @@
 
 pub module
 
+import hint
+import ./internal/blocks
 import ./internal/copying
 import ./internal/forecast { Forecast, Plan }
-import ./internal/layout { first_address, header_size, null }
+import ./internal/layout { first_address, header_size, null, padding }
 import ./internal/marking { Marker }
 import ./internal/reports { History }
 import ./internal/sliding
@@ -24,6 +26,7 @@ pub type Ref { position: Position }
 // An object's address plus the heap's origin. Each collection moves the origin past every position
 // so far, so a single comparison shows that a Ref is both current and inside the heap.
 type Position = Int where it >= 0
+type Origin = Int where 0 <= it <= 0x7fff_ffff_0000_0000  // Any address can be added to it.
 
 pub Ref is Equal
 
@@ -41,14 +44,15 @@ pub unique type Collector {
   marker: Marker,
   forecast: Forecast,
   plan: Plan,
+  space: Words,  // What the reserve leaves for objects.
   history: History,
   roots: List<u32> = [],
-  origin: Position = 0,
+  origin: Origin = 0,
   pub readonly used: Words = 0,
   pub readonly collections: Int = 0,
   pub readonly fallbacks: Int = 0,
-}
-  claim 2 * @plan.reserve <= @words.size - first_address
+} where used <= space, first_address + space + padding <= words.size
+  claim 2 * @plan.reserve <= @capacity()
 
 // The capacity is for objects and the reserve together. The fallback's tables take 5.5% more.
 pub fn Collector.new(
@@ -57,26 +61,28 @@ pub fn Collector.new(
   reports_kept: Size = 64,
 ) -> Collector {
   first_forecast = Forecast.new(policy)
+  plan = first_forecast.plan(capacity, live: 0, request: 0)
   Collector {
-    words: List.filled(first_address + capacity, u32(0)),
+    words: List.filled(first_address + capacity + padding, u32(0)),
     marker: Marker.new(capacity),
     forecast: first_forecast,
-    plan: first_forecast.plan(capacity, live: 0, request: 0),
+    plan,
+    space: capacity - plan.reserve,
     history: History.new(reports_kept),
   }
 }
 
-pub fn Collector.capacity(self) -> Words { @words.size - first_address }
+pub fn Collector.capacity(self) -> Words { @words.size - first_address - padding }
 
 // The room that's kept from the program, for the next collection's copies.
 pub fn Collector.reserve(self) -> Words { @plan.reserve }
 
 // The room that an object takes in the heap.
-pub fn object_size(links: Size, data: Size) -> Int { header_size + links + data }
+pub inline fn object_size(links: Size, data: Size) -> Int { header_size + links + data }
 
 // Makes an object whose links are none and whose data is zero. It collects first if the object
 // would reach into the reserve.
-pub fn Collector.allocate(edit self, links: Size, data: Size) -> Ref fails OutOfMemory {
+pub inline fn Collector.allocate(edit self, links: Size, data: Size) -> Ref fails OutOfMemory {
   // It fails only if what survived a fresh collection leaves too little room, even with no reserve.
   tested claim if fails {
     @collections == old @collections + 1 and @used + 2 + links + data > @capacity()
@@ -86,13 +92,14 @@ pub fn Collector.allocate(edit self, links: Size, data: Size) -> Ref fails OutOf
   if not @has_room(size) { @make_room(size) }
 
   address = @place(links, data)
-  @words[address + header_size..address + size].fill(0)
+  blocks.clear(edit @words, address + header_size, links + data)
   Ref { position: @origin + address }
 }
 
 // Makes an object with these links and data. The links' targets needn't be in roots, since they
 // survive any collection that this causes.
-pub fn Collector.allocate_from(edit self, links: [Ref?], data: [u32]) -> Ref fails OutOfMemory {
+pub inline fn Collector.allocate_from(edit self, links: [Ref?], data: [u32]) -> Ref
+    fails OutOfMemory {
   tested claim if fails {
     @collections == old @collections + 1 and @used + 2 + links.size + data.size > @capacity()
   }
@@ -100,13 +107,29 @@ pub fn Collector.allocate_from(edit self, links: [Ref?], data: [u32]) -> Ref fai
   if not @has_room(object_size(links.size, data.size)) { return @collect_and_allocate(links, data) }
 
   address = @place(links.size, data.size)
-  for index, target in links { @words[address + header_size + index] = @to_link(target) }
-  @words[address + header_size + links.size..][..data.size].copy_from(data)
+  @write_links(address + header_size, links)
+  blocks.write(edit @words, address + header_size + links.size, data)
   Ref { position: @origin + address }
+}
+
+inline fn Collector.write_links(edit self, at: Size, links: [Ref?]) {
+  if links.size > 3 {
+    for index, target in links { @words[at + index] = @to_link(target) }
+  } else if links.size > 0 {
+    // The first, middle and last cover up to three links, with no branch on how many there are.
+    middle = links.size >> 1
+    last = links.size - 1
+    (a, b, c) = (@offset(links[0]), @offset(links[middle]), @offset(links[last]))
+    if (a | b | c) > u32.max_value() { panic(stale_ref) }
+    @words[at] = u32(a)
+    @words[at + middle] = u32(b)
+    @words[at + last] = u32(c)
+  }
 }
 
 // Holds the links as roots while the objects move.
 fn Collector.collect_and_allocate(edit self, links: [Ref?], data: [u32]) -> Ref fails OutOfMemory {
+  hint.no_inline()
   first = @roots.size
   for target in links { @push_root(target) }
   @make_room(object_size(links.size, data.size)) catch error {
@@ -121,9 +144,9 @@ fn Collector.collect_and_allocate(edit self, links: [Ref?], data: [u32]) -> Ref 
   Ref { position: @origin + address }
 }
 
-fn Collector.has_room(self, size: Int) -> Bool { @used + size <= @capacity() - @reserve() }
+inline fn Collector.has_room(self, size: Int) -> Bool { size <= @space - @used }
 
-fn Collector.make_room(edit self, size: Int) fails OutOfMemory {
+inline fn Collector.make_room(edit self, size: Int) fails OutOfMemory {
   @collect_for(size)
   if not @has_room(size) {
     fail OutOfMemory { requested: size, live: @used, capacity: @capacity() }
@@ -131,7 +154,7 @@ fn Collector.make_room(edit self, size: Int) fails OutOfMemory {
 }
 
 // Adds an object's header, and returns its address. The caller has to fill in the rest.
-fn Collector.place(edit self, links: Size, data: Size) -> Size {
+inline fn Collector.place(edit self, links: Size, data: Size) -> Size {
   address = first_address + @used
   layout.write_header(edit @words, address, object_size(links, data), links)
   @used += object_size(links, data)
@@ -152,10 +175,15 @@ fn Collector.collect_for(edit self, request: Int) -> ignorable Report {
   tested claim @reserve()
     >= min(@used, (@capacity() - @used - request) * @forecast.policy.max_share_percent / 100)
 
+  hint.no_inline()
   occupied = @used
   Plan { predicted, reserve } = @plan
 
-  progress = copying.copy_survivors(edit @words, edit @roots, base: first_address + occupied)
+  progress = copying.copy_survivors(
+    edit @words[..first_address + @capacity()],
+    edit @roots,
+    base: first_address + occupied,
+  )
   slid = if progress.is_complete { 0 } else { @fall_back(progress) }
   copying.move_copies_home(edit @words, progress)
   @used = progress.copied() + slid
@@ -164,9 +192,10 @@ fn Collector.collect_for(edit self, request: Int) -> ignorable Report {
 
   // The rate is of all the space that the program was given, even if it wasn't full. Otherwise two
   // collections in a row would measure 100%.
-  @forecast.observe(@used, space: @capacity() - reserve)
+  @forecast.observe(@used, space: @space)
   granted = if @used + request <= @capacity() { request } else { 0 }
   @plan = @forecast.plan(@capacity(), live: @used, request: granted)
+  @space = @capacity() - @reserve()
 
   report = Report {
     number: @collections,
@@ -197,24 +226,24 @@ pub fn Collector.report(self, number: Int) -> Report? { @history.get(number) }
 // Whether a Ref can still be used, because nothing has been collected since it was made.
 pub fn Collector.is_current(self, object: Ref) -> Bool { object.position >= @origin }
 
-pub fn Collector.link_count(self, object: Ref) -> Size {
+pub inline fn Collector.link_count(self, object: Ref) -> Size {
   layout.link_count(@words, @address_of(object))
 }
 
-pub fn Collector.link(self, object: Ref, index: Int) -> Ref? {
+pub inline fn Collector.link(self, object: Ref, index: Int) -> Ref? {
   require 0 <= index < @link_count(object)
 
   @to_ref(@words[@address_of(object) + header_size + index])
 }
 
-pub fn Collector.set_link(edit self, object: Ref, index: Int, target: Ref?) {
+pub inline fn Collector.set_link(edit self, object: Ref, index: Int, target: Ref?) {
   require 0 <= index < @link_count(object)
 
   @words[@address_of(object) + header_size + index] = @to_link(target)
 }
 
 // The object's data, which can be changed in place. The collector never looks inside it.
-pub fn Collector.data(self, object: Ref) -> edit [u32] {
+pub inline fn Collector.data(self, object: Ref) -> edit [u32] {
   address = @address_of(object)
   start = address + header_size + layout.link_count(@words, address)
   @words[start..address + layout.object_size(@words, address)]
@@ -249,19 +278,23 @@ pub fn Collector.set_root(edit self, index: Int, target: Ref?) {
   @roots[index] = @to_link(target)
 }
 
-fn Collector.address_of(self, object: Ref) -> Size {
-  address = object.position - @origin
-  if not 0 <= address < @words.size - 1 {
-    panic("a Ref was kept across a collection: keep it in a root")
-  }
+const stale_ref = "a Ref was kept across a collection: keep it in a root"
 
-  address
+// The target's address. For a stale Ref, it wraps around to more than any address.
+inline fn Collector.offset(self, target: Ref?) -> u64 {
+  if target is some(object) { u64.wrap(object.position - @origin) } else { null }
 }
 
-fn Collector.to_ref(self, link: u32) -> Ref? {
+inline fn Collector.address_of(self, object: Ref) -> Size {
+  address = @offset(object)
+  if address > u64(@used) { panic(stale_ref) }
+  Int(address)
+}
+
+inline fn Collector.to_ref(self, link: u32) -> Ref? {
   if link == null { none } else { Ref { position: @origin + link } }
 }
 
-fn Collector.to_link(self, target: Ref?) -> u32 {
-  if target is some(object) { u32(@address_of(object)) } else { null }
+inline fn Collector.to_link(self, target: Ref?) -> u32 {
+  u32.of(@offset(target)) else panic(stale_ref)
 }

@@ -88,3 +88,22 @@ test "a request of any size is refused without harm" {
 
 expect "{OutOfMemory { requested: 9, live: 95, capacity: 100 }}"
   == "no room for 9 words: 95 of the heap's 100 are live"
+
+test "an object of any shape is written exactly, even at the very end of a dirty heap" {
+  link_count = each(0..7)
+  data = List.filled_by(each(0..36), index => u32(100 + index))
+  var heap = Collector.new(6 + object_size(link_count, data.size), Policy { max_share_percent: 0 })
+  heap.data(heap.allocate(0, heap.capacity() - 2)).fill(9)
+  heap.collect()
+  for label in 0..2 { heap.push_root(heap.allocate_from([], [u32(label)])) }
+  heap.push_root(none)
+
+  links = List.filled_by(link_count, index => heap.root(index % 3))
+  full = heap.allocate_from(links, data)
+  expect List.filled_by(heap.link_count(full), index => heap.link(full, index)) == links
+  expect heap.data(full) == data and heap.data(try heap.root(1)) == [1]
+
+  blank = heap.allocate(link_count, data.size)
+  for index in 0..link_count { expect heap.link(blank, index) is none }
+  expect heap.data(blank) == List.filled(data.size, u32(0))
+}

@@ -15,20 +15,23 @@ pub const header_size = 2
 pub const null: u32 = 0
 pub const first_address = header_size
 
-pub fn object_size(words: [u32], address: Int) -> Words { words[address] }
+// Small objects are written in whole blocks, which may run this far past the end of the heap.
+pub const padding = 32
 
-pub fn link_count(words: [u32], address: Int) -> Words { words[address + 1] }
+pub inline fn object_size(words: [u32], address: Int) -> Words { words[address] }
 
-pub fn is_forwarded(words: [u32], address: Int) -> Bool { words[address] == 0 }
+pub inline fn link_count(words: [u32], address: Int) -> Words { words[address + 1] }
 
-pub fn forwarding_address(words: [u32], address: Int) -> u32 { words[address + 1] }
+pub inline fn is_forwarded(words: [u32], address: Int) -> Bool { words[address] == 0 }
 
-pub fn write_header(edit words: [u32], address: Int, size: Words, links: Words) {
+pub inline fn forwarding_address(words: [u32], address: Int) -> u32 { words[address + 1] }
+
+pub inline fn write_header(edit words: [u32], address: Int, size: Words, links: Words) {
   words[address] = u32(size)
   words[address + 1] = u32(links)
 }
 
-pub fn forward(edit words: [u32], address: Int, to: u32) {
+pub inline fn forward(edit words: [u32], address: Int, to: u32) {
   words[address] = 0
   words[address + 1] = to
 }

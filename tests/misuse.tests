@@ -8,6 +8,7 @@ type Mistake =
   | link_to_stale
   | root_stale
   | allocate_from_stale
+  | stale_among_others
   | link_past_end
   | link_before_start
   | data_past_end
@@ -24,6 +25,7 @@ fn run(mistake: Mistake?) {
     :link_to_stale => heap.set_link(current, 0, stale)
     :root_stale => heap.set_root(0, stale)
     :allocate_from_stale => _ = heap.allocate_from([stale], [])
+    :stale_among_others => _ = heap.allocate_from([current, stale, none], [])
     :link_past_end => heap.set_link(current, 1, none)
     :link_before_start => heap.set_link(current, -1, none)
     :data_past_end => heap.data(current)[1] = 0

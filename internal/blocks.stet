@@ -1,0 +1,35 @@
+// Writes short runs of words without branching on their length, which a processor can't predict.
+// Each function may overwrite a whole block, so the words after the run have to be free.
+
+const block_size = 16
+
+// What's read in place of a run that's too short to read from.
+const filler = [u32(0); 4]
+
+pub inline fn clear(edit words: [u32], at: Size, count: Size) {
+  require at + count + block_size <= words.size
+
+  words[at..at + block_size].fill(0)
+  if count > block_size { words[at..at + count].fill(0) }
+}
+
+pub inline fn write(edit words: [u32], at: Size, run: [u32]) {
+  require at + run.size + block_size <= words.size
+
+  if run.size > block_size {
+    words[at..at + run.size].copy_from(run)
+    return
+  }
+
+  // Four groups of four words, which may overlap, cover a run of 4 to 16.
+  groups = if run.size >= 4 { run } else { filler[..] }
+  last = groups.size - 4
+  step = (groups.size >> 3) << 2
+  for start in [0, step, last - step, last] {
+    words[at + start..at + start + 4].copy_from(groups[start..start + 4])
+  }
+
+  // Three single words cover a shorter one.
+  singles = if run.size >= 1 { run } else { filler[..] }
+  for index in [0, singles.size >> 1, singles.size - 1] { words[at + index] = singles[index] }
+}
