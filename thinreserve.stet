@@ -179,11 +179,7 @@ fn Collector.collect_for(edit self, request: Int) -> ignorable Report {
   occupied = @used
   Plan { predicted, reserve } = @plan
 
-  progress = copying.copy_survivors(
-    edit @words[..first_address + @capacity()],
-    edit @roots,
-    base: first_address + occupied,
-  )
+  progress = copying.copy_survivors(edit @words, edit @roots, base: first_address + occupied)
   slid = if progress.is_complete { 0 } else { @fall_back(progress) }
   copying.move_copies_home(edit @words, progress)
   @used = progress.copied() + slid

@@ -33,3 +33,15 @@ pub inline fn write(edit words: [u32], at: Size, run: [u32]) {
   singles = if run.size >= 1 { run } else { filler[..] }
   for index in [0, singles.size >> 1, singles.size - 1] { words[at + index] = singles[index] }
 }
+
+// Copies a run to a later place. It may overwrite up to 32 words there.
+pub inline fn copy_to_free(edit words: [u32], from: Size, to: Size, count: Size) {
+  words.copy_items(from, to, 8)
+  if count <= 8 { return }
+
+  if count <= 32 {
+    for group in 1..4 { words.copy_items(from + 8 * group, to + 8 * group, 8) }
+  } else {
+    words.copy_items(from, to, count)
+  }
+}

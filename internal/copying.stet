@@ -1,13 +1,14 @@
 // The fast path: Cheney's breadth-first copy of the survivors into the reserve.
 //
 //     | objects, live and dead | copies |  room  |
-//     0                        base     free     words.size
+//     first_address            base     free     words.size - padding
 //
 // The copies move to the start of the heap in one block when the collection ends, which leaves the
 // free space in one piece. Links are given those final addresses from the start, so that the move
 // needn't look at them.
 
-import ./layout { Words, first_address, header_size }
+import ./blocks
+import ./layout { Words, first_address, header_size, null, padding }
 
 // How far the copying got. A link is finished once it holds its target's final address. Those are
 // the first roots_done roots, and the links of copies that lie before words[next_link].
@@ -43,7 +44,10 @@ pub fn Progress.update_unfinished(
 }
 
 // Copies what the roots reach into words[base..], until that's done or an object doesn't fit.
-pub fn copy_survivors(edit words: [u32], edit roots: [u32], base: Size) -> Progress {
+pub simd fn copy_survivors(edit words: [u32], edit roots: [u32], base: Size) -> Progress {
+  require first_address <= base <= words.size - padding,
+    words.size <= 0xffff_ffff + first_address + padding
+
   var free: Size = base
   for index in 0..roots.size {
     roots[index] = evacuate(edit words, roots[index], base, edit free)
@@ -53,12 +57,14 @@ pub fn copy_survivors(edit words: [u32], edit roots: [u32], base: Size) -> Progr
   var scan: Size = base
   while scan < free {
     links = scan + header_size
+    end = scan + layout.object_size(words, scan)
     for at in links..links + layout.link_count(words, scan) {
+      layout.look_ahead(words, at)
       words[at] = evacuate(edit words, words[at], base, edit free)
         else return Progress { base, free, roots_done: roots.size, scan, next_link: at }
     }
 
-    scan += layout.object_size(words, scan)
+    scan = end
   }
 
   Progress { base, free, roots_done: roots.size, scan, next_link: free, is_complete: true }
@@ -67,13 +73,18 @@ pub fn copy_survivors(edit words: [u32], edit roots: [u32], base: Size) -> Progr
 // Returns the final address of a link's target, and copies it if this is the first link to it.
 // Returns none, having changed nothing, if there's no room for the copy.
 inline fn evacuate(edit words: [u32], link: u32, base: Size, edit free: Size) -> u32? {
-  if layout.is_forwarded(words, link) { return layout.forwarding_address(words, link) }
+  if link == null { return null }
 
+  limit = words.size - padding
+  if link > limit { panic("a link leads outside the heap") }
+
+  // An object that was already copied has size 0, so the same steps serve for it with no branch.
   size = layout.object_size(words, link)
-  if size > words.size - free { return none }
+  earlier_address = layout.forwarding_address(words, link)
+  if free + size > limit { return none }
 
-  words.copy_items(link, free, size)
-  final_address = u32(free - base + first_address)
+  blocks.copy_to_free(edit words, link, free, size)
+  final_address = u32(if size == 0 { Int(earlier_address) } else { free - (base - first_address) })
   layout.forward(edit words, link, final_address)
   free += size
   final_address

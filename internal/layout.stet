@@ -10,13 +10,17 @@ pub type Words = Int where 0 <= it <= 0xffff_ffff
 
 pub const header_size = 2
 
-// The heap starts with a header of zeros, which a null link points to. It reads as an object that
-// was already copied to null, so a collection needn't treat null links specially.
+// The heap starts with a header of zeros that no object uses, so a link of 0 means "no object".
 pub const null: u32 = 0
 pub const first_address = header_size
 
-// Small objects are written in whole blocks, which may run this far past the end of the heap.
-pub const padding = 32
+// Small objects are moved in whole blocks, and scans look ahead, so this many spare words follow
+// the heap.
+pub const padding = 128
+
+// Starts to load the object that a scan will reach later. The word that it goes by may not be a
+// link at all, but a wasted prefetch costs less than finding out.
+pub inline fn look_ahead(words: [u32], at: Int) { words.prefetch(words[at + padding]) }
 
 pub inline fn object_size(words: [u32], address: Int) -> Words { words[address] }
 
