@@ -22,6 +22,11 @@ pub const padding = 128
 // link at all, but a wasted prefetch costs less than finding out.
 pub inline fn look_ahead(words: [u32], at: Int) { words.prefetch(words[at + padding]) }
 
+// One test covers an object's header and the block that follows it.
+pub inline fn check_address(words: [u32], address: Int) {
+  if address > words.size - padding { panic("a link leads outside the heap") }
+}
+
 pub inline fn object_size(words: [u32], address: Int) -> Words { words[address] }
 
 pub inline fn link_count(words: [u32], address: Int) -> Words { words[address + 1] }

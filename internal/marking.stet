@@ -5,6 +5,7 @@
 // one of the two survives. Afterward each unfinished link, and each link of a marked object, is
 // null, or leads to a marked object, or is at least base and leads to a copy.
 
+import hint
 import ./copying { Progress }
 import ./layout { Words, first_address, header_size, null }
 import ./marks { Marks }
@@ -27,28 +28,46 @@ pub fn Marker.new(capacity: Words) -> Marker {
   }
 }
 
-pub fn Marker.mark_uncopied(edit self, edit words: [u32], edit roots: [u32], progress: Progress) {
-  base = progress.base
-  @marks.clear()
-  progress.update_unfinished(edit words, edit roots, (edit heap, link) => {
-    resolved = @visit(heap, link, base)
-    @drain(edit heap, base)
-    resolved
-  })
+// Objects wait on the stack until there are this many, so that their loads can overlap.
+const batch = 64
 
-  while @overflow.take() is some(span) { @revisit(edit words, span, base) }
+pub simd fn Marker.mark_uncopied(
+  edit self,
+  edit words: [u32],
+  edit roots: [u32],
+  progress: Progress,
+) {
+  shift: Words = progress.base - first_address
+  enough = min(batch, @stack.size)
+  progress.update_unfinished(
+    edit words,
+    edit roots,
+    reads_targets: true,
+    update: (edit heap, link) => {
+      resolved = @visit(heap, link, shift)
+      if @depth >= enough { @drain(edit heap, shift) }
+      resolved
+    },
+  )
+
+  @drain(edit words, shift)
+  while @overflow.take() is some(span) { @revisit(edit words, span, shift) }
 }
 
-// Marks a link's target if it's new, and returns what the link should now hold.
-inline fn Marker.visit(edit self, words: [u32], link: u32, base: Size) -> u32 {
-  if link == null or link >= base { return link }
+// Marks a link's target if it's new, and returns what the link should now hold. A copy lies shift
+// words above its final address.
+inline fn Marker.visit(edit self, words: [u32], link: u32, shift: Words) -> u32 {
+  if link == null { return null }
+  layout.check_address(words, link)
+  if layout.is_forwarded(words, link) { return u32(shift + layout.forwarding_address(words, link)) }
   if @marks.has(link) { return link }
-  if layout.is_forwarded(words, link) {
-    return u32(base - first_address + layout.forwarding_address(words, link))
+
+  @marks.add(link, layout.object_size(words, link))
+  if layout.link_count(words, link) > 0 {
+    words.prefetch(words[header_size + Int(link)])
+    @push(link)
   }
 
-  @marks.add(link, link + layout.object_size(words, link))
-  if layout.link_count(words, link) > 0 { @push(link) }
   link
 }
 
@@ -57,30 +76,39 @@ inline fn Marker.push(edit self, address: u32) {
     @stack[@depth] = address
     @depth += 1
   } else {
+    hint.cold_path()
     span = @overflow else Span { first: address, last: address }
     @overflow = Span { first: min(span.first, address), last: max(span.last, address) }
   }
 }
 
 // Follows links until the stack is empty.
-fn Marker.drain(edit self, edit words: [u32], base: Size) {
+simd fn Marker.drain(edit self, edit words: [u32], shift: Words) {
+  hint.no_inline()
   while @depth > 0 {
     @depth -= 1
     address = Int(@stack[@depth])
     links = address + header_size
     for at in links..links + layout.link_count(words, address) {
-      words[at] = @visit(words, words[at], base)
+      words[at] = @visit(words, words[at], shift)
     }
   }
 }
 
-// Follows the links of every marked object in the span. Doing that twice to one does no harm.
-fn Marker.revisit(edit self, edit words: [u32], span: Span, base: Size) {
+// Follows the links of every marked object in the span, apart from those that already lead to
+// copies.
+fn Marker.revisit(edit self, edit words: [u32], span: Span, shift: Words) {
+  hint.no_inline()
   var from = Int(span.first)
   while from <= span.last {
-    address = @marks.next(from) else panic("the span ends at a marked object")
-    @push(u32(address))
-    @drain(edit words, base)
+    address =
+      @marks.next(from, first_address + shift) else panic("the span ends at a marked object")
+    links = address + header_size
+    for at in links..links + layout.link_count(words, address) {
+      if words[at] < first_address + shift { words[at] = @visit(words, words[at], shift) }
+      if @depth > 0 { @drain(edit words, shift) }
+    }
+
     from = address + layout.object_size(words, address)
   }
 }

@@ -17,43 +17,71 @@ pub fn slide_marked(
   edit marks: Marks,
   progress: Progress,
 ) -> Words {
-  marked = marks.tally()
-  progress.update_unfinished(
-    edit words,
-    edit roots,
-    (edit _, link) => final_address(link, marks, progress),
-  )
-
-  // Sliding is only safe downward, so the objects gather low and then move up as one block.
-  var from = 0, to = first_address
-  while marks.next(from) is some(start) {
-    from = update_run(edit words, start, marks, progress)
-    words.copy_items(start, to, from - start)
-    to += from - start
-  }
-
-  words.copy_items(first_address, first_address + progress.copied(), marked)
+  marked = marks.tally(progress.base)
+  moves = Moves { shift: progress.base - first_address, copied: progress.copied() }
+  update_copies(edit words, edit roots, marks, progress, moves)
+  slide_runs(edit words, marks, moves)
+  marks.clear(progress.base)
   marked
 }
 
-// Updates the links of the marked objects that lie side by side from start, and returns their end.
-inline fn update_run(edit words: [u32], start: Size, marks: Marks, progress: Progress) -> Size {
-  var end = start
-  while marks.has(end) {
-    links = end + header_size
-    for at in links..links + layout.link_count(words, end) {
-      words[at] = final_address(words[at], marks, progress)
-    }
+// The copies move down by shift, and the marked objects go after that many copied words.
+data Moves { shift: Words, copied: Words }
 
-    end += layout.object_size(words, end)
-  }
-
-  end
+simd fn update_copies(
+  edit words: [u32],
+  edit roots: [u32],
+  marks: Marks,
+  progress: Progress,
+  moves: Moves,
+) {
+  progress.update_unfinished(
+    edit words,
+    edit roots,
+    reads_targets: false,
+    update: (edit _, link) => final_address(link, marks, moves),
+  )
 }
 
-// This doesn't read the link's target, which may have been overwritten by now.
-inline fn final_address(link: u32, marks: Marks, progress: Progress) -> u32 {
+// Moves each run of marked objects that lie side by side as one block.
+//
+// That's only safe downward. The runs that belong higher up all come before the others, so they
+// gather at the start of the heap, and then move up together.
+simd fn slide_runs(edit words: [u32], marks: Marks, moves: Moves) {
+  var end: Size = 0, to: Size = first_address, gathered: Size = 0
+  while marks.next(end, first_address + moves.shift) is some(start) {
+    end = marks.next_gap(start)
+    update_run(edit words[start..end], marks, moves)
+    if to + moves.copied <= start {
+      words.copy_items(start, to + moves.copied, end - start)
+    } else {
+      words.copy_items(start, to, end - start)
+      gathered += end - start
+    }
+
+    to += end - start
+  }
+
+  words.copy_items(first_address, first_address + moves.copied, gathered)
+}
+
+inline fn update_run(edit run: [u32], marks: Marks, moves: Moves) {
+  var at = 0
+  while at + header_size < run.size {
+    run.prefetch(at + 256)
+    links = at + header_size
+    links_end = links + layout.link_count(run, at)
+    at += layout.object_size(run, at)
+    for link in links..links_end { run[link] = final_address(run[link], marks, moves) }
+  }
+}
+
+// This doesn't read the link's target, which may have been overwritten by now. It works out both
+// answers, since which one applies is hard to predict.
+inline fn final_address(link: u32, marks: Marks, moves: Moves) -> u32 {
   if link == null { return null }
-  if link >= progress.base { return u32(link - progress.base + first_address) }
-  u32(first_address + progress.copied() + marks.count_before(link))
+
+  if_copied = link - moves.shift
+  if_marked = first_address + moves.copied + marks.count_before(link)
+  u32(if if_copied >= first_address { if_copied } else { if_marked })
 }
