@@ -37,7 +37,7 @@ pub inline fn Progress.update_unfinished(
 
   for index in @roots_done..roots.size { roots[index] = update(edit words, roots[index]) }
   for at in @next_link..@links_end {
-    if reads_targets { layout.look_ahead(words, at) }
+    if reads_targets { layout.prefetch_target(words, at + padding) }
     words[at] = update(edit words, words[at])
   }
 
@@ -45,9 +45,10 @@ pub inline fn Progress.update_unfinished(
   while scan < @free {
     links = scan + header_size
     links_end = links + layout.link_count(words, scan)
+    ahead = layout.look_ahead_distance(layout.object_size(words, scan))
     scan += layout.object_size(words, scan)
     for at in links..links_end {
-      if reads_targets { layout.look_ahead(words, at) }
+      if reads_targets { layout.prefetch_target(words, at + ahead) }
       words[at] = update(edit words, words[at])
     }
   }
@@ -68,9 +69,10 @@ pub simd fn copy_survivors(edit words: [u32], edit roots: [u32], base: Size) -> 
   while scan < free {
     links = scan + header_size
     links_end = links + layout.link_count(words, scan)
+    ahead = layout.look_ahead_distance(layout.object_size(words, scan))
     scan += layout.object_size(words, scan)
     for at in links..links_end {
-      layout.look_ahead(words, at)
+      layout.prefetch_target(words, at + ahead)
       words[at] = evacuate(edit words, words[at], base, edit free)
         else return Progress { base, free, roots_done: roots.size, next_link: at, links_end, scan }
     }

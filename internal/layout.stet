@@ -16,11 +16,15 @@ pub const first_address = header_size
 
 // Small objects are moved in whole blocks, and scans look ahead, so this many spare words follow
 // the heap.
-pub const padding = 128
+pub const padding = 256
 
-// Starts to load the object that a scan will reach later. The word that it goes by may not be a
+// How far ahead of a link to look for another. Neighbors often have the same shape, so 16 objects
+// later there's likely to be one. In a large object, it's likely to be in the object itself.
+pub inline fn look_ahead_distance(size: Words) -> Size { min(16 * size, padding) }
+
+// Starts to load an object that a scan will reach later. The word that it goes by may not be a
 // link at all, but a wasted prefetch costs less than finding out.
-pub inline fn look_ahead(words: [u32], at: Int) { words.prefetch(words[at + padding]) }
+pub inline fn prefetch_target(words: [u32], at: Int) { words.prefetch(words[at]) }
 
 // One test covers an object's header and the block that follows it.
 pub inline fn check_address(words: [u32], address: Int) {

@@ -64,7 +64,7 @@ inline fn Marker.visit(edit self, words: [u32], link: u32, shift: Words) -> u32 
 
   @marks.add(link, layout.object_size(words, link))
   if layout.link_count(words, link) > 0 {
-    words.prefetch(words[header_size + Int(link)])
+    layout.prefetch_target(words, header_size + Int(link))
     @push(link)
   }
 
