@@ -53,6 +53,7 @@ pub unique type Collector {
   pub readonly fallbacks: Int = 0,
 } where used <= space, first_address + space + padding <= words.size
   claim 2 * @plan.reserve <= @capacity()
+  claim @space + @plan.reserve == @capacity()
 
 // The capacity is for objects and the reserve together. The fallback's tables take 5.5% more.
 pub fn Collector.new(
@@ -84,7 +85,7 @@ pub inline fn object_size(links: Size, data: Size) -> Int { header_size + links 
 // would reach into the reserve.
 pub inline fn Collector.allocate(edit self, links: Size, data: Size) -> Ref fails OutOfMemory {
   // It fails only if what survived a fresh collection leaves too little room, even with no reserve.
-  tested claim if fails {
+  claim if fails {
     @collections == old @collections + 1 and @used + 2 + links + data > @capacity()
   }
 
@@ -100,7 +101,7 @@ pub inline fn Collector.allocate(edit self, links: Size, data: Size) -> Ref fail
 // survive any collection that this causes.
 pub inline fn Collector.allocate_from(edit self, links: [Ref?], data: [u32]) -> Ref
     fails OutOfMemory {
-  tested claim if fails {
+  claim if fails {
     @collections == old @collections + 1 and @used + 2 + links.size + data.size > @capacity()
   }
 
@@ -168,11 +169,11 @@ pub fn Collector.collect(edit self) -> ignorable Report { @collect_for(0) }
 fn Collector.collect_for(edit self, request: Int) -> ignorable Report {
   require request >= 0
   claim never allocates
-  tested claim @capacity() == (old self).capacity() and @collections == old @collections + 1
-  tested claim if @used + request <= @capacity() { @has_room(request) }
+  claim @capacity() == (old self).capacity() and @collections == old @collections + 1
+  claim if @used + request <= @capacity() { @has_room(request) }
 
   // The new reserve holds the survivors, unless that's more than its share of the free space.
-  tested claim @reserve()
+  claim @reserve()
     >= min(@used, (@capacity() - @used - request) * @forecast.policy.max_share_percent / 100)
 
   hint.no_inline()
