@@ -191,8 +191,8 @@ fn Collector.collect_for(edit self, request: Int) -> ignorable Report {
   // collections in a row would measure 100%.
   @forecast.observe(@used, space: @space)
   granted = if @used + request <= @capacity() { request } else { 0 }
-  @plan = @forecast.plan(@capacity(), live: @used, request: granted)
-  @space = @capacity() - @reserve()
+  plan = @forecast.plan(@capacity(), live: @used, request: granted)
+  (@plan, @space) = (plan, @capacity() - plan.reserve)
 
   report = Report {
     number: @collections,
