@@ -27,7 +27,7 @@ demo/main.stet is a library terminal that prints its reports as survival rises a
 
 | Call | What it does |
 |-|-|
-| `Collector.new(capacity, policy, reports_kept)` | Makes a heap of up to 2^32 - 1 words. The last two arguments are optional. The fallback's tables take 5.5% more memory, and each root takes a word. |
+| `Collector.new(capacity, policy, reports_kept)` | Makes a heap of up to 2^32 - 1 words. The last two arguments are optional. The fallback's tables take 5.5% more memory, padding takes 1 KiB, and each root takes a word. |
 | `allocate(links, data)` | Makes a blank object with that many links and data words, plus a header of two words. It may fail with `OutOfMemory`. |
 | `allocate_from(links, data)` | Makes an object from its contents, and keeps the links' targets alive while it does. |
 | `link`, `set_link`, `link_count`, `data` | Read and change an object. |
@@ -46,17 +46,19 @@ The prediction applies the highest survival rate of the last four collections to
 | `max_share_percent` | 67 | The most of the free space that the reserve may take. With 0, a full heap is always collected by sliding. |
 
 ## Speed
-bench/main.stet keeps 4 MiB of trees alive while it allocates 800 MiB of 20-byte nodes. These are the best of five runs on one x86-64 machine, with the number of collections in parentheses. All three columns are this collector, under different policies.
+bench/main.stet keeps 4 MiB of trees alive while it allocates 800 MiB of 20-byte nodes. These are from one run on one x86-64 machine, with the number of collections in parentheses. All three columns are this collector, under different policies.
 
 | Heap | Half reserved | Thin reserve (the default) | No reserve |
 |-|-:|-:|-:|
-| 32 MiB | 493 ms (66) | 404 ms (34) | 409 ms (28) |
-| 20 MiB | 600 ms (133) | 481 ms (72) | 510 ms (49) |
-| 16 MiB | 802 ms (199) | 616 ms (114) | 585 ms (66) |
-| 12 MiB | 1242 ms (400) | 903 ms (266) | 622 ms (99) |
-| 6 MiB | doesn't fit | 4089 ms (1212) | 1603 ms (400) |
+| 32 MiB | 284 ms (66) | 273 ms (34) | 278 ms (28) |
+| 20 MiB | 320 ms (133) | 266 ms (72) | 313 ms (49) |
+| 16 MiB | 375 ms (199) | 314 ms (114) | 334 ms (66) |
+| 12 MiB | 545 ms (400) | 428 ms (266) | 384 ms (99) |
+| 6 MiB | doesn't fit | 2001 ms (1212) | 898 ms (400) |
 
 So a thin reserve in 20 MiB keeps up with a half reserve in 32 MiB. If a third or more of your heap stays live, `max_share_percent: 0` is faster.
+
+bench/day.stet is a terminal's long day: 6 MiB stays live while it makes 50 million small objects. It takes 1.6, 1.8, 2.3 and 3.4 s in heaps of 40, 20, 14 and 10 MiB.
 
 ## What's proved
 These hold for calls that don't panic.
