@@ -3,7 +3,6 @@
 
 pub module
 
-import hint
 import ./internal/blocks
 import ./internal/copying
 import ./internal/forecast { Forecast, Plan }
@@ -130,7 +129,6 @@ inline fn Collector.write_links(edit self, at: Size, links: [Ref?]) {
 
 // Holds the links as roots while the objects move.
 fn Collector.collect_and_allocate(edit self, links: [Ref?], data: [u32]) -> Ref fails OutOfMemory {
-  hint.no_inline()
   first = @roots.size
   for target in links { @push_root(target) }
   @make_room(object_size(links.size, data.size)) catch error {
@@ -176,7 +174,6 @@ fn Collector.collect_for(edit self, request: Int) -> ignorable Report {
   claim @reserve()
     >= min(@used, (@capacity() - @used - request) * @forecast.policy.max_share_percent / 100)
 
-  hint.no_inline()
   occupied = @used
   Plan { predicted, reserve } = @plan
 

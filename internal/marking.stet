@@ -5,7 +5,6 @@
 // one of the two survives. Afterward each unfinished link, and each link of a marked object, is
 // null, or leads to a marked object, or is at least base and leads to a copy.
 
-import hint
 import ./copying { Progress }
 import ./layout { Words, first_address, header_size, null }
 import ./marks { Marks }
@@ -76,7 +75,6 @@ inline fn Marker.push(edit self, address: u32) {
     @stack[@depth] = address
     @depth += 1
   } else {
-    hint.cold_path()
     span = @overflow else Span { first: address, last: address }
     @overflow = Span { first: min(span.first, address), last: max(span.last, address) }
   }
@@ -84,7 +82,6 @@ inline fn Marker.push(edit self, address: u32) {
 
 // Follows links until the stack is empty.
 simd fn Marker.drain(edit self, edit words: [u32], shift: Words) {
-  hint.no_inline()
   while @depth > 0 {
     @depth -= 1
     address = Int(@stack[@depth])
@@ -98,7 +95,6 @@ simd fn Marker.drain(edit self, edit words: [u32], shift: Words) {
 // Follows the links of every marked object in the span, apart from those that already lead to
 // copies.
 fn Marker.revisit(edit self, edit words: [u32], span: Span, shift: Words) {
-  hint.no_inline()
   var from = Int(span.first)
   while from <= span.last {
     address =

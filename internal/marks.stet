@@ -1,7 +1,6 @@
 // One bit for each word of the heap, which is set if that word is part of a marked object. The
 // number of bits before a word says where it slides to, so objects need no room for a new address.
 
-import hint
 import ./layout { Words }
 
 const block_size = 64
@@ -37,7 +36,6 @@ pub inline fn Marks.add(edit self, start: Size, size: Size) {
     return
   }
 
-  hint.cold_path()
   last = (start + size) / block_size
   @blocks[first].bits |= bits_from(start)
   for edit block in @blocks[first + 1..last] { block.bits = all_bits }
