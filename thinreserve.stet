@@ -276,7 +276,9 @@ const stale_ref = "a Ref was kept across a collection: keep it in a root"
 
 // The target's address. For a stale Ref, it wraps around to more than any address.
 inline fn Collector.offset(self, target: Ref?) -> u64 {
-  if target is some(object) { u64.wrap(object.position - @origin) } else { null }
+  // Treating none as a Ref to address 0 leaves no branch on whether there's a target.
+  object = target else Ref { position: @origin + null }
+  u64.wrap(object.position - @origin)
 }
 
 inline fn Collector.address_of(self, object: Ref) -> Size {
