@@ -50,15 +50,15 @@ bench/main.stet keeps 4 MiB of trees alive while it allocates 800 MiB of 20-byte
 
 | Heap | Half reserved | Thin reserve (the default) | No reserve |
 |-|-:|-:|-:|
-| 32 MiB | 284 ms (66) | 273 ms (34) | 278 ms (28) |
-| 20 MiB | 320 ms (133) | 266 ms (72) | 313 ms (49) |
-| 16 MiB | 375 ms (199) | 314 ms (114) | 334 ms (66) |
-| 12 MiB | 545 ms (400) | 428 ms (266) | 384 ms (99) |
-| 6 MiB | doesn't fit | 2001 ms (1212) | 898 ms (400) |
+| 32 MiB | 222 ms (66) | 199 ms (34) | 234 ms (28) |
+| 20 MiB | 247 ms (133) | 207 ms (72) | 226 ms (49) |
+| 16 MiB | 279 ms (199) | 233 ms (114) | 246 ms (66) |
+| 12 MiB | 403 ms (400) | 327 ms (266) | 283 ms (99) |
+| 6 MiB | doesn't fit | 1463 ms (1212) | 653 ms (400) |
 
 So a thin reserve in 20 MiB keeps up with a half reserve in 32 MiB. If a third or more of your heap stays live, `max_share_percent: 0` is faster.
 
-bench/day.stet is a terminal's long day: 6 MiB stays live while it makes 50 million small objects. It takes 1.6, 1.8, 2.3 and 3.4 s in heaps of 40, 20, 14 and 10 MiB.
+bench/day.stet is a terminal's long day: 6 MiB stays live while it makes 50 million small objects. It takes 1.1, 1.2, 1.6 and 2.5 s in heaps of 40, 20, 14 and 10 MiB.
 
 ## What's proved
 These hold for calls that don't panic.
