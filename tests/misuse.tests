@@ -5,13 +5,21 @@ import thinreserve { Collector }
 
 type Mistake =
   | read_stale
+  | count_stale
+  | data_of_stale
+  | link_from_stale
   | link_to_stale
   | root_stale
+  | push_stale
   | allocate_from_stale
   | stale_among_others
   | link_past_end
   | link_before_start
+  | read_past_end
   | data_past_end
+  | read_missing_root
+  | set_missing_root
+  | pop_missing_root
 
 fn run(mistake: Mistake?) {
   var heap = Collector.new(100)
@@ -22,19 +30,54 @@ fn run(mistake: Mistake?) {
 
   match mistake else return {
     :read_stale => _ = heap.link(stale, 0)
+    :count_stale => _ = heap.link_count(stale)
+    :data_of_stale => heap.data(stale)[0] = 0
+    :link_from_stale => heap.set_link(stale, 0, current)
     :link_to_stale => heap.set_link(current, 0, stale)
     :root_stale => heap.set_root(0, stale)
+    :push_stale => heap.push_root(stale)
     :allocate_from_stale => _ = heap.allocate_from([stale], [])
     :stale_among_others => _ = heap.allocate_from([current, stale, none], [])
     :link_past_end => heap.set_link(current, 1, none)
     :link_before_start => heap.set_link(current, -1, none)
+    :read_past_end => _ = heap.link(current, 1)
     :data_past_end => heap.data(current)[1] = 0
+    :read_missing_root => _ = heap.root(1)
+    :set_missing_root => heap.set_root(1, current)
+    :pop_missing_root => for _ in 0..2 { heap.pop_root() }
   }
 }
 
-test "a stale Ref, or an index outside its object, panics" {
+test "a stale Ref, or an index outside its object or the roots, panics" {
   sim.allow_panics(1)
   mistake = each(Mistake.all)
   expect tasks.isolated(() => run(none)) succeeds
   expect tasks.isolated(() => run(mistake)) fails tasks.StopReport { .. }
+}
+
+// Makes an object whose link at stale_at is stale. The others are current or none.
+fn allocate_with_links(count: Size, stale_at: Int?, must_collect: Bool) {
+  var heap = Collector.new(1000)
+  stale = heap.allocate(links: 0, data: 1)
+  heap.push_root(stale)
+  heap.collect()
+  if must_collect {
+    _ = heap.allocate(0, heap.capacity() - heap.reserve() - heap.used - 2)
+  }
+
+  var links = List.filled_by(count, index => if index % 3 == 2 { none } else { heap.root(0) })
+  if stale_at is some(index) { links[index] = stale }
+  _ = heap.allocate_from(links, []) catch _ { return }
+  expect heap.collections == 1 + Int(must_collect)
+}
+
+test "a stale Ref panics at any place among any number of links" {
+  sim.allow_panics(1)
+  count = each(1, 2, 3, 4, 5, 9, 300)
+  stale_at = each(0, 1, count / 2, count - 1) % count
+  must_collect = each(false, true)
+  expect tasks.isolated(() => allocate_with_links(count, none, must_collect)) succeeds
+  expect tasks.isolated(
+    () => allocate_with_links(count, stale_at, must_collect)
+  ) fails tasks.StopReport { .. }
 }
