@@ -17,3 +17,4 @@
 - Copies may use any room that's free, so an early `collect()` can copy more than the reserve without falling back.
 - A failed allocation always collects first, even if the request is larger than the heap. So it makes every Ref stale, and has a report.
 - No call collects more than once.
+- If `allocate_from` has to collect for an object with more than 256 links, it slides every survivor and copies none, since holding that many links would take memory (rule 7). That's reported as a fallback.

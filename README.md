@@ -27,7 +27,7 @@ demo/main.stet is a library terminal that prints its reports as survival rises a
 
 | Call | What it does |
 |-|-|
-| `Collector.new(capacity, policy, reports_kept)` | Makes a heap of up to 2^32 - 1 words. The last two arguments are optional. The fallback's tables take 5.5% more memory, padding takes 1 KiB, and each root takes a word. |
+| `Collector.new(capacity, policy, reports_kept)` | Makes a heap of up to 2^32 - 1 words. The last two arguments are optional. The fallback's tables take 5.5% more memory, padding and spare roots take 2 KiB, and each root takes a word. |
 | `allocate(links, data)` | Makes a blank object with that many links and data words, plus a header of two words. It may fail with `OutOfMemory`. |
 | `allocate_from(links, data)` | Makes an object from its contents, and keeps the links' targets alive while it does. |
 | `link`, `set_link`, `link_count`, `data` | Read and change an object. |
@@ -65,7 +65,7 @@ These hold for calls that don't panic.
 - An allocation fails only after a fresh collection, and only if its survivors and the request together exceed the heap. That the survivors are exactly the live objects is only tested.
 - The reserve is never more than half of the heap, or more than the prediction plus its margin.
 - After a collection, the reserve holds everything that just survived, unless that's more than `max_share_percent` of the space left after the request. Then it's at least that share. This leaves out a collection whose request is refused.
-- A collection takes no memory from the system.
+- Neither a collection nor an allocation takes memory from the system.
 
 ## What's only tested
 - No object is lost, changed or duplicated. The tests compare the heap with a plain one in which nothing moves, on generated programs, and on rings and random graphs with the reserve running out at every word.

@@ -37,6 +37,9 @@ OutOfMemory is Shown {
   }
 }
 
+// This many slots always follow the roots, to hold a new object's links during a collection.
+const spare_roots = 256
+
 // Objects fill the start of words, and new ones are added after them, up to the reserve at the end.
 pub unique type Collector {
   words: List<u32>,
@@ -45,12 +48,16 @@ pub unique type Collector {
   plan: Plan,
   space: Words,  // What the reserve leaves for objects.
   history: History,
-  roots: List<u32> = [],
+  roots: List<u32>,
+  roots_used: Size = 0,
   origin: Origin = 0,
   pub readonly used: Words = 0,
   pub readonly collections: Int = 0,
   pub readonly fallbacks: Int = 0,
-} where used <= space, first_address + space + padding <= words.size
+}
+  where used <= space,
+    first_address + space + padding <= words.size,
+    roots_used + spare_roots <= roots.size
   claim 2 * @plan.reserve <= @capacity()
   claim @space + @plan.reserve == @capacity()
 
@@ -69,6 +76,7 @@ pub fn Collector.new(
     plan,
     space: capacity - plan.reserve,
     history: History.new(reports_kept),
+    roots: List.filled(spare_roots, null),
   }
 }
 
@@ -83,13 +91,18 @@ pub inline fn object_size(links: Size, data: Size) -> Int { header_size + links 
 // Makes an object whose links are none and whose data is zero. It collects first if the object
 // would reach into the reserve.
 pub inline fn Collector.allocate(edit self, links: Size, data: Size) -> Ref fails OutOfMemory {
+  claim never allocates
+
   // It fails only if what survived a fresh collection leaves too little room, even with no reserve.
   claim if fails {
     @collections == old @collections + 1 and @used + 2 + links + data > @capacity()
   }
 
   size = object_size(links, data)
-  if not @has_room(size) { @make_room(size) }
+  if not @has_room(size) {
+    @collect_for(size, held: 0)
+    @check_room(size)
+  }
 
   address = @place(links, data)
   blocks.clear(edit @words, address + header_size, links + data)
@@ -100,6 +113,7 @@ pub inline fn Collector.allocate(edit self, links: Size, data: Size) -> Ref fail
 // survive any collection that this causes.
 pub inline fn Collector.allocate_from(edit self, links: [Ref?], data: [u32]) -> Ref
     fails OutOfMemory {
+  claim never allocates
   claim if fails {
     @collections == old @collections + 1 and @used + 2 + links.size + data.size > @capacity()
   }
@@ -127,26 +141,28 @@ inline fn Collector.write_links(edit self, at: Size, links: [Ref?]) {
   }
 }
 
-// Holds the links as roots while the objects move.
+// Keeps the links' targets alive while the objects move.
 fn Collector.collect_and_allocate(edit self, links: [Ref?], data: [u32]) -> Ref fails OutOfMemory {
-  first = @roots.size
-  for target in links { @push_root(target) }
-  @make_room(object_size(links.size, data.size)) catch error {
-    @roots.truncate(first)
-    fail error
+  size = object_size(links.size, data.size)
+  if links.size <= spare_roots {
+    for index, target in links { @roots[@roots_used + index] = @to_link(target) }
+    @collect_for(size, held: links.size)
+    @check_room(size)
+    at = first_address + @used + header_size
+    @words[at..at + links.size].copy_from(@roots[@roots_used..@roots_used + links.size])
+  } else {
+    @slide_for(size, links)
+    @check_room(size)
   }
 
   address = @place(links.size, data.size)
-  @words[address + header_size..][..links.size].copy_from(@roots[first..])
-  @words[address + header_size + links.size..][..data.size].copy_from(data)
-  @roots.truncate(first)
+  blocks.write(edit @words, address + header_size + links.size, data)
   Ref { position: @origin + address }
 }
 
 inline fn Collector.has_room(self, size: Int) -> Bool { size <= @space - @used }
 
-inline fn Collector.make_room(edit self, size: Int) fails OutOfMemory {
-  @collect_for(size)
+inline fn Collector.check_room(self, size: Int) fails OutOfMemory {
   if not @has_room(size) {
     fail OutOfMemory { requested: size, live: @used, capacity: @capacity() }
   }
@@ -161,12 +177,60 @@ inline fn Collector.place(edit self, links: Size, data: Size) -> Size {
 }
 
 // Frees every object that the roots don't reach.
-pub fn Collector.collect(edit self) -> ignorable Report { @collect_for(0) }
-
-// Collects, and then sets a reserve that leaves room for the request, if that can fit at all.
-fn Collector.collect_for(edit self, request: Int) -> ignorable Report {
-  require request >= 0
+pub fn Collector.collect(edit self) -> ignorable Report {
   claim never allocates
+
+  @collect_for(0, held: 0)
+}
+
+// Collects, with the first held of the spare slots as more roots.
+fn Collector.collect_for(edit self, request: Int, held: Size) -> ignorable Report {
+  require request >= 0, held <= spare_roots
+
+  base = first_address + @used
+  edit roots = @roots[..@roots_used + held]
+  progress = copying.copy_survivors(edit @words, edit roots, base)
+  var slid: Words = 0
+  if not progress.is_complete {
+    @marker.mark_uncopied(edit @words, edit roots, progress)
+    slid = sliding.slide_marked(edit @words, edit roots, edit @marker.marks, progress)
+    @marker.marks.clear(base)
+  }
+
+  copying.move_copies_home(edit @words, progress)
+  @finish_collection(request, copied: progress.copied(), slid)
+}
+
+// Collects for an object that has too many links for the spare slots. Nothing is copied, so the
+// marks alone say where each target went. If the object fits, this writes its links.
+fn Collector.slide_for(edit self, request: Int, links: [Ref?]) {
+  require request >= header_size + links.size
+
+  base = first_address + @used
+  progress = copying.Progress { base, free: base, roots_done: 0, scan: base }
+  for target in links { @marker.mark_from(edit @words, @to_link(target), @used) }
+  edit roots = @roots[..@roots_used]
+  @marker.mark_uncopied(edit @words, edit roots, progress)
+  slid = sliding.slide_marked(edit @words, edit roots, edit @marker.marks, progress)
+  if slid + request <= @capacity() {
+    for index, target in links {
+      @words[first_address + slid + header_size + index] =
+        sliding.address_after(@to_link(target), @marker.marks, progress)
+    }
+  }
+
+  @marker.marks.clear(base)
+  @finish_collection(request, copied: 0, slid)
+}
+
+// Reports on a collection, and sets a reserve that leaves room for the request, if that can fit.
+fn Collector.finish_collection(
+  edit self,
+  request: Int,
+  copied: Words,
+  slid: Words,
+) -> ignorable Report {
+  require request >= 0
   claim @capacity() == (old self).capacity() and @collections == old @collections + 1
   claim if @used + request <= @capacity() { @has_room(request) }
 
@@ -176,13 +240,10 @@ fn Collector.collect_for(edit self, request: Int) -> ignorable Report {
 
   occupied = @used
   Plan { predicted, reserve } = @plan
-
-  progress = copying.copy_survivors(edit @words, edit @roots, base: first_address + occupied)
-  slid = if progress.is_complete { 0 } else { @fall_back(progress) }
-  copying.move_copies_home(edit @words, progress)
-  @used = progress.copied() + slid
+  @used = copied + slid
   @origin += first_address + occupied
   @collections += 1
+  if slid > 0 { @fallbacks += 1 }
 
   // The rate is of all the space that the program was given, even if it wasn't full. Otherwise two
   // collections in a row would measure 100%.
@@ -197,20 +258,12 @@ fn Collector.collect_for(edit self, request: Int) -> ignorable Report {
     predicted,
     reserve,
     survived: @used,
-    copied: progress.copied(),
+    copied,
     next_reserve: @reserve(),
   }
 
   @history.add(report)
   report
-}
-
-// Finishes a collection whose reserve ran out. Returns the size of the survivors that weren't
-// copied.
-fn Collector.fall_back(edit self, progress: copying.Progress) -> Words {
-  @fallbacks += 1
-  @marker.mark_uncopied(edit @words, edit @roots, progress)
-  sliding.slide_marked(edit @words, edit @roots, edit @marker.marks, progress)
 }
 
 // The report on a collection, numbered from 1 to collections. It's none once reports_kept later
@@ -245,20 +298,23 @@ pub inline fn Collector.data(self, object: Ref) -> edit [u32] {
 
 // The roots are a stack of links that the program holds. Returns the new root's index.
 pub fn Collector.push_root(edit self, target: Ref?) -> ignorable Size {
-  @roots.push(@to_link(target))
-  @roots.size - 1
+  if @roots_used + spare_roots == @roots.size { @roots.push(null) }
+  @roots[@roots_used] = @to_link(target)
+  @roots_used += 1
+  @roots_used - 1
 }
 
 pub fn Collector.pop_root(edit self) -> ignorable Ref? {
   require @root_count() > 0
 
-  @to_ref(@roots.remove(@roots.size - 1))
+  @roots_used -= 1
+  @to_ref(@roots[@roots_used])
 }
 
 // Drops all but the first count roots, as when a failure unwinds the program's own stack.
-pub fn Collector.truncate_roots(edit self, count: Size) { @roots.truncate(count) }
+pub fn Collector.truncate_roots(edit self, count: Size) { @roots_used = min(@roots_used, count) }
 
-pub fn Collector.root_count(self) -> Size { @roots.size }
+pub fn Collector.root_count(self) -> Size { @roots_used }
 
 pub fn Collector.root(self, index: Int) -> Ref? {
   require 0 <= index < @root_count()

@@ -53,6 +53,12 @@ pub simd fn Marker.mark_uncopied(
   while @overflow.take() is some(span) { @revisit(edit words, span, shift) }
 }
 
+// Starts from a link that's in neither the roots nor the heap. mark_uncopied has to follow.
+pub fn Marker.mark_from(edit self, edit words: [u32], link: u32, shift: Words) {
+  _ = @visit(words, link, shift)
+  @drain(edit words, shift)
+}
+
 // Marks a link's target if it's new, and returns what the link should now hold. A copy lies shift
 // words above its final address.
 inline fn Marker.visit(edit self, words: [u32], link: u32, shift: Words) -> u32 {

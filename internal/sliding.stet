@@ -18,15 +18,23 @@ pub fn slide_marked(
   progress: Progress,
 ) -> Words {
   marked = marks.tally(progress.base)
-  moves = Moves { shift: progress.base - first_address, copied: progress.copied() }
+  moves = Moves.of(progress)
   update_copies(edit words, edit roots, marks, progress, moves)
   slide_runs(edit words, marks, moves)
-  marks.clear(progress.base)
   marked
+}
+
+// Where slide_marked put a link's target. The marks mustn't have been cleared yet.
+pub fn address_after(link: u32, marks: Marks, progress: Progress) -> u32 {
+  final_address(link, marks, Moves.of(progress))
 }
 
 // The copies move down by shift, and the marked objects go after that many copied words.
 data Moves { shift: Words, copied: Words }
+
+fn Moves.of(progress: Progress) -> Moves {
+  Moves { shift: progress.base - first_address, copied: progress.copied() }
+}
 
 simd fn update_copies(
   edit words: [u32],

@@ -1,13 +1,13 @@
 // Makes the reserve run out at chosen points of chosen graphs.
 import random
-import thinreserve { Collector, Policy, Report }
+import thinreserve { Collector, Policy, Ref, Report }
 import ./plain { PlainHeap, PlainObject }
 
-// Builds the graph in a heap with exactly this much room for copies, collects, and checks the heap.
-fn collect_with_room(plain: PlainHeap, room: Size) -> ignorable Report {
+// Builds the graph in a heap with exactly this much room for copies. Also returns each id's Ref.
+fn build(plain: PlainHeap, room: Size) -> (Collector, List<Ref>) {
   total = plain.objects.sum(object => 2 + object.links.size + object.data.size)
-  var heap = Collector.new(total + room, Policy { max_share_percent: 0 }, reports_kept: 0)
-  var refs = List<thinreserve.Ref>()
+  var heap = Collector.new(total + room, Policy { max_share_percent: 0 }, reports_kept: 1)
+  var refs = List<Ref>()
   for object in plain.objects {
     refs.push(heap.allocate(object.links.size, object.data.size))
   }
@@ -18,7 +18,11 @@ fn collect_with_room(plain: PlainHeap, room: Size) -> ignorable Report {
   }
 
   for root in plain.roots { heap.push_root(root.map(to => refs[to])) }
+  (heap, refs)
+}
 
+fn collect_with_room(plain: PlainHeap, room: Size) -> ignorable Report {
+  var heap = build(plain, room).0
   report = heap.collect()
   live = plain.live_words()
   expect plain.matches(heap) and heap.used == live
@@ -119,4 +123,60 @@ test "a list that fills the mark stack over and over is kept whole" {
   }
 
   collect_with_room(plain, each(0, 100))
+}
+
+// Makes an object that can't fit without a collection, and whose links are all that keep some of
+// their targets alive. The heap is left with slack words free, so it's refused if that's negative.
+fn allocate_after_collecting(graph: PlainHeap, links: List<Int?>, slack: Int) {
+  var before = copy graph
+  live = PlainHeap { ..graph, roots: graph.roots + links }.live_words()
+  dead = graph.objects.sum(object => 2 + object.links.size + object.data.size) - live
+  size = 2 + links.size + 1
+
+  // Garbage fills the heap, or else what's dead already leaves more than the slack.
+  filler = max(size + slack - dead, 2)
+  before.objects.push(PlainObject { links: [], data: List.filled(filler - 2, u32(9)) })
+  (built, refs) = build(before, 0)
+  var heap = built
+  data = List.filled(dead + filler - slack - 2 - links.size, u32(7))
+
+  object = heap.allocate_from(links.map(link => link.map(to => refs[to])), data) catch error {
+    expect slack < 0 and error.live == live and before.matches(heap)
+    heap.collect()
+    expect before.matches(heap) and heap.used == before.live_words()
+    return
+  }
+
+  report = heap.report(1) else panic("a collection wasn't reported")
+  expect report.survived == live and heap.fallbacks == Int(report.fell_back())
+  expect heap.used == heap.capacity() - slack
+
+  heap.push_root(object)
+  after = PlainHeap {
+    objects: before.objects + [PlainObject { links, data }],
+    roots: before.roots + [before.objects.size],
+  }
+
+  expect after.matches(heap)
+  heap.collect()
+  expect after.matches(heap) and heap.used == after.live_words()
+}
+
+test "any number of links outlast the collection that makes room for them" (seed: u32) {
+  var rng = random.new(seed)
+  graph = random_graph(edit rng, 1 + rng.below(300))
+  for count in [0, 3, 256, 257, 1000] {
+    links = List.filled_by(count, _ => random_link(edit rng, graph.objects.size))
+    for slack in [-1, 0, 5] { allocate_after_collecting(graph, links, slack) }
+  }
+}
+
+test "an object with more than 256 links gets its room by sliding, even if copies would fit" {
+  count = each(256, 257)
+  var heap = Collector.new(1000)
+  _ = heap.allocate(links: 0, data: heap.capacity() - heap.reserve() - 10)
+  item = heap.allocate_from([], [7])
+  wide = heap.allocate_from(List.filled(count, some(item)), [])
+  expect heap.collections == 1 and heap.fallbacks == Int(count > 256)
+  expect heap.data(try heap.link(wide, count - 1)) == [7]
 }
