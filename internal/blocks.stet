@@ -6,8 +6,16 @@ const block_size = 16
 // What's read in place of a run that's too short to read from.
 const filler = [u32(0); 4]
 
+// Whether the two have the same size, and the same words in from..to.
+pub spec fn agree(words: [u32], others: [u32], from: Int, to: Int) -> Bool {
+  words.size == others.size
+    and every at in max(from, 0)..min(to, words.size) { words[at] == others[at] }
+}
+
 pub inline fn clear(edit words: [u32], at: Size, count: Size) {
   require at + count + block_size <= words.size
+  claim agree(words, old words, 0, at)
+  claim every index in at..at + count { words[index] == 0 }
 
   words[at..at + block_size].fill(0)
   if count > block_size { words[at..at + count].fill(0) }
@@ -15,6 +23,8 @@ pub inline fn clear(edit words: [u32], at: Size, count: Size) {
 
 pub inline fn write(edit words: [u32], at: Size, run: [u32]) {
   require at + run.size + block_size <= words.size
+  claim agree(words, old words, 0, at)
+  claim words[at..at + run.size] == run
 
   if run.size > block_size {
     words[at..at + run.size].copy_from(run)
@@ -36,6 +46,11 @@ pub inline fn write(edit words: [u32], at: Size, run: [u32]) {
 
 // Copies a run to a later place. It may overwrite up to 32 words there.
 pub inline fn copy_to_free(edit words: [u32], from: Size, to: Size, count: Size) {
+  claim agree(words, old words, 0, to)
+  claim if from + count <= to {
+    every index in to..to + count { words[index] == (old words)[index - to + from] }
+  }
+
   words.copy_items(from, to, 8)
   if count <= 8 { return }
 

@@ -1,6 +1,8 @@
 // One bit for each word of the heap, which is set if that word is part of a marked object. The
 // number of bits before a word says where it slides to, so objects need no room for a new address.
 
+part proofs/marks
+
 import ./layout { Words }
 
 const block_size = 64
@@ -11,22 +13,68 @@ data Block { bits: u64 = 0, marked_before: u32 = 0 }
 
 pub type Marks { blocks: List<Block> }
 
+// The marks as a plain list, which is all that the claims speak of.
+pub spec fn Marks.list(self) -> [Bool] {
+  opaque
+
+  claim result.size == block_size * @blocks.size
+  claim every at in 0..result.size {
+    result[at] == has_bit(@blocks[at / block_size].bits, at % block_size)
+  }
+
+  range_list(0, block_size * @blocks.size)
+    .map(at => has_bit(@blocks[at / block_size].bits, at % block_size))
+}
+
+pub spec fn is_marked(marks: [Bool], at: Int) -> Bool { 0 <= at < marks.size and marks[at] }
+
+pub spec fn none_from(marks: [Bool], end: Int) -> Bool {
+  every at in max(end, 0)..marks.size { not marks[at] }
+}
+
+// The number of marks before end.
+pub spec fn count_to(marks: [Bool], end: Int) -> Int {
+  decreases end
+  claim 0 <= result <= max(end, 0)
+
+  if end <= 0 { 0 } else { count_to(marks, end - 1) + Int(is_marked(marks, end - 1)) }
+}
+
+pub spec fn Marks.is_tallied(self, end: Int) -> Bool {
+  opaque
+  every block in 0..min(end / block_size + 1, @blocks.size) {
+    @blocks[block].marked_before == count_to(@list(), block_size * block)
+  }
+}
+
 // A spare block at the end lets add touch two blocks every time, and ends every run of marks.
 pub fn Marks.new(capacity: Size) -> Marks {
+  claim result.list().size > capacity + block_size and none_from(result.list(), 0)
+
   Marks { blocks: List.filled(capacity / block_size + 2, Block {}) }
 }
 
 // Clears the marks, which must all lie before end.
 pub fn Marks.clear(edit self, end: Size) {
+  claim @list().size == (old self).list().size
+  claim if none_from((old self).list(), end) { none_from(@list(), 0) }
+
   for edit block in @blocks[..end / block_size + 1] { block.bits = 0 }
 }
 
 pub inline fn Marks.has(self, at: Size) -> Bool {
+  claim result == is_marked(@list(), at)
+
   ((@blocks[at / block_size].bits >> (at % block_size)) & 1) != 0
 }
 
 // Marks size words from start.
 pub inline fn Marks.add(edit self, start: Size, size: Size) {
+  claim @list().size == (old self).list().size and start + size <= @list().size
+  claim every at in 0..@list().size {
+    @list()[at] == ((old self).list()[at] or start <= at < start + size)
+  }
+
   first = start / block_size
   if size < block_size {
     // The second block gets no bits if the words end in the first, so this needs no branch.
@@ -44,6 +92,9 @@ pub inline fn Marks.add(edit self, start: Size, size: Size) {
 
 // The first marked word in from..end, if no mark lies past end.
 pub inline fn Marks.next(self, from: Size, end: Size) -> Size? {
+  claim if result is some(found) { found >= from and is_marked(@list(), found) }
+  claim every at in from..(result else end) { not is_marked(@list(), at) }
+
   var block = from / block_size
   var bits = @blocks[block].bits & bits_from(from)
   while bits == 0 {
@@ -57,6 +108,9 @@ pub inline fn Marks.next(self, from: Size, end: Size) -> Size? {
 
 // The first word at or after from that isn't marked.
 pub inline fn Marks.next_gap(self, from: Size) -> Size {
+  claim result >= from and not is_marked(@list(), result)
+  claim every at in from..result { is_marked(@list(), at) }
+
   var block = from / block_size
   var bits = ~@blocks[block].bits & bits_from(from)
   while bits == 0 {
@@ -69,10 +123,28 @@ pub inline fn Marks.next_gap(self, from: Size) -> Size {
 
 // Prepares for count_before, and returns the number of marks, which must all lie before end.
 pub simd fn Marks.tally(edit self, end: Size) -> Words {
+  claim @list() == (old self).list() and @is_tallied(end)
+  claim if none_from(@list(), end) { result == count_to(@list(), end) }
+
   var total: u32 = 0
-  for edit block in @blocks[..end / block_size + 1] {
+  spec marks = @list()
+  for index, edit block in @blocks[..end / block_size + 1] {
+    invariant @blocks.size == old @blocks.size
+    invariant every other in 0..@blocks.size { @blocks[other].bits == (old @blocks)[other].bits }
+    invariant every done in 0..index {
+      @blocks[done].marked_before == count_to(marks, block_size * done)
+    }
+
+    invariant total == count_to(marks, block_size * index)
+
+    proof count_whole_block(marks, index, block.bits)
     block.marked_before = total
     total += u32(block.bits.count_ones())
+  }
+
+  prove @list() == marks
+  proof if none_from(marks, end) {
+    count_over_gap(marks, end, block_size * (end / block_size + 1))
   }
 
   total
@@ -80,7 +152,12 @@ pub simd fn Marks.tally(edit self, end: Size) -> Words {
 
 // The number of marked words before this one, up to the end that was tallied.
 pub inline fn Marks.count_before(self, at: Size) -> Int {
+  claim every end in at..@list().size {
+    if @is_tallied(end) { result == count_to(@list(), at) }
+  }
+
   block = @blocks[at / block_size]
+  proof count_in_block(@list(), at / block_size, block.bits, at % block_size)
   Int(block.marked_before) + (block.bits & ~bits_from(at)).count_ones()
 }
 
