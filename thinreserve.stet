@@ -8,6 +8,7 @@ import ./internal/copying
 import ./internal/forecast { Forecast, Plan }
 import ./internal/layout { first_address, header_size, null, padding }
 import ./internal/marking { Marker }
+import ./internal/model { Snapshot }
 import ./internal/reports { History }
 import ./internal/sliding
 
@@ -54,12 +55,40 @@ pub unique type Collector {
   pub readonly used: Words = 0,
   pub readonly collections: Int = 0,
   pub readonly fallbacks: Int = 0,
+  owners: ProofOnly<List<Int>> = proof_only([0, 0]),
 }
   where used <= space,
     first_address + space + padding <= words.size,
     roots_used + spare_roots <= roots.size
   claim 2 * @plan.reserve <= @capacity()
   claim @space + @plan.reserve == @capacity()
+  // No call collects more than once. A collection makes every Ref stale, and nothing else does.
+  claim every pub method except [data] {
+    if @collections == old @collections {
+      @origin == old @origin
+    } else {
+      @collections == old @collections + 1 and @origin >= old @origin + (old self).snapshot().end()
+    }
+  }
+
+internal spec fn Collector.snapshot(self) -> Snapshot {
+  Snapshot { words: @words[..first_address + @used], roots: @roots[..@roots_used], owners: @owners }
+}
+
+// A heap stays sound unless it's given another heap's Ref, so the claims about objects start here.
+internal spec fn Collector.is_sound(self) -> Bool { @snapshot().is_sound() }
+
+internal spec fn Collector.address(self, target: Ref?) -> Int {
+  if target is some(object) { object.position - @origin } else { null }
+}
+
+// Whether this is none, or one of the heap's objects. Each Ref that a sound heap returns is one.
+internal spec fn Collector.holds(self, target: Ref?) -> Bool {
+  target is none or @snapshot().is_object(@address(target))
+}
+
+// A call that claims this of a Ref can't return if the Ref is stale.
+spec fn Collector.is_fresh(self, target: Ref?) -> Bool { 0 <= @address(target) <= 0xffff_ffff }
 
 // The capacity is for objects and the reserve together. The fallback's tables take 5.5% more.
 pub fn Collector.new(
@@ -67,6 +96,9 @@ pub fn Collector.new(
   policy: Policy = Policy {},
   reports_kept: Size = 64,
 ) -> Collector {
+  claim result.is_sound() and result.used == 0 and result.root_count() == 0
+  claim result.capacity() == capacity
+
   first_forecast = Forecast.new(policy)
   plan = first_forecast.plan(capacity, live: 0, request: 0)
   Collector {
@@ -127,6 +159,12 @@ pub inline fn Collector.allocate_from(edit self, links: [Ref?], data: [u32]) -> 
 }
 
 inline fn Collector.write_links(edit self, at: Size, links: [Ref?]) {
+  claim identical(self, Collector { ..old self, words: @words })
+    and blocks.agree(@words, old @words, 0, at)
+  claim every index, target in links {
+    @words.get(at + index) is some(link) and link == @address(target)
+  }
+
   if links.size > 3 {
     for index, target in links { @words[at + index] = @to_link(target) }
   } else if links.size > 0 {
@@ -173,6 +211,7 @@ inline fn Collector.place(edit self, links: Size, data: Size) -> Size {
   address = first_address + @used
   layout.write_header(edit @words, address, object_size(links, data), links)
   @used += object_size(links, data)
+  @owners = proof_only(@owners + range_list(0, header_size + links + data).map(_ => address))
   address
 }
 
@@ -274,19 +313,37 @@ pub fn Collector.report(self, number: Int) -> Report? { @history.get(number) }
 pub fn Collector.is_current(self, object: Ref) -> Bool { object.position >= @origin }
 
 pub inline fn Collector.link_count(self, object: Ref) -> Size {
+  claim @is_fresh(object) and result == @snapshot().word(@address(object) + 1)
+
   layout.link_count(@words, @address_of(object))
 }
 
 pub inline fn Collector.link(self, object: Ref, index: Int) -> Ref? {
   require 0 <= index < @link_count(object)
+  claim @is_fresh(object)
+  claim if @is_sound() and @holds(object) {
+    @holds(result) and @address(result) == @snapshot().word(@address(object) + header_size + index)
+  }
 
+  proof model.about_object(@snapshot(), @address(object))
+  proof model.about_word(@snapshot(), @address(object) + header_size + index)
   @to_ref(@words[@address_of(object) + header_size + index])
 }
 
 pub inline fn Collector.set_link(edit self, object: Ref, index: Int, target: Ref?) {
-  require 0 <= index < @link_count(object)
+  spec before = (old self).snapshot()
+  spec is_fair = before.is_sound() and (old self).holds(object) and (old self).holds(target)
 
+  require 0 <= index < @link_count(object)
+  claim @is_fresh(object) and @is_fresh(target)
+  claim if is_fair {
+    @is_sound()
+      and @snapshot() == before.with_word(@address(object) + header_size + index, @address(target))
+  }
+
+  proof model.about_object(before, @address(object))
   @words[@address_of(object) + header_size + index] = @to_link(target)
+  proof if is_fair { model.write_is_sound(before, @snapshot()) }
 }
 
 // The object's data, which can be changed in place. The collector never looks inside it.
@@ -298,34 +355,64 @@ pub inline fn Collector.data(self, object: Ref) -> edit [u32] {
 
 // The roots are a stack of links that the program holds. Returns the new root's index.
 pub fn Collector.push_root(edit self, target: Ref?) -> ignorable Size {
+  spec before = (old self).snapshot()
+
+  claim @is_fresh(target) and result == before.roots.size
+  claim @snapshot() == before.with_roots(before.roots + [u32(@address(target))])
+  claim if before.is_sound() and @holds(target) { @is_sound() }
+
   if @roots_used + spare_roots == @roots.size { @roots.push(null) }
   @roots[@roots_used] = @to_link(target)
   @roots_used += 1
+  proof model.new_roots_are_sound(before, @snapshot().roots)
   @roots_used - 1
 }
 
 pub fn Collector.pop_root(edit self) -> ignorable Ref? {
+  spec before = (old self).snapshot()
+
   require @root_count() > 0
+  claim @snapshot() == before.with_roots(before.roots[..before.roots.size - 1])
+  claim @address(result) == before.roots[before.roots.size - 1]
+  claim if before.is_sound() { @is_sound() and @holds(result) }
 
   @roots_used -= 1
+  proof model.new_roots_are_sound(before, @snapshot().roots)
   @to_ref(@roots[@roots_used])
 }
 
 // Drops all but the first count roots, as when a failure unwinds the program's own stack.
-pub fn Collector.truncate_roots(edit self, count: Size) { @roots_used = min(@roots_used, count) }
+pub fn Collector.truncate_roots(edit self, count: Size) {
+  spec before = (old self).snapshot()
+
+  claim @snapshot() == before.with_roots(before.roots.first_items(count))
+  claim if before.is_sound() { @is_sound() }
+
+  @roots_used = min(@roots_used, count)
+  proof model.new_roots_are_sound(before, @snapshot().roots)
+}
 
 pub fn Collector.root_count(self) -> Size { @roots_used }
 
 pub fn Collector.root(self, index: Int) -> Ref? {
   require 0 <= index < @root_count()
+  claim @address(result) == @snapshot().roots[index]
+  claim if @is_sound() { @holds(result) }
 
+  proof model.about_roots(@snapshot())
   @to_ref(@roots[index])
 }
 
 pub fn Collector.set_root(edit self, index: Int, target: Ref?) {
+  spec before = (old self).snapshot()
+
   require 0 <= index < @root_count()
+  claim @is_fresh(target)
+  claim @snapshot() == before.with_roots(before.roots.with_item_at(index, u32(@address(target))))
+  claim if before.is_sound() and @holds(target) { @is_sound() }
 
   @roots[index] = @to_link(target)
+  proof model.new_roots_are_sound(before, @snapshot().roots)
 }
 
 const stale_ref = "a Ref was kept across a collection: keep it in a root"

@@ -1,0 +1,171 @@
+// What a heap means, for claims to speak of. None of this is built.
+
+import ./layout { first_address, header_size, null }
+
+// A heap's words up to the end of its last object, and its roots. owners has, for each word, the
+// address of the object that it's part of.
+pub spec data Snapshot { words: List<u32>, roots: List<u32>, owners: List<Int> }
+
+pub spec fn Snapshot.end(self) -> Int { @words.size }
+
+pub spec fn Snapshot.word(self, at: Int) -> Int {
+  if 0 <= at < @words.size { @words[at] } else { 0 }
+}
+
+pub spec fn Snapshot.owner(self, at: Int) -> Int {
+  if 0 <= at < @owners.size { @owners[at] } else { 0 }
+}
+
+pub spec fn Snapshot.is_object(self, address: Int) -> Bool {
+  first_address <= address < @end() and @owner(address) == address
+}
+
+pub spec fn Snapshot.object_end(self, address: Int) -> Int { address + @word(address) }
+
+pub spec fn Snapshot.links_end(self, address: Int) -> Int {
+  address + header_size + @word(address + 1)
+}
+
+// Whether this word is one of its object's links.
+pub spec fn Snapshot.is_link(self, at: Int) -> Bool {
+  first_address <= at < @end() and @owner(at) + header_size <= at < @links_end(@owner(at))
+}
+
+pub spec fn Snapshot.is_target(self, link: Int) -> Bool { link == null or @is_object(link) }
+
+// The word lies in an object, and if it's a link, it doesn't dangle.
+pub spec fn Snapshot.is_sound_word(self, at: Int) -> Bool {
+  @is_object(@owner(at))
+    and @owner(at) <= at < @object_end(@owner(at))
+    and (not @is_link(at) or @is_target(@word(at)))
+}
+
+// The object's header is right, and no other object overlaps it.
+pub spec fn Snapshot.is_sound_object(self, address: Int) -> Bool {
+  @links_end(address) <= @object_end(address) <= @end()
+    and every at in address..@object_end(address) { @owner(at) == address }
+}
+
+// Objects fill the heap from end to end, and each link and root is null or leads to one of them.
+pub spec fn Snapshot.is_sound(self) -> Bool {
+  opaque
+
+  claim if result {
+    @owners.size == @end() and first_address <= @end() <= first_address + 0xffff_ffff
+  }
+
+  @owners.size == @end()
+    and first_address <= @end() <= first_address + 0xffff_ffff
+    and (every at in first_address..@end() { @is_sound_word(at) })
+    and (every at in first_address..@end() { not @is_object(at) or @is_sound_object(at) })
+    and every root in @roots { @is_target(root) }
+}
+
+pub spec fn Snapshot.with_roots(self, roots: [u32]) -> Snapshot { Snapshot { ..self, roots } }
+
+pub spec fn Snapshot.with_word(self, at: Int, word: Int) -> Snapshot {
+  if not (0 <= at < @end() and 0 <= word <= 0xffff_ffff) { return self }
+  Snapshot { ..self, words: @words.with_item_at(at, u32(word)) }
+}
+
+// The same heap with one more object at its end.
+pub spec fn Snapshot.with_object(self, links: [u32], data: [u32]) -> Snapshot {
+  size = header_size + links.size + data.size
+  if size > 0xffff_ffff { return self }
+  Snapshot {
+    words: @words + [u32(size), u32(links.size)] + links + data,
+    roots: @roots,
+    owners: @owners + range_list(0, size).map(_ => @end()),
+  }
+}
+
+pub proof fn about_word(heap: Snapshot, at: Int) {
+  claim if heap.is_sound() and first_address <= at < heap.end() {
+    heap.is_sound_word(at) and heap.is_sound_object(heap.owner(at))
+  }
+
+  unfold heap.is_sound()
+}
+
+pub proof fn about_object(heap: Snapshot, address: Int) {
+  claim if heap.is_sound() and heap.is_object(address) {
+    heap.is_sound_object(address)
+      and (heap.object_end(address) == heap.end() or heap.is_object(heap.object_end(address)))
+  }
+
+  about_word(heap, address)
+  about_word(heap, heap.object_end(address))
+}
+
+pub proof fn about_roots(heap: Snapshot) {
+  claim if heap.is_sound() {
+    every root in heap.roots { heap.is_target(root) }
+  }
+}
+
+pub proof fn new_roots_are_sound(heap: Snapshot, roots: [u32]) {
+  claim if heap.is_sound()
+      and (every root in roots { heap.roots.has(root) or heap.is_target(root) }) {
+    heap.with_roots(roots).is_sound()
+  }
+
+  about_roots(heap)
+}
+
+// Anything may be written in an object's data, and any target in one of its links.
+pub proof fn write_is_sound(heap: Snapshot, after: Snapshot) {
+  require heap.is_sound()
+  require after.end() == heap.end(), after.owners == heap.owners, after.roots == heap.roots
+  require every at in first_address..heap.end() {
+    after.word(at) == heap.word(at)
+      or at >= heap.links_end(heap.owner(at))
+      or heap.is_link(at) and heap.is_target(after.word(at))
+  }
+
+  claim after.is_sound()
+
+  about_roots(heap)
+  prove every at in first_address..heap.end() {
+    if heap.is_object(at) {
+      after.word(at) == heap.word(at)
+        and after.word(at + 1) == heap.word(at + 1)
+        and after.is_sound_object(at)
+    }
+  } by {
+    about_object(heap, at)
+    prove if heap.is_object(at) { heap.owner(at + 1) == at }
+  }
+
+  prove every at in first_address..heap.end() { after.is_sound_word(at) } by {
+    about_word(heap, at)
+  }
+
+  unfold after.is_sound()
+}
+
+pub proof fn new_object_is_sound(heap: Snapshot, links: [u32], data: [u32]) {
+  require heap.is_sound(), every link in links { heap.is_target(link) }
+  require heap.end() + header_size + links.size + data.size <= first_address + 0xffff_ffff
+  claim heap.with_object(links, data).is_sound()
+
+  after = heap.with_object(links, data)
+  about_roots(heap)
+  prove every at in 0..heap.end() {
+    after.word(at) == heap.word(at) and after.owner(at) == heap.owner(at)
+  }
+
+  prove every at in heap.end()..after.end() { after.owner(at) == heap.end() }
+  prove after.object_end(heap.end()) == after.end() and after.word(heap.end() + 1) == links.size
+  prove every at in first_address..after.end() {
+    if after.is_object(at) { after.is_sound_object(at) }
+  } by {
+    about_object(heap, at)
+  }
+
+  prove every at in first_address..after.end() { after.is_sound_word(at) } by {
+    about_word(heap, at)
+    cases at < heap.end()
+  }
+
+  unfold after.is_sound()
+}
