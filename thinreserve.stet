@@ -9,6 +9,7 @@ import ./internal/forecast { Forecast, Plan }
 import ./internal/layout { first_address, header_size, null, padding }
 import ./internal/marking { Marker }
 import ./internal/model { Snapshot }
+import ./internal/placement { Placement }
 import ./internal/reports { History }
 import ./internal/sliding
 
@@ -56,6 +57,7 @@ pub unique type Collector {
   pub readonly collections: Int = 0,
   pub readonly fallbacks: Int = 0,
   owners: ProofOnly<List<Int>> = proof_only([0, 0]),
+  moves: ProofOnly<Placement> = proof_only(Placement { targets: [], sources: [] }),
 }
   where used <= space,
     first_address + space + padding <= words.size,
@@ -227,8 +229,9 @@ fn Collector.collect_for(edit self, request: Int, held: Size) -> ignorable Repor
   require request >= 0, held <= spare_roots
 
   base = first_address + @used
+  heap: ProofOnly<Snapshot> = proof_only(@snapshot().with_roots(@roots[..@roots_used + held]))
   edit roots = @roots[..@roots_used + held]
-  progress = copying.copy_survivors(edit @words, edit roots, base)
+  progress = copying.copy_survivors(edit @words, edit roots, base, heap, edit @moves)
   var slid: Words = 0
   if not progress.is_complete {
     @marker.mark_uncopied(edit @words, edit roots, progress)
@@ -320,7 +323,6 @@ pub inline fn Collector.link_count(self, object: Ref) -> Size {
 
 pub inline fn Collector.link(self, object: Ref, index: Int) -> Ref? {
   require 0 <= index < @link_count(object)
-  claim @is_fresh(object)
   claim if @is_sound() and @holds(object) {
     @holds(result) and @address(result) == @snapshot().word(@address(object) + header_size + index)
   }

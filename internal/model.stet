@@ -61,6 +61,32 @@ pub spec fn Snapshot.is_sound(self) -> Bool {
     and every root in @roots { @is_target(root) }
 }
 
+pub spec fn has(set: [Bool], at: Int) -> Bool { 0 <= at < set.size and set[at] }
+
+// The set has each root's target, and no link leads out of it.
+pub spec fn Snapshot.is_closed(self, set: [Bool]) -> Bool {
+  (every root in @roots { root == null or has(set, root) }) and every at in first_address..@end() {
+    if @is_link(at) and has(set, @owner(at)) { @word(at) == null or has(set, @word(at)) }
+  }
+}
+
+// The roots reach just the objects that no closed set can leave out.
+pub spec fn Snapshot.reaches(self, address: Int) -> Bool {
+  opaque
+  @is_object(address) and every set: List<Bool> {
+    if @is_closed(set) { has(set, address) }
+  }
+}
+
+pub spec fn Snapshot.is_live(self, link: Int) -> Bool {
+  link == null or @is_object(link) and @reaches(link)
+}
+
+// The size of the objects that the roots reach.
+pub spec fn Snapshot.live_words(self) -> Int {
+  range_list(0, @end()).count(at => @reaches(@owner(at)))
+}
+
 pub spec fn Snapshot.with_roots(self, roots: [u32]) -> Snapshot { Snapshot { ..self, roots } }
 
 pub spec fn Snapshot.with_word(self, at: Int, word: Int) -> Snapshot {
@@ -101,6 +127,23 @@ pub proof fn about_roots(heap: Snapshot) {
   claim if heap.is_sound() {
     every root in heap.roots { heap.is_target(root) }
   }
+}
+
+pub proof fn root_is_live(heap: Snapshot, index: Int) {
+  claim if heap.is_sound() and 0 <= index < heap.roots.size { heap.is_live(heap.roots[index]) }
+
+  about_roots(heap)
+  if 0 <= index < heap.roots.size { unfold heap.reaches(heap.roots[index]) }
+}
+
+pub proof fn link_is_live(heap: Snapshot, at: Int) {
+  claim if heap.is_sound() and heap.is_link(at) and heap.reaches(heap.owner(at)) {
+    heap.is_live(heap.word(at))
+  }
+
+  about_word(heap, at)
+  unfold heap.reaches(heap.owner(at))
+  unfold heap.reaches(heap.word(at))
 }
 
 pub proof fn new_roots_are_sound(heap: Snapshot, roots: [u32]) {
