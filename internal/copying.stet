@@ -164,35 +164,6 @@ pub spec fn Progress.left(
     and @roots_done <= roots.size
 }
 
-// Replaces each unfinished link, in the roots and in the copies, with what update returns for it.
-pub inline fn Progress.update_unfinished(
-  self,
-  edit words: [u32],
-  edit roots: [u32],
-  reads_targets: Bool,
-  update: fn(edit [u32], u32) -> u32,
-) {
-  require @free + padding <= words.size
-
-  for index in @roots_done..roots.size { roots[index] = update(edit words, roots[index]) }
-  for at in @next_link..@links_end {
-    if reads_targets { layout.prefetch_target(words, at + padding) }
-    words[at] = update(edit words, words[at])
-  }
-
-  var scan = @scan
-  while scan < @free {
-    links = scan + header_size
-    links_end = links + layout.link_count(words, scan)
-    ahead = layout.look_ahead_distance(layout.object_size(words, scan))
-    scan += layout.object_size(words, scan)
-    for at in links..links_end {
-      if reads_targets { layout.prefetch_target(words, at + ahead) }
-      words[at] = update(edit words, words[at])
-    }
-  }
-}
-
 // Copies what the roots reach into words[base..], until that's done or an object doesn't fit.
 pub simd fn copy_survivors(
   edit words: [u32],

@@ -6,7 +6,7 @@
 // null, or leads to a marked object, or is at least base and leads to a copy.
 
 import ./copying { Progress }
-import ./layout { Words, first_address, header_size, null }
+import ./layout { Words, first_address, header_size, null, padding }
 import ./marks { Marks }
 
 // The stack has one entry for this many words of heap. An object that doesn't fit on it is found
@@ -36,21 +36,55 @@ pub simd fn Marker.mark_uncopied(
   edit roots: [u32],
   progress: Progress,
 ) {
+  require progress.free + padding <= words.size
+
   shift: Words = progress.base - first_address
   enough = min(batch, @stack.size)
-  progress.update_unfinished(
-    edit words,
-    edit roots,
-    reads_targets: true,
-    update: (edit heap, link) => {
-      resolved = @visit(heap, link, shift)
-      if @depth >= enough { @drain(edit heap, shift) }
-      resolved
-    },
-  )
+  for index in progress.roots_done..roots.size {
+    roots[index] = @resolve(edit words, roots[index], shift, enough)
+  }
+
+  @resolve_links(edit words, progress.next_link, progress.links_end, ahead: padding, shift, enough)
+  var scan = progress.scan
+  while scan < progress.free {
+    links = scan + header_size
+    links_end = links + layout.link_count(words, scan)
+    ahead = layout.look_ahead_distance(layout.object_size(words, scan))
+    scan += layout.object_size(words, scan)
+    @resolve_links(edit words, links, links_end, ahead, shift, enough)
+  }
 
   @drain(edit words, shift)
   while @overflow.take() is some(span) { @revisit(edit words, span, shift) }
+}
+
+// Resolves some of a copy's links.
+inline fn Marker.resolve_links(
+  edit self,
+  edit words: [u32],
+  from: Size,
+  end: Size,
+  ahead: Size,
+  shift: Words,
+  enough: Size,
+) {
+  for at in from..end {
+    layout.prefetch_target(words, at + ahead)
+    words[at] = @resolve(edit words, words[at], shift, enough)
+  }
+}
+
+// Visits a link that copying left unfinished, and empties the stack if enough objects are waiting.
+inline fn Marker.resolve(
+  edit self,
+  edit words: [u32],
+  link: u32,
+  shift: Words,
+  enough: Size,
+) -> u32 {
+  resolved = @visit(words, link, shift)
+  if @depth >= enough { @drain(edit words, shift) }
+  resolved
 }
 
 // Starts from a link that's in neither the roots nor the heap. mark_uncopied has to follow.

@@ -7,7 +7,7 @@
 // can't reach the reserve, since every copy left an original of the same size below it.
 
 import ./copying { Progress }
-import ./layout { Words, first_address, header_size, null }
+import ./layout { Words, first_address, header_size, null, padding }
 import ./marks { Marks }
 
 // Gives every remaining link its final address, and moves the marked objects. Returns their size.
@@ -43,12 +43,17 @@ simd fn update_copies(
   progress: Progress,
   moves: Moves,
 ) {
-  progress.update_unfinished(
-    edit words,
-    edit roots,
-    reads_targets: false,
-    update: (edit _, link) => final_address(link, marks, moves),
-  )
+  require progress.free + padding <= words.size
+
+  update_links(edit roots, progress.roots_done, roots.size, marks, moves)
+  update_links(edit words, progress.next_link, progress.links_end, marks, moves)
+  var scan = progress.scan
+  while scan < progress.free {
+    links = scan + header_size
+    links_end = links + layout.link_count(words, scan)
+    scan += layout.object_size(words, scan)
+    update_links(edit words, links, links_end, marks, moves)
+  }
 }
 
 // Moves each run of marked objects that lie side by side as one block.
@@ -80,8 +85,12 @@ inline fn update_run(edit run: [u32], marks: Marks, moves: Moves) {
     links = at + header_size
     links_end = links + layout.link_count(run, at)
     at += layout.object_size(run, at)
-    for link in links..links_end { run[link] = final_address(run[link], marks, moves) }
+    update_links(edit run, links, links_end, marks, moves)
   }
+}
+
+inline fn update_links(edit words: [u32], from: Size, end: Size, marks: Marks, moves: Moves) {
+  for at in from..end { words[at] = final_address(words[at], marks, moves) }
 }
 
 // This doesn't read the link's target, which may have been overwritten by now. It works out both
