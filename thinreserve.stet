@@ -234,7 +234,7 @@ fn Collector.collect_for(edit self, request: Int, held: Size) -> ignorable Repor
   progress = copying.copy_survivors(edit @words, edit roots, base, heap, edit @moves)
   var slid: Words = 0
   if not progress.is_complete {
-    @marker.mark_uncopied(edit @words, edit roots, progress)
+    @marker.mark_uncopied(edit @words, edit roots, progress, heap, @moves)
     slid = sliding.slide_marked(edit @words, edit roots, edit @marker.marks, progress)
     @marker.marks.clear(base)
   }
@@ -250,9 +250,13 @@ fn Collector.slide_for(edit self, request: Int, links: [Ref?]) {
 
   base = first_address + @used
   progress = copying.Progress { base, free: base, roots_done: 0, scan: base }
-  for target in links { @marker.mark_from(edit @words, @to_link(target), @used) }
+  heap: ProofOnly<Snapshot> = proof_only(@snapshot())
+  for target in links {
+    @marker.mark_from(edit @words, @to_link(target), @used, heap, @moves)
+  }
+
   edit roots = @roots[..@roots_used]
-  @marker.mark_uncopied(edit @words, edit roots, progress)
+  @marker.mark_uncopied(edit @words, edit roots, progress, heap, @moves)
   slid = sliding.slide_marked(edit @words, edit roots, edit @marker.marks, progress)
   if slid + request <= @capacity() {
     for index, target in links {
