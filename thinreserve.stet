@@ -235,7 +235,8 @@ fn Collector.collect_for(edit self, request: Int, held: Size) -> ignorable Repor
   var slid: Words = 0
   if not progress.is_complete {
     @marker.mark_uncopied(edit @words, edit roots, progress, heap, @moves)
-    slid = sliding.slide_marked(edit @words, edit roots, edit @marker.marks, progress)
+    slid =
+      sliding.slide_marked(edit @words, edit roots, edit @marker.marks, progress, heap, edit @moves)
     @marker.marks.clear(base)
   }
 
@@ -257,11 +258,12 @@ fn Collector.slide_for(edit self, request: Int, links: [Ref?]) {
 
   edit roots = @roots[..@roots_used]
   @marker.mark_uncopied(edit @words, edit roots, progress, heap, @moves)
-  slid = sliding.slide_marked(edit @words, edit roots, edit @marker.marks, progress)
+  slid =
+    sliding.slide_marked(edit @words, edit roots, edit @marker.marks, progress, heap, edit @moves)
   if slid + request <= @capacity() {
     for index, target in links {
       @words[first_address + slid + header_size + index] =
-        sliding.address_after(@to_link(target), @marker.marks, progress)
+        sliding.address_after(@to_link(target), @marker.marks, progress, heap, @moves, @moves)
     }
   }
 

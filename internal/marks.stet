@@ -152,8 +152,8 @@ pub simd fn Marks.tally(edit self, end: Size) -> Words {
 
 // The number of marked words before this one, up to the end that was tallied.
 pub inline fn Marks.count_before(self, at: Size) -> Int {
-  claim every end in at..@list().size {
-    if @is_tallied(end) { result == count_to(@list(), at) }
+  claim every end: Size {
+    if at <= end and @is_tallied(end) { result == count_to(@list(), at) }
   }
 
   block = @blocks[at / block_size]

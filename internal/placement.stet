@@ -18,6 +18,11 @@ pub spec fn Placement.source(self, to: Int) -> Int {
 
 pub spec fn Placement.has(self, at: Int) -> Bool { @target(at) != null }
 
+// What a word should hold once it has moved. A link follows its target, and the rest don't change.
+pub spec fn Placement.moved_word(self, heap: Snapshot, at: Int) -> Int {
+  if heap.is_link(at) { @target(heap.word(at)) } else { heap.word(at) }
+}
+
 // The word moves if its object does, and stays at its place in it. Only live objects move.
 pub spec fn Placement.fits_word(self, heap: Snapshot, at: Int) -> Bool {
   object = heap.owner(at)
@@ -59,6 +64,34 @@ pub spec fn Placement.extends(self, heap: Snapshot, earlier: Placement) -> Bool 
     and every at in 0..earlier.targets.size {
       if earlier.has(at) { @target(at) == earlier.target(at) }
     }
+}
+
+// No root or placed object leads to one that was left behind.
+pub spec fn Placement.is_closed(self, heap: Snapshot) -> Bool {
+  opaque
+  (every root in heap.roots { root == null or @has(root) }) and every to in first_address..@end() {
+    link = heap.word(@source(to))
+    if heap.is_link(@source(to)) { link == null or @has(link) }
+  }
+}
+
+// The words that belong at from..end are right, and lie offset words above that.
+pub spec fn Placement.fills(
+  self,
+  heap: Snapshot,
+  words: [u32],
+  from: Int,
+  end: Int,
+  offset: Int,
+) -> Bool {
+  every to in from..end {
+    0 <= to + offset < words.size and words[to + offset] == @moved_word(heap, @source(to))
+  }
+}
+
+pub spec fn Placement.has_moved_roots(self, heap: Snapshot, roots: [u32]) -> Bool {
+  roots.size <= heap.roots.size
+    and every at in 0..roots.size { roots[at] == @target(heap.roots[at]) }
 }
 
 pub spec fn empty(heap: Snapshot) -> Placement {

@@ -6,27 +6,74 @@
 // The copies go first, so that the links which copying finished stay right. The marked objects
 // can't reach the reserve, since every copy left an original of the same size below it.
 
-import ./copying { Progress }
+part proofs/sliding
+
+import ./blocks
+import ./copying { Progress, resolved }
 import ./layout { Words, first_address, header_size, null, padding }
-import ./marks { Marks }
+import ./marking { has_marked, is_kept, marked_hold, marks_fit }
+import ./marks { Marks, count_to, is_marked }
+import ./model { Snapshot }
+import ./placement { Placement }
 
 // Gives every remaining link its final address, and moves the marked objects. Returns their size.
+// survivors starts with just the copies, and the marked objects are added to it.
 pub fn slide_marked(
   edit words: [u32],
   edit roots: [u32],
-  edit marks: Marks,
+  edit bitmap: Marks,
   progress: Progress,
+  heap: ProofOnly<Snapshot>,
+  edit survivors: ProofOnly<Placement>,
 ) -> Words {
-  marked = marks.tally(progress.base)
+  spec marked = (old bitmap).list()
+  spec is_fair = has_marked(heap, old survivors, progress, marked, old words, old roots)
+    and progress.roots_done <= (old roots).size
+  spec copies_end = (old survivors).end()
+
+  claim bitmap.list() == marked and bitmap.is_tallied(progress.base)
+  claim if is_fair {
+    is_sliding(heap, old survivors, survivors, marked)
+      and survivors.end() == copies_end + result
+      and survivors.has_moved_roots(heap, roots)
+      and survivors.fills(heap, words, first_address, copies_end, copying.shift(heap))
+      and survivors.fills(heap, words, copies_end, survivors.end(), 0)
+  }
+
+  copies = survivors
+  survivors = proof_only(with_marked(heap, copies, marked, first_address))
+  proof if is_fair { start_sliding(heap, copies, marked) }
+
+  size = bitmap.tally(progress.base)
   moves = Moves.of(progress)
-  update_copies(edit words, edit roots, marks, progress, moves)
-  slide_runs(edit words, marks, moves)
-  marked
+  update_copies(edit words, edit roots, bitmap, progress, moves, heap, copies, survivors)
+  slide_runs(edit words, bitmap, moves, heap, copies, survivors)
+  size
 }
 
 // Where slide_marked put a link's target. The marks mustn't have been cleared yet.
-pub fn address_after(link: u32, marks: Marks, progress: Progress) -> u32 {
-  final_address(link, marks, Moves.of(progress))
+pub fn address_after(
+  link: u32,
+  bitmap: Marks,
+  progress: Progress,
+  heap: ProofOnly<Snapshot>,
+  copies: ProofOnly<Placement>,
+  survivors: ProofOnly<Placement>,
+) -> u32 {
+  spec is_fair = is_sliding(heap, copies, survivors, bitmap.list())
+    and bitmap.is_tallied(progress.base)
+    and progress.describes(heap, copies)
+    and not copies.has(link)
+    and is_kept(copies, bitmap.list(), link)
+
+  claim if is_fair { result == survivors.target(link) }
+
+  moves = Moves.of(progress)
+  proof if is_fair {
+    destination_is_right(heap, copies, survivors, bitmap.list(), moves, link)
+  }
+
+  final_address(link, bitmap, moves)
 }
 
 // The copies move down by shift, and the marked objects go after that many copied words.
@@ -39,32 +86,132 @@ fn Moves.of(progress: Progress) -> Moves {
 simd fn update_copies(
   edit words: [u32],
   edit roots: [u32],
-  marks: Marks,
+  bitmap: Marks,
   progress: Progress,
   moves: Moves,
+  heap: ProofOnly<Snapshot>,
+  copies: ProofOnly<Placement>,
+  survivors: ProofOnly<Placement>,
 ) {
-  require progress.free + padding <= words.size
+  spec marked = bitmap.list()
+  spec is_fair = has_marked(heap, copies, progress, marked, old words, old roots)
+    and progress.roots_done <= (old roots).size
+    and is_ready(heap, copies, survivors, bitmap, moves)
 
-  update_links(edit roots, progress.roots_done, roots.size, marks, moves)
-  update_links(edit words, progress.next_link, progress.links_end, marks, moves)
+  require progress.free + padding <= words.size
+  claim if is_fair {
+    blocks.agree(words, old words, 0, heap.end())
+      and survivors.has_moved_roots(heap, roots)
+      and survivors.fills(heap, words, first_address, copies.end(), moves.shift)
+  }
+
+  update_links(edit roots, progress.roots_done, roots.size, bitmap, moves)
+  prove if is_fair {
+    every at in 0..roots.size { roots[at] == survivors.target(heap.roots[at]) }
+  } by {
+    prove every at in 0..roots.size { roots[at] == survivors.target(heap.roots[at]) } by {
+      destination_is_right(heap, copies, survivors, marked, moves, heap.roots[at])
+    }
+  }
+
+  proof if is_fair {
+    start_updating(heap, copies, survivors, marked, words, progress.finished(), progress.free)
+  }
+
+  update_links(edit words, progress.next_link, progress.links_end, bitmap, moves)
+  proof if is_fair {
+    copy_is_updated(
+      heap,
+      copies,
+      survivors,
+      marked,
+      moves,
+      old words,
+      words,
+      progress.finished(),
+      progress.finished(),
+      progress.links_end,
+      progress.scan,
+    )
+  }
+
   var scan = progress.scan
   while scan < progress.free {
+    invariant if is_fair {
+      copies_are_updated(heap, copies, survivors, words, scan)
+        and blocks.agree(words, old words, 0, heap.end())
+        and heap.end() <= scan
+        and copies.is_boundary(heap, scan - moves.shift)
+    }
+
+    spec (start, before) = (scan, words)
+    proof if is_fair { enter_copy(heap, copies, survivors, words, scan) }
     links = scan + header_size
     links_end = links + layout.link_count(words, scan)
     scan += layout.object_size(words, scan)
-    update_links(edit words, links, links_end, marks, moves)
+    update_links(edit words, links, links_end, bitmap, moves)
+    proof if is_fair {
+      copy_is_updated(
+        heap, copies, survivors, marked, moves, before, words, start, links, links_end, scan,
+      )
+    }
   }
+
+  proof unfold copies_are_updated(heap, copies, survivors, words, scan)
 }
 
 // Moves each run of marked objects that lie side by side as one block.
 //
 // That's only safe downward. The runs that belong higher up all come before the others, so they
 // gather at the start of the heap, and then move up together.
-simd fn slide_runs(edit words: [u32], marks: Marks, moves: Moves) {
+simd fn slide_runs(
+  edit words: [u32],
+  bitmap: Marks,
+  moves: Moves,
+  heap: ProofOnly<Snapshot>,
+  copies: ProofOnly<Placement>,
+  survivors: ProofOnly<Placement>,
+) {
+  spec marked = bitmap.list()
+  spec is_fair = is_ready(heap, copies, survivors, bitmap, moves)
+    and marked_hold(heap, copies, marked, old words, 0)
+    and marking.marked_are_closed(heap, copies, marked)
+
+  claim if is_fair {
+    blocks.agree(words, old words, heap.end(), words.size)
+      and survivors.fills(heap, words, copies.end(), survivors.end(), 0)
+  }
+
+  proof if is_fair { marking.about_mark(heap, copies, marked, 0) }
   var end: Size = 0, to: Size = first_address, gathered: Size = 0
-  while marks.next(end, first_address + moves.shift) is some(start) {
-    end = marks.next_gap(start)
-    update_run(edit words[start..end], marks, moves)
+  while bitmap.next(end, first_address + moves.shift) is some(start) {
+    invariant if is_fair {
+      blocks.agree(words, old words, end, words.size)
+        and end <= heap.end()
+        and not is_marked(marked, end)
+        and to == first_address + count_to(marked, end)
+        and to <= max(end, first_address)
+        and (first_address + gathered == to
+          or first_address + gathered < to and to + moves.copied <= end)
+        and have_slid(heap, survivors, words, moves.copied, gathered, to)
+    }
+
+    spec (last_end, before, gathered_before) = (end, words, gathered)
+    end = bitmap.next_gap(start)
+    proof if is_fair {
+      about_run(heap, copies, survivors, marked, last_end, start, end)
+    }
+
+    update_run(edit words[start..end], bitmap, moves, heap, copies, survivors, proof_only(start))
+    spec updated = words
+    prove if is_fair {
+      every at in start..end { updated[at] == survivors.moved_word(heap, at) }
+    } by {
+      prove every at in start..end { updated[at] == survivors.moved_word(heap, at) } by {
+        prove updated[start..end][at - start] == updated[at]
+      }
+    }
+
     if to + moves.copied <= start {
       words.copy_items(start, to + moves.copied, end - start)
     } else {
@@ -73,32 +220,94 @@ simd fn slide_runs(edit words: [u32], marks: Marks, moves: Moves) {
     }
 
     to += end - start
+    prove if is_fair {
+      have_slid(heap, survivors, words, moves.copied, gathered, to)
+    }
   }
 
+  proof if is_fair { marks.count_over_gap(marked, end, heap.end()) }
   words.copy_items(first_address, first_address + moves.copied, gathered)
 }
 
-inline fn update_run(edit run: [u32], marks: Marks, moves: Moves) {
-  var at = 0
+// The run starts at this address in the heap.
+inline fn update_run(
+  edit run: [u32],
+  bitmap: Marks,
+  moves: Moves,
+  heap: ProofOnly<Snapshot>,
+  copies: ProofOnly<Placement>,
+  survivors: ProofOnly<Placement>,
+  start: ProofOnly<Size>,
+) {
+  spec marked = bitmap.list()
+  spec is_fair = is_ready(heap, copies, survivors, bitmap, moves)
+    and marking.marked_are_closed(heap, copies, marked)
+    and is_run(heap, marked, start, start + (old run).size)
+    and every at, word in old run { word == marking.marked_word(heap, copies, start + at) }
+
+  claim if is_fair {
+    every at, word in run { word == survivors.moved_word(heap, start + at) }
+  }
+
+  var at: Size = 0
   while at + header_size < run.size {
+    invariant if is_fair {
+      at <= run.size
+        and (at == run.size or heap.is_object(start + at))
+        and blocks.agree(run, old run, at, run.size)
+        and every done in 0..at { run[done] == survivors.moved_word(heap, start + done) }
+    }
+
+    spec object = at
+    proof if is_fair {
+      object_is_in_run(heap, copies, marked, start + at, start + run.size)
+    }
+
     run.prefetch(at + 256)
     links = at + header_size
     links_end = links + layout.link_count(run, at)
     at += layout.object_size(run, at)
-    update_links(edit run, links, links_end, marks, moves)
+    prove if is_fair {
+      links_end == heap.links_end(start + object) - start
+        and at == heap.object_end(start + object) - start
+    }
+
+    update_links(edit run, links, links_end, bitmap, moves)
+    proof if is_fair {
+      prove every word in object..at { run[word] == survivors.moved_word(heap, start + word) } by {
+        marked_link_is_kept(heap, copies, marked, start + word)
+        destination_is_right(heap, copies, survivors, marked, moves, heap.word(start + word))
+      }
+    }
+  }
+
+  proof if is_fair and at < run.size {
+    object_is_in_run(heap, copies, marked, start + at, start + run.size)
   }
 }
 
-inline fn update_links(edit words: [u32], from: Size, end: Size, marks: Marks, moves: Moves) {
-  for at in from..end { words[at] = final_address(words[at], marks, moves) }
+inline fn update_links(edit words: [u32], from: Size, end: Size, bitmap: Marks, moves: Moves) {
+  claim if moves.can_use(bitmap) {
+    are_updated(old words, words, from, end, bitmap.list(), moves)
+  }
+
+  for at in from..end {
+    invariant if moves.can_use(bitmap) {
+      are_updated(old words, words, from, at, bitmap.list(), moves)
+    }
+
+    words[at] = final_address(words[at], bitmap, moves)
+  }
 }
 
 // This doesn't read the link's target, which may have been overwritten by now. It works out both
 // answers, since which one applies is hard to predict.
-inline fn final_address(link: u32, marks: Marks, moves: Moves) -> u32 {
+inline fn final_address(link: u32, bitmap: Marks, moves: Moves) -> u32 {
+  claim if moves.can_use(bitmap) { result == destination(link, bitmap.list(), moves) }
+
   if link == null { return null }
 
   if_copied = link - moves.shift
-  if_marked = first_address + moves.copied + marks.count_before(link)
+  if_marked = first_address + moves.copied + bitmap.count_before(link)
   u32(if if_copied >= first_address { if_copied } else { if_marked })
 }
