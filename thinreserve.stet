@@ -4,6 +4,7 @@
 pub module
 
 import ./internal/blocks
+import ./internal/collection { is_collection }
 import ./internal/copying
 import ./internal/forecast { Forecast, Plan }
 import ./internal/layout { first_address, header_size, null, padding }
@@ -42,6 +43,9 @@ OutOfMemory is Shown {
 // This many slots always follow the roots, to hold a new object's links during a collection.
 const spare_roots = 256
 
+// For each word that's in use, the address of its object.
+spec data Owners { list: List<Int> }
+
 // Objects fill the start of words, and new ones are added after them, up to the reserve at the end.
 pub unique type Collector {
   words: List<u32>,
@@ -56,7 +60,7 @@ pub unique type Collector {
   pub readonly used: Words = 0,
   pub readonly collections: Int = 0,
   pub readonly fallbacks: Int = 0,
-  owners: ProofOnly<List<Int>> = proof_only([0, 0]),
+  owners: ProofOnly<Owners> = proof_only(Owners { list: [0, 0] }),
   moves: ProofOnly<Placement> = proof_only(Placement { targets: [], sources: [] }),
 }
   where used <= space,
@@ -74,11 +78,19 @@ pub unique type Collector {
   }
 
 internal spec fn Collector.snapshot(self) -> Snapshot {
-  Snapshot { words: @words[..first_address + @used], roots: @roots[..@roots_used], owners: @owners }
+  Snapshot {
+    words: @words[..first_address + @used],
+    roots: @roots[..@roots_used],
+    owners: @owners.list,
+  }
 }
 
 // A heap stays sound unless it's given another heap's Ref, so the claims about objects start here.
-internal spec fn Collector.is_sound(self) -> Bool { @snapshot().is_sound() }
+internal spec fn Collector.is_sound(self) -> Bool {
+  @snapshot().is_sound()
+    and @marker.is_idle()
+    and @marker.marks.list().size > first_address + @capacity() + 64
+}
 
 internal spec fn Collector.address(self, target: Ref?) -> Int {
   if target is some(object) { object.position - @origin } else { null }
@@ -87,6 +99,15 @@ internal spec fn Collector.address(self, target: Ref?) -> Int {
 // Whether this is none, or one of the heap's objects. Each Ref that a sound heap returns is one.
 internal spec fn Collector.holds(self, target: Ref?) -> Bool {
   target is none or @snapshot().is_object(@address(target))
+}
+
+// A snapshot in which the links are roots too.
+internal spec fn Collector.snapshot_with(self, links: [Ref?]) -> Snapshot {
+  @snapshot().with_roots(@snapshot().roots + links.map(target => as_link(@address(target))))
+}
+
+spec fn as_link(address: Int) -> u32 {
+  if 0 <= address <= 0xffff_ffff { u32(address) } else { null }
 }
 
 // A call that claims this of a Ref can't return if the Ref is stale.
@@ -213,62 +234,146 @@ inline fn Collector.place(edit self, links: Size, data: Size) -> Size {
   address = first_address + @used
   layout.write_header(edit @words, address, object_size(links, data), links)
   @used += object_size(links, data)
-  @owners = proof_only(@owners + range_list(0, header_size + links + data).map(_ => address))
+  @owners = proof_only(
+    Owners { list: @owners.list + range_list(0, header_size + links + data).map(_ => address) }
+  )
   address
 }
 
 // Frees every object that the roots don't reach.
 pub fn Collector.collect(edit self) -> ignorable Report {
+  spec before = (old self).snapshot()
+
   claim never allocates
+  claim @collections == old @collections + 1 and @root_count() == (old self).root_count()
+  claim if (old self).is_sound() { @is_sound() and is_collection(before, @snapshot(), @moves) }
 
   @collect_for(0, held: 0)
 }
 
 // Collects, with the first held of the spare slots as more roots.
 fn Collector.collect_for(edit self, request: Int, held: Size) -> ignorable Report {
+  spec before = (old self).snapshot().with_roots((old @roots)[..old @roots_used + held])
+  spec is_fair = (old self).is_sound() and before.is_sound()
+
   require request >= 0, held <= spare_roots
+  claim @has_collected(old self, request)
+  claim if is_fair {
+    @is_sound()
+      and is_collection(before, @snapshot(), @moves)
+      and @moves.has_moved_roots(before, @roots[..@roots_used + held])
+  }
+
+  // It falls back only if the live objects don't fit in the space that's free.
+  claim if is_fair {
+    result.fell_back() == (before.live_words() > @capacity() - old @used)
+  }
 
   base = first_address + @used
-  heap: ProofOnly<Snapshot> = proof_only(@snapshot().with_roots(@roots[..@roots_used + held]))
+  heap: ProofOnly<Snapshot> = proof_only(before)
   edit roots = @roots[..@roots_used + held]
   progress = copying.copy_survivors(edit @words, edit roots, base, heap, edit @moves)
+  spec copies = @moves
   var slid: Words = 0
   if not progress.is_complete {
+    proof if is_fair {
+      marking.start_marking(heap, copies, @marker, @words, progress.finished())
+    }
+
     @marker.mark_uncopied(edit @words, edit roots, progress, heap, @moves)
     slid =
       sliding.slide_marked(edit @words, edit roots, edit @marker.marks, progress, heap, edit @moves)
+    proof if is_fair {
+      sliding.survivors_are_closed(heap, copies, @moves, @marker.marks.list())
+      collection.too_much_is_live(heap, copies, @words.size - padding - progress.free)
+    }
+
     @marker.marks.clear(base)
+  } else {
+    proof if is_fair {
+      collection.all_are_copied(heap, copies, progress, @words, roots)
+    }
   }
 
   copying.move_copies_home(edit @words, progress)
-  @finish_collection(request, copied: progress.copied(), slid)
+  prove if is_fair { @moves.fills(heap, @words, first_address, @moves.end(), 0) }
+  @finish_collection(request, copied: progress.copied(), slid, heap)
 }
 
 // Collects for an object that has too many links for the spare slots. Nothing is copied, so the
 // marks alone say where each target went. If the object fits, this writes its links.
 fn Collector.slide_for(edit self, request: Int, links: [Ref?]) {
+  spec before = (old self).snapshot_with(links)
+  spec is_fair = (old self).is_sound() and before.is_sound()
+
   require request >= header_size + links.size
+  claim @has_collected(old self, request) and links.all(target => (old self).is_fresh(target))
+  claim if is_fair { @is_sound() and is_collection(before, @snapshot(), @moves) }
+  claim if is_fair and @has_room(request) {
+    every index, target in links {
+      @words[first_address + @used + header_size + index]
+        == @moves.target((old self).address(target))
+    }
+  }
 
   base = first_address + @used
   progress = copying.Progress { base, free: base, roots_done: 0, scan: base }
-  heap: ProofOnly<Snapshot> = proof_only(@snapshot())
-  for target in links {
-    @marker.mark_from(edit @words, @to_link(target), @used, heap, @moves)
+  heap: ProofOnly<Snapshot> = proof_only(before)
+  copies: ProofOnly<Placement> = proof_only(placement.empty(heap))
+  proof if is_fair {
+    copying.start_copying(heap, @words)
+    marking.start_marking(heap, copies, @marker, @words, base)
+  }
+
+  for index, target in links {
+    invariant @marker.marks.list().size == (old @marker).marks.list().size
+    invariant every done in 0..index { @is_fresh(links[done]) }
+    invariant if is_fair {
+      marking.is_resolving(heap, copies, @marker.work(), @words, base, base)
+        and every at in @roots_used..@roots_used + index {
+          marking.is_kept(copies, @marker.marks.list(), heap.roots[at])
+        }
+    }
+
+    proof model.root_is_live(heap, @roots_used + index)
+    @marker.mark_from(edit @words, @to_link(target), @used, heap, copies)
   }
 
   edit roots = @roots[..@roots_used]
-  @marker.mark_uncopied(edit @words, edit roots, progress, heap, @moves)
+  @moves = copies
+  @marker.mark_uncopied(edit @words, edit roots, progress, heap, copies)
   slid =
     sliding.slide_marked(edit @words, edit roots, edit @marker.marks, progress, heap, edit @moves)
+  proof if is_fair {
+    sliding.survivors_are_closed(heap, copies, @moves, @marker.marks.list())
+  }
+
   if slid + request <= @capacity() {
+    at = first_address + slid + header_size
+    spec slid_words = @words
     for index, target in links {
-      @words[first_address + slid + header_size + index] =
-        sliding.address_after(@to_link(target), @marker.marks, progress, heap, @moves, @moves)
+      invariant blocks.agree(@words, slid_words, 0, at)
+      invariant if is_fair {
+        every done in 0..index { @words[at + done] == @moves.target(@address(links[done])) }
+      }
+
+      prove heap.roots[@roots_used + index] == @address(target)
+      @words[at + index] =
+        sliding.address_after(@to_link(target), @marker.marks, progress, heap, copies, @moves)
     }
   }
 
   @marker.marks.clear(base)
-  @finish_collection(request, copied: 0, slid)
+  @finish_collection(request, copied: 0, slid, heap)
+}
+
+// One collection has left room for the request if that can fit at all.
+spec fn Collector.has_collected(self, earlier: Collector, request: Int) -> Bool {
+  @collections == earlier.collections + 1
+    and @origin == earlier.origin + earlier.snapshot().end()
+    and @capacity() == earlier.capacity()
+    and @roots_used == earlier.roots_used
+    and (@used + request <= @capacity()) == (request <= @space - @used)
 }
 
 // Reports on a collection, and sets a reserve that leaves room for the request, if that can fit.
@@ -277,10 +382,22 @@ fn Collector.finish_collection(
   request: Int,
   copied: Words,
   slid: Words,
+  heap: ProofOnly<Snapshot>,
 ) -> ignorable Report {
+  spec is_fair = (old @moves).fits(heap)
+    and (old @moves).is_closed(heap)
+    and (old @moves).end() == first_address + copied + slid
+    and (old @moves).has_moved_roots(heap, (old self).snapshot().roots)
+    and (old @moves).fills(heap, old @words, first_address, (old @moves).end(), 0)
+
   require request >= 0
-  claim @capacity() == (old self).capacity() and @collections == old @collections + 1
-  claim if @used + request <= @capacity() { @has_room(request) }
+  claim @has_collected(old self, request) and @used == copied + slid
+  claim result.fell_back() == (slid > 0)
+  claim @words == old @words
+    and @roots == old @roots
+    and @marker == old @marker
+    and @moves == old @moves
+  claim if is_fair { is_collection(heap, @snapshot(), @moves) }
 
   // The new reserve holds the survivors, unless that's more than its share of the free space.
   claim @reserve()
@@ -311,6 +428,8 @@ fn Collector.finish_collection(
   }
 
   @history.add(report)
+  @owners = proof_only(Owners { list: collection.new_owners(heap, @moves) })
+  proof if is_fair { collection.arranged_is_collected(heap, @snapshot(), @moves) }
   report
 }
 
@@ -340,7 +459,7 @@ pub inline fn Collector.link(self, object: Ref, index: Int) -> Ref? {
 
 pub inline fn Collector.set_link(edit self, object: Ref, index: Int, target: Ref?) {
   spec before = (old self).snapshot()
-  spec is_fair = before.is_sound() and (old self).holds(object) and (old self).holds(target)
+  spec is_fair = (old self).is_sound() and (old self).holds(object) and (old self).holds(target)
 
   require 0 <= index < @link_count(object)
   claim @is_fresh(object) and @is_fresh(target)
@@ -367,7 +486,7 @@ pub fn Collector.push_root(edit self, target: Ref?) -> ignorable Size {
 
   claim @is_fresh(target) and result == before.roots.size
   claim @snapshot() == before.with_roots(before.roots + [u32(@address(target))])
-  claim if before.is_sound() and @holds(target) { @is_sound() }
+  claim if (old self).is_sound() and @holds(target) { @is_sound() }
 
   if @roots_used + spare_roots == @roots.size { @roots.push(null) }
   @roots[@roots_used] = @to_link(target)
@@ -382,7 +501,7 @@ pub fn Collector.pop_root(edit self) -> ignorable Ref? {
   require @root_count() > 0
   claim @snapshot() == before.with_roots(before.roots[..before.roots.size - 1])
   claim @address(result) == before.roots[before.roots.size - 1]
-  claim if before.is_sound() { @is_sound() and @holds(result) }
+  claim if (old self).is_sound() { @is_sound() and @holds(result) }
 
   @roots_used -= 1
   proof model.new_roots_are_sound(before, @snapshot().roots)
@@ -394,7 +513,7 @@ pub fn Collector.truncate_roots(edit self, count: Size) {
   spec before = (old self).snapshot()
 
   claim @snapshot() == before.with_roots(before.roots.first_items(count))
-  claim if before.is_sound() { @is_sound() }
+  claim if (old self).is_sound() { @is_sound() }
 
   @roots_used = min(@roots_used, count)
   proof model.new_roots_are_sound(before, @snapshot().roots)
@@ -417,7 +536,7 @@ pub fn Collector.set_root(edit self, index: Int, target: Ref?) {
   require 0 <= index < @root_count()
   claim @is_fresh(target)
   claim @snapshot() == before.with_roots(before.roots.with_item_at(index, u32(@address(target))))
-  claim if before.is_sound() and @holds(target) { @is_sound() }
+  claim if (old self).is_sound() and @holds(target) { @is_sound() }
 
   @roots[index] = @to_link(target)
   proof model.new_roots_are_sound(before, @snapshot().roots)

@@ -305,5 +305,10 @@ inline fn evacuate(
 
 // Moves the copies to their final place, at the start of the heap.
 pub fn move_copies_home(edit words: [u32], progress: Progress) {
+  claim blocks.agree(words, old words, first_address + progress.copied(), words.size)
+  claim every to in first_address..first_address + progress.copied() {
+    words[to] == (old words)[to - first_address + progress.base]
+  }
+
   words.copy_items(progress.base, first_address, progress.copied())
 }

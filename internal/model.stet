@@ -84,7 +84,7 @@ pub spec fn Snapshot.is_live(self, link: Int) -> Bool {
 
 // The size of the objects that the roots reach.
 pub spec fn Snapshot.live_words(self) -> Int {
-  range_list(0, @end()).count(at => @reaches(@owner(at)))
+  range_list(first_address, @end()).count(at => @reaches(@owner(at)))
 }
 
 pub spec fn Snapshot.with_roots(self, roots: [u32]) -> Snapshot { Snapshot { ..self, roots } }
