@@ -106,6 +106,32 @@ internal spec fn Collector.snapshot_with(self, links: [Ref?]) -> Snapshot {
   @snapshot().with_roots(@snapshot().roots + links.map(target => as_link(@address(target))))
 }
 
+// Where an earlier state's object is now. There has been one collection since, or none.
+internal spec fn Collector.moved(self, earlier: Collector, target: Ref?) -> u32 {
+  address = earlier.address(target)
+  as_link(if @collections == earlier.collections { address } else { @moves.target(address) })
+}
+
+// What an allocation makes of the objects that were there, which now lie before end. It leaves them
+// alone, or else collects them with the new object's links as more roots.
+internal spec fn Collector.has_kept(self, earlier: Collector, links: [Ref?], end: Int) -> Bool {
+  kept = @snapshot().up_to(end)
+  @is_sound()
+    and @roots_used == earlier.roots_used
+    and if @collections == earlier.collections {
+      kept == earlier.snapshot()
+    } else {
+      is_collection(earlier.snapshot_with(links), kept, @moves)
+    }
+}
+
+// The heap ends with this object, which has these contents.
+internal spec fn Collector.ends_with(self, object: Ref, links: [u32], data: [u32]) -> Bool {
+  @holds(object) and @snapshot() == @snapshot().up_to(@address(object)).with_object(links, data)
+}
+
+spec fn zeros(count: Int) -> [u32] { range_list(0, count).map(_ => u32(0)) }
+
 spec fn as_link(address: Int) -> u32 {
   if 0 <= address <= 0xffff_ffff { u32(address) } else { null }
 }
@@ -146,21 +172,34 @@ pub inline fn object_size(links: Size, data: Size) -> Int { header_size + links 
 // Makes an object whose links are none and whose data is zero. It collects first if the object
 // would reach into the reserve.
 pub inline fn Collector.allocate(edit self, links: Size, data: Size) -> Ref fails OutOfMemory {
+  spec live = (old self).snapshot().live_words()
+
   claim never allocates
+  claim if (old self).is_sound() {
+    fails == (live + 2 + links + data > @capacity())
+      and if succeeds {
+        @has_kept(old self, [], @address(result)) and @ends_with(result, zeros(links), zeros(data))
+      } else {
+        @has_kept(old self, [], @snapshot().end()) and @used == live
+      }
+  }
 
   // It fails only if what survived a fresh collection leaves too little room, even with no reserve.
   claim if fails {
     @collections == old @collections + 1 and @used + 2 + links + data > @capacity()
   }
 
+  prove (old self).snapshot_with([]) == (old self).snapshot()
   size = object_size(links, data)
   if not @has_room(size) {
     @collect_for(size, held: 0)
     @check_room(size)
   }
 
+  spec kept = @snapshot()
   address = @place(links, data)
   blocks.clear(edit @words, address + header_size, links + data)
+  proof if (old self).is_sound() { model.is_added(kept, @snapshot(), zeros(links), zeros(data)) }
   Ref { position: @origin + address }
 }
 
@@ -168,7 +207,21 @@ pub inline fn Collector.allocate(edit self, links: Size, data: Size) -> Ref fail
 // survive any collection that this causes.
 pub inline fn Collector.allocate_from(edit self, links: [Ref?], data: [u32]) -> Ref
     fails OutOfMemory {
+  spec is_fair = (old self).is_sound() and links.all(target => (old self).holds(target))
+  spec live = (old self).snapshot_with(links).live_words()
+
   claim never allocates
+  claim links.all(target => (old self).is_fresh(target))
+  claim if is_fair {
+    fails == (live + 2 + links.size + data.size > @capacity())
+      and if succeeds {
+        @has_kept(old self, links, @address(result))
+          and @ends_with(result, links.map(target => @moved(old self, target)), data)
+      } else {
+        @has_kept(old self, links, @snapshot().end()) and @used == live
+      }
+  }
+
   claim if fails {
     @collections == old @collections + 1 and @used + 2 + links.size + data.size > @capacity()
   }
@@ -178,6 +231,15 @@ pub inline fn Collector.allocate_from(edit self, links: [Ref?], data: [u32]) -> 
   address = @place(links.size, data.size)
   @write_links(address + header_size, links)
   blocks.write(edit @words, address + header_size + links.size, data)
+  proof if is_fair {
+    model.is_added(
+      (old self).snapshot(),
+      @snapshot(),
+      links.map(target => @moved(old self, target)),
+      data,
+    )
+  }
+
   Ref { position: @origin + address }
 }
 
@@ -204,20 +266,65 @@ inline fn Collector.write_links(edit self, at: Size, links: [Ref?]) {
 
 // Keeps the links' targets alive while the objects move.
 fn Collector.collect_and_allocate(edit self, links: [Ref?], data: [u32]) -> Ref fails OutOfMemory {
+  spec before = (old self).snapshot_with(links)
+  spec is_fair = (old self).is_sound() and links.all(target => (old self).holds(target))
+
+  claim links.all(target => (old self).is_fresh(target))
+  claim if is_fair {
+    fails == (before.live_words() + 2 + links.size + data.size > @capacity())
+      and if succeeds {
+        @has_kept(old self, links, @address(result))
+          and @ends_with(result, links.map(target => @moved(old self, target)), data)
+      } else {
+        @has_kept(old self, links, @snapshot().end()) and @used == before.live_words()
+      }
+  }
+
+  proof model.new_roots_are_sound(@snapshot(), before.roots)
+  prove if is_fair { before.is_sound() }
   size = object_size(links.size, data.size)
   if links.size <= spare_roots {
-    for index, target in links { @roots[@roots_used + index] = @to_link(target) }
+    for index, target in links {
+      invariant blocks.agree(@roots, old @roots, 0, @roots_used)
+      invariant every done in 0..index { @roots[@roots_used + done] == @address(links[done]) }
+
+      @roots[@roots_used + index] = @to_link(target)
+    }
+
+    prove @snapshot() == (old self).snapshot()
+      and @roots[..@roots_used + links.size] == before.roots
     @collect_for(size, held: links.size)
+    prove @snapshot().up_to(@snapshot().end()) == @snapshot() or not is_fair
     @check_room(size)
+    spec collected = @snapshot()
     at = first_address + @used + header_size
     @words[at..at + links.size].copy_from(@roots[@roots_used..@roots_used + links.size])
+    prove @snapshot() == collected
   } else {
     @slide_for(size, links)
+    prove @snapshot().up_to(@snapshot().end()) == @snapshot() or not is_fair
     @check_room(size)
+  }
+
+  spec kept = @snapshot()
+  spec moved = links.map(target => @moved(old self, target))
+  prove if is_fair { is_collection(before, kept, @moves) }
+  prove if is_fair {
+    every index in 0..links.size {
+      @words[kept.end() + header_size + index] == moved[index] and kept.is_target(moved[index])
+    }
+  } by {
+    prove every index in 0..links.size {
+      @words[kept.end() + header_size + index] == moved[index] and kept.is_target(moved[index])
+    } by {
+      prove before.roots[@roots_used + index] == (old self).address(links[index])
+      collection.root_survives(before, kept, @moves, @roots_used + index)
+    }
   }
 
   address = @place(links.size, data.size)
   blocks.write(edit @words, address + header_size + links.size, data)
+  proof if is_fair { model.is_added(kept, @snapshot(), moved, data) }
   Ref { position: @origin + address }
 }
 

@@ -214,3 +214,11 @@ pub proof fn too_much_is_live(heap: Snapshot, copies: Placement, room: Int) {
     placed_are_live(heap, copies.with_object(heap, address))
   }
 }
+
+pub proof fn root_survives(before: Snapshot, after: Snapshot, moves: Placement, index: Int) {
+  require before.is_sound(), is_collection(before, after, moves), 0 <= index < before.roots.size
+  claim after.is_target(moves.target(before.roots[index]))
+
+  model.root_is_live(before, index)
+  unfold is_collection(before, after, moves)
+}

@@ -94,6 +94,15 @@ pub spec fn Snapshot.with_word(self, at: Int, word: Int) -> Snapshot {
   Snapshot { ..self, words: @words.with_item_at(at, u32(word)) }
 }
 
+// The part of the heap that lies before this address.
+pub spec fn Snapshot.up_to(self, end: Int) -> Snapshot {
+  Snapshot {
+    words: @words.first_items(max(end, 0)),
+    roots: @roots,
+    owners: @owners.first_items(max(end, 0)),
+  }
+}
+
 // The same heap with one more object at its end.
 pub spec fn Snapshot.with_object(self, links: [u32], data: [u32]) -> Snapshot {
   size = header_size + links.size + data.size
@@ -186,7 +195,7 @@ pub proof fn write_is_sound(heap: Snapshot, after: Snapshot) {
   unfold after.is_sound()
 }
 
-pub proof fn new_object_is_sound(heap: Snapshot, links: [u32], data: [u32]) {
+proof fn new_object_is_sound(heap: Snapshot, links: [u32], data: [u32]) {
   require heap.is_sound(), every link in links { heap.is_target(link) }
   require heap.end() + header_size + links.size + data.size <= first_address + 0xffff_ffff
   claim heap.with_object(links, data).is_sound()
@@ -211,4 +220,25 @@ pub proof fn new_object_is_sound(heap: Snapshot, links: [u32], data: [u32]) {
   }
 
   unfold after.is_sound()
+}
+
+pub proof fn is_added(heap: Snapshot, after: Snapshot, links: [u32], data: [u32]) {
+  address = heap.end()
+  size = header_size + links.size + data.size
+
+  require heap.is_sound(), every link in links { heap.is_target(link) }
+  require after.end() == address + size <= first_address + 0xffff_ffff, after.roots == heap.roots
+  require after.owners == heap.owners + range_list(0, size).map(_ => address)
+  require every at in 0..address { after.words[at] == heap.words[at] }
+  require after.word(address) == size, after.word(address + 1) == links.size
+  require every index, link in links { after.words[address + header_size + index] == link }
+  require every index, word in data {
+    after.words[address + header_size + links.size + index] == word
+  }
+
+  claim after == heap.with_object(links, data) and after.up_to(address) == heap
+  claim after.is_sound() and after.is_object(address)
+
+  new_object_is_sound(heap, links, data)
+  prove after.words == heap.with_object(links, data).words
 }
