@@ -62,20 +62,54 @@ pub unique type Collector {
   pub readonly fallbacks: Int = 0,
   owners: ProofOnly<Owners> = proof_only(Owners { list: [0, 0] }),
   moves: ProofOnly<Placement> = proof_only(Placement { targets: [], sources: [] }),
+  last_report: ProofOnly<Report?> = proof_only(none),
 }
   where used <= space,
     first_address + space + padding <= words.size,
     roots_used + spare_roots <= roots.size
   claim 2 * @plan.reserve <= @capacity()
   claim @space + @plan.reserve == @capacity()
+  claim 100 * (@plan.reserve - 1) < @plan.predicted * (100 + @forecast.policy.margin_percent)
+  // Each of the latest collections has a report.
+  claim every number in max(@collections - @history.size(), 0) + 1..@collections + 1 {
+    @history.entry(number) is not none
+  }
   // No call collects more than once. A collection makes every Ref stale, and nothing else does.
   claim every pub method except [data] {
     if @collections == old @collections {
       @origin == old @origin
+        and @fallbacks == old @fallbacks
+        and @plan == old @plan
+        and @history == old @history
     } else {
-      @collections == old @collections + 1 and @origin >= old @origin + (old self).snapshot().end()
+      @collections == old @collections + 1
+        and @origin >= old @origin + (old self).snapshot().end()
+        and @has_reported(old self)
+        and @reserve_holds_survivors(@used)
     }
   }
+
+// The latest collection's report is in the history, and agrees with the heap before and after.
+spec fn Collector.has_reported(self, earlier: Collector) -> Bool {
+  @last_report is some(report)
+    and @history.size() == earlier.history.size()
+    and (@history.size() == 0 or @history.entry(@collections) == report)
+    and report.number == @collections
+    and report.occupied == earlier.used
+    and report.predicted == earlier.plan.predicted
+    and report.reserve == earlier.plan.reserve
+    and report.next_reserve == @plan.reserve
+    and @fallbacks == earlier.fallbacks + Int(report.copied < report.survived)
+}
+
+internal spec fn Collector.survived(self) -> Int {
+  if @last_report is some(report) { report.survived } else { 0 }
+}
+
+// The reserve holds all that just survived, unless that's more than its share of the free space.
+spec fn Collector.reserve_holds_survivors(self, used: Int) -> Bool {
+  @plan.reserve >= min(@survived(), (@capacity() - used) * @forecast.policy.max_share_percent / 100)
+}
 
 internal spec fn Collector.snapshot(self) -> Snapshot {
   Snapshot {
@@ -122,6 +156,7 @@ internal spec fn Collector.has_kept(self, earlier: Collector, links: [Ref?], end
       kept == earlier.snapshot()
     } else {
       is_collection(earlier.snapshot_with(links), kept, @moves)
+        and @survived() == earlier.snapshot_with(links).live_words()
     }
 }
 
@@ -146,7 +181,8 @@ pub fn Collector.new(
   reports_kept: Size = 64,
 ) -> Collector {
   claim result.is_sound() and result.used == 0 and result.root_count() == 0
-  claim result.capacity() == capacity
+  claim result.capacity() == capacity and result.history.size() == reports_kept
+  claim result.collections == 0 and result.fallbacks == 0 and result.forecast.policy == policy
 
   first_forecast = Forecast.new(policy)
   plan = first_forecast.plan(capacity, live: 0, request: 0)
@@ -270,6 +306,7 @@ fn Collector.collect_and_allocate(edit self, links: [Ref?], data: [u32]) -> Ref 
   spec is_fair = (old self).is_sound() and links.all(target => (old self).holds(target))
 
   claim links.all(target => (old self).is_fresh(target))
+  claim @has_reported(old self) and @reserve_holds_survivors(@used)
   claim if is_fair {
     fails == (before.live_words() + 2 + links.size + data.size > @capacity())
       and if succeeds {
@@ -353,7 +390,11 @@ pub fn Collector.collect(edit self) -> ignorable Report {
 
   claim never allocates
   claim @collections == old @collections + 1 and @root_count() == (old self).root_count()
+  claim @last_report == result and result.survived == @used
   claim if (old self).is_sound() { @is_sound() and is_collection(before, @snapshot(), @moves) }
+  claim if (old self).is_sound() {
+    result.fell_back() == (before.live_words() > @capacity() - old @used)
+  }
 
   @collect_for(0, held: 0)
 }
@@ -364,7 +405,7 @@ fn Collector.collect_for(edit self, request: Int, held: Size) -> ignorable Repor
   spec is_fair = (old self).is_sound() and before.is_sound()
 
   require request >= 0, held <= spare_roots
-  claim @has_collected(old self, request)
+  claim @has_collected(old self, request) and @last_report == result
   claim if is_fair {
     @is_sound()
       and is_collection(before, @snapshot(), @moves)
@@ -481,6 +522,9 @@ spec fn Collector.has_collected(self, earlier: Collector, request: Int) -> Bool 
     and @capacity() == earlier.capacity()
     and @roots_used == earlier.roots_used
     and (@used + request <= @capacity()) == (request <= @space - @used)
+    and @has_reported(earlier)
+    and @survived() == @used
+    and @reserve_holds_survivors(if request <= @space - @used { @used + request } else { @used })
 }
 
 // Reports on a collection, and sets a reserve that leaves room for the request, if that can fit.
@@ -499,22 +543,17 @@ fn Collector.finish_collection(
 
   require request >= 0
   claim @has_collected(old self, request) and @used == copied + slid
-  claim result.fell_back() == (slid > 0)
+  claim @last_report == result and result.copied == copied
   claim @words == old @words
     and @roots == old @roots
     and @marker == old @marker
     and @moves == old @moves
   claim if is_fair { is_collection(heap, @snapshot(), @moves) }
 
-  // The new reserve holds the survivors, unless that's more than its share of the free space.
-  claim @reserve()
-    >= min(@used, (@capacity() - @used - request) * @forecast.policy.max_share_percent / 100)
-
   occupied = @used
   Plan { predicted, reserve } = @plan
   @used = copied + slid
   @origin += first_address + occupied
-  @collections += 1
   if slid > 0 { @fallbacks += 1 }
 
   // The rate is of all the space that the program was given, even if it wasn't full. Otherwise two
@@ -525,7 +564,7 @@ fn Collector.finish_collection(
   (@plan, @space) = (plan, @capacity() - plan.reserve)
 
   report = Report {
-    number: @collections,
+    number: @collections + 1,
     occupied,
     predicted,
     reserve,
@@ -535,6 +574,8 @@ fn Collector.finish_collection(
   }
 
   @history.add(report)
+  @collections += 1
+  @last_report = proof_only(report)
   @owners = proof_only(Owners { list: collection.new_owners(heap, @moves) })
   proof if is_fair { collection.arranged_is_collected(heap, @snapshot(), @moves) }
   report
@@ -542,7 +583,11 @@ fn Collector.finish_collection(
 
 // The report on a collection, numbered from 1 to collections. It's none once reports_kept later
 // ones have replaced it. No call collects more than once.
-pub fn Collector.report(self, number: Int) -> Report? { @history.get(number) }
+pub fn Collector.report(self, number: Int) -> Report? {
+  claim result == @history.entry(number)
+
+  @history.get(number)
+}
 
 // Whether a Ref can still be used, because nothing has been collected since it was made.
 pub fn Collector.is_current(self, object: Ref) -> Bool { object.position >= @origin }

@@ -26,13 +26,38 @@ pub Report is Shown {
 // The latest reports, in a ring, so that a program which never reads them doesn't leak.
 pub type History { ring: List<Report?> }
 
-pub fn History.new(size: Size) -> History { History { ring: List.filled(size, none) } }
+pub spec fn History.size(self) -> Int { @ring.size }
+
+pub spec fn History.entry(self, number: Int) -> Report? {
+  if @ring.size == 0 { return none }
+  if @ring[number.floor_mod(@ring.size)] is some(report) and report.number == number {
+    report
+  } else {
+    none
+  }
+}
+
+pub fn History.new(size: Size) -> History {
+  claim result.size() == size
+
+  History { ring: List.filled(size, none) }
+}
 
 pub fn History.add(edit self, report: Report) {
+  claim @size() == (old self).size()
+  claim @size() == 0 or @entry(report.number) == report
+
+  // Only the oldest report makes way for it.
+  claim every number in report.number - @size() + 1..report.number {
+    @entry(number) == (old self).entry(number)
+  }
+
   if not @ring.is_empty() { @ring[report.number.floor_mod(@ring.size)] = report }
 }
 
 pub fn History.get(self, number: Int) -> Report? {
+  claim result == @entry(number)
+
   if @ring.is_empty() { return none }
   report = try @ring[number.floor_mod(@ring.size)]
   if report.number == number { report } else { none }
