@@ -7,7 +7,7 @@ import ./internal/blocks
 import ./internal/collection { is_collection }
 import ./internal/copying
 import ./internal/forecast { Forecast, Plan }
-import ./internal/layout { first_address, header_size, null, padding }
+import ./internal/layout { damaged, first_address, header_size, null, padding }
 import ./internal/marking { Marker }
 import ./internal/model { Snapshot }
 import ./internal/placement { Placement }
@@ -67,6 +67,8 @@ pub unique type Collector {
   where used <= space,
     first_address + space + padding <= words.size,
     roots_used + spare_roots <= roots.size
+  claim @marker.covers(@words, @words.size - padding)
+  claim 0 <= @fallbacks <= @collections <= @origin
   claim 2 * @plan.reserve <= @capacity()
   claim @space + @plan.reserve == @capacity()
   claim 100 * (@plan.reserve - 1) < @plan.predicted * (100 + @forecast.policy.margin_percent)
@@ -120,11 +122,7 @@ internal spec fn Collector.snapshot(self) -> Snapshot {
 }
 
 // A heap stays sound unless it's given another heap's Ref, so the claims about objects start here.
-internal spec fn Collector.is_sound(self) -> Bool {
-  @snapshot().is_sound()
-    and @marker.is_idle()
-    and @marker.marks.list().size > first_address + @capacity() + 64
-}
+internal spec fn Collector.is_sound(self) -> Bool { @snapshot().is_sound() and @marker.is_idle() }
 
 internal spec fn Collector.address(self, target: Ref?) -> Int {
   if target is some(object) { object.position - @origin } else { null }
@@ -211,6 +209,9 @@ pub inline fn Collector.allocate(edit self, links: Size, data: Size) -> Ref fail
   spec live = (old self).snapshot().live_words()
 
   claim never allocates
+  claim terminates
+  claim never panics except [damaged, next_origin]
+  claim before damaged() { not (old self).is_sound() }
   claim if (old self).is_sound() {
     fails == (live + 2 + links + data > @capacity())
       and if succeeds {
@@ -247,6 +248,10 @@ pub inline fn Collector.allocate_from(edit self, links: [Ref?], data: [u32]) -> 
   spec live = (old self).snapshot_with(links).live_words()
 
   claim never allocates
+  claim terminates
+  claim never panics except [damaged, next_origin, refuse_stale]
+  claim before damaged() { not is_fair }
+  claim before refuse_stale() { links.any(target => not (old self).is_fresh(target)) }
   claim links.all(target => (old self).is_fresh(target))
   claim if is_fair {
     fails == (live + 2 + links.size + data.size > @capacity())
@@ -280,6 +285,9 @@ pub inline fn Collector.allocate_from(edit self, links: [Ref?], data: [u32]) -> 
 }
 
 inline fn Collector.write_links(edit self, at: Size, links: [Ref?]) {
+  proved require at + links.size <= @words.size
+  claim never panics except [refuse_stale]
+  claim before refuse_stale() { links.any(target => not (old self).is_fresh(target)) }
   claim identical(self, Collector { ..old self, words: @words })
     and blocks.agree(@words, old @words, 0, at)
   claim every index, target in links {
@@ -293,7 +301,7 @@ inline fn Collector.write_links(edit self, at: Size, links: [Ref?]) {
     middle = links.size >> 1
     last = links.size - 1
     (a, b, c) = (@offset(links[0]), @offset(links[middle]), @offset(links[last]))
-    if (a | b | c) > u32.max_value() { panic(stale_ref) }
+    if (a | b | c) > u32.max_value() { refuse_stale() }
     @words[at] = u32(a)
     @words[at + middle] = u32(b)
     @words[at + last] = u32(c)
@@ -305,6 +313,8 @@ fn Collector.collect_and_allocate(edit self, links: [Ref?], data: [u32]) -> Ref 
   spec before = (old self).snapshot_with(links)
   spec is_fair = (old self).is_sound() and links.all(target => (old self).holds(target))
 
+  claim never panics except [damaged, next_origin, refuse_stale]
+  claim before damaged() { not is_fair }
   claim links.all(target => (old self).is_fresh(target))
   claim @has_reported(old self) and @reserve_holds_survivors(@used)
   claim if is_fair {
@@ -389,6 +399,9 @@ pub fn Collector.collect(edit self) -> ignorable Report {
   spec before = (old self).snapshot()
 
   claim never allocates
+  claim terminates
+  claim never panics except [damaged, next_origin]
+  claim before damaged() { not (old self).is_sound() }
   claim @collections == old @collections + 1 and @root_count() == (old self).root_count()
   claim @last_report == result and result.survived == @used
   claim if (old self).is_sound() { @is_sound() and is_collection(before, @snapshot(), @moves) }
@@ -405,6 +418,8 @@ fn Collector.collect_for(edit self, request: Int, held: Size) -> ignorable Repor
   spec is_fair = (old self).is_sound() and before.is_sound()
 
   require request >= 0, held <= spare_roots
+  claim never panics except [damaged, next_origin]
+  claim before damaged() { not is_fair }
   claim @has_collected(old self, request) and @last_report == result
   claim if is_fair {
     @is_sound()
@@ -455,6 +470,8 @@ fn Collector.slide_for(edit self, request: Int, links: [Ref?]) {
   spec is_fair = (old self).is_sound() and before.is_sound()
 
   require request >= header_size + links.size
+  claim never panics except [damaged, next_origin, refuse_stale]
+  claim before damaged() { not is_fair }
   claim @has_collected(old self, request) and links.all(target => (old self).is_fresh(target))
   claim if is_fair { @is_sound() and is_collection(before, @snapshot(), @moves) }
   claim if is_fair and @has_room(request) {
@@ -496,7 +513,7 @@ fn Collector.slide_for(edit self, request: Int, links: [Ref?]) {
     sliding.survivors_are_closed(heap, copies, @moves, @marker.marks.list())
   }
 
-  if slid + request <= @capacity() {
+  if request <= @capacity() - slid {
     at = first_address + slid + header_size
     spec slid_words = @words
     for index, target in links {
@@ -536,12 +553,15 @@ fn Collector.finish_collection(
   heap: ProofOnly<Snapshot>,
 ) -> ignorable Report {
   spec is_fair = (old @moves).fits(heap)
+    and heap.end() == first_address + old @used
     and (old @moves).is_closed(heap)
     and (old @moves).end() == first_address + copied + slid
     and (old @moves).has_moved_roots(heap, (old self).snapshot().roots)
     and (old @moves).fills(heap, old @words, first_address, (old @moves).end(), 0)
 
   require request >= 0
+  claim never panics except [damaged, next_origin]
+  claim before damaged() { not is_fair }
   claim @has_collected(old self, request) and @used == copied + slid
   claim @last_report == result and result.copied == copied
   claim @words == old @words
@@ -551,15 +571,15 @@ fn Collector.finish_collection(
   claim if is_fair { is_collection(heap, @snapshot(), @moves) }
 
   occupied = @used
+  if copied + slid > occupied { damaged() }
   Plan { predicted, reserve } = @plan
   @used = copied + slid
-  @origin += first_address + occupied
-  if slid > 0 { @fallbacks += 1 }
+  @origin = next_origin(@origin, occupied)
 
   // The rate is of all the space that the program was given, even if it wasn't full. Otherwise two
   // collections in a row would measure 100%.
   @forecast.observe(@used, space: @space)
-  granted = if @used + request <= @capacity() { request } else { 0 }
+  granted = if request <= @capacity() - @used { request } else { 0 }
   plan = @forecast.plan(@capacity(), live: @used, request: granted)
   (@plan, @space) = (plan, @capacity() - plan.reserve)
 
@@ -575,11 +595,15 @@ fn Collector.finish_collection(
 
   @history.add(report)
   @collections += 1
+  if slid > 0 { @fallbacks += 1 }
   @last_report = proof_only(report)
   @owners = proof_only(Owners { list: collection.new_owners(heap, @moves) })
   proof if is_fair { collection.arranged_is_collected(heap, @snapshot(), @moves) }
   report
 }
+
+// This overflows once collections have covered about 2^63 words between them.
+fn next_origin(origin: Origin, occupied: Words) -> Origin { origin + first_address + occupied }
 
 // The report on a collection, numbered from 1 to collections. It's none once reports_kept later
 // ones have replaced it. No call collects more than once.
@@ -694,7 +718,9 @@ pub fn Collector.set_root(edit self, index: Int, target: Ref?) {
   proof model.new_roots_are_sound(before, @snapshot().roots)
 }
 
-const stale_ref = "a Ref was kept across a collection: keep it in a root"
+fn refuse_stale() -> never {
+  panic("a Ref was kept across a collection: keep it in a root")
+}
 
 // The target's address. For a stale Ref, it wraps around to more than any address.
 inline fn Collector.offset(self, target: Ref?) -> u64 {
@@ -705,7 +731,7 @@ inline fn Collector.offset(self, target: Ref?) -> u64 {
 
 inline fn Collector.address_of(self, object: Ref) -> Size {
   address = @offset(object)
-  if address > u64(@used) { panic(stale_ref) }
+  if address > u64(@used) { refuse_stale() }
   Int(address)
 }
 
@@ -714,5 +740,5 @@ inline fn Collector.to_ref(self, link: u32) -> Ref? {
 }
 
 inline fn Collector.to_link(self, target: Ref?) -> u32 {
-  u32.of(@offset(target)) else panic(stale_ref)
+  u32.of(@offset(target)) else refuse_stale()
 }

@@ -10,7 +10,7 @@
 part proofs/copying
 
 import ./blocks
-import ./layout { Words, first_address, header_size, null, padding }
+import ./layout { Words, damaged, first_address, header_size, null, padding }
 import ./model { Snapshot }
 import ./placement { Placement }
 
@@ -28,6 +28,10 @@ pub data Progress {
 }
 
 pub fn Progress.copied(self) -> Words { @free - @base }
+
+pub spec fn Progress.is_within(self, words: [u32]) -> Bool {
+  first_address <= @base <= @free and layout.is_padded(words, @free) and @links_end <= @free
+}
 
 // The links of the copies before this word are finished, and no later one is.
 pub spec fn Progress.finished(self) -> Int {
@@ -175,7 +179,10 @@ pub simd fn copy_survivors(
   require first_address <= base <= words.size - padding,
     words.size <= 0xffff_ffff + first_address + padding
   proved require heap.words == words[..base] and heap.roots == roots
-  claim result.base == base and base <= result.free <= words.size - padding
+  claim terminates
+  claim never panics except [damaged]
+  claim before damaged() { not heap.is_sound() }
+  claim result.is_within(words) and result.base == base
   claim if heap.is_sound() { result.left(heap, copies, words, roots) }
 
   // It stops early only at a live object that doesn't fit.
@@ -218,14 +225,16 @@ pub simd fn copy_survivors(
         and copies.is_boundary(heap, scan - shift(heap))
     }
 
+    decreases words.size - scan
+
     proof enter_copy(heap, copies, words, scan, scan, scan)
     links = scan + header_size
-    links_end = links + layout.link_count(words, scan)
+    (links_end, end) = layout.extent(words, scan, free)
     ahead = layout.look_ahead_distance(layout.object_size(words, scan))
     proof skip_copied_data(heap, copies, words, scan, links)
-    scan += layout.object_size(words, scan)
+    scan = end
     for at in links..links_end {
-      invariant base <= free <= words.size - padding
+      invariant base <= free and scan <= free <= words.size - padding
       invariant if heap.is_sound() {
         is_copying(heap, copies, words, free, at)
           and roots_hold(heap, copies, roots, roots.size, roots.size)
@@ -262,6 +271,7 @@ inline fn evacuate(
   spec is_fair = is_copying(heap, old copies, old words, old free, finished) and heap.is_live(link)
 
   proved require base == heap.end() and base <= free <= words.size - padding
+  claim before damaged() { not is_fair }
   claim old free <= free <= words.size - padding
   claim if result is none {
     words == old words and free == old free and copies == old copies
@@ -280,7 +290,7 @@ inline fn evacuate(
 
   proof if is_fair { read_original(heap, copies, words, link) }
   if link == null { return null }
-  layout.check_address(words, link)
+  layout.check_address(link, base)
 
   // An object that was already copied has size 0, so the same steps serve for it with no branch.
   size = layout.object_size(words, link)
@@ -288,7 +298,9 @@ inline fn evacuate(
   if free + size > words.size - padding { return none }
 
   blocks.copy_to_free(edit words, link, free, size)
-  final_address = u32(if size == 0 { Int(earlier_address) } else { free - (base - first_address) })
+  final_address = u32.of(
+    if size == 0 { Int(earlier_address) } else { free - (base - first_address) }
+  ) else damaged()
   layout.forward(edit words, link, final_address)
   proof if is_fair {
     if size == 0 {
@@ -305,6 +317,8 @@ inline fn evacuate(
 
 // Moves the copies to their final place, at the start of the heap.
 pub fn move_copies_home(edit words: [u32], progress: Progress) {
+  proved require progress.is_within(words)
+  claim never panics
   claim blocks.agree(words, old words, first_address + progress.copied(), words.size)
   claim every to in first_address..first_address + progress.copied() {
     words[to] == (old words)[to - first_address + progress.base]

@@ -26,9 +26,28 @@ pub inline fn look_ahead_distance(size: Words) -> Size { min(16 * size, padding)
 // link at all, but a wasted prefetch costs less than finding out.
 pub inline fn prefetch_target(words: [u32], at: Int) { words.prefetch(words[at]) }
 
-// One test covers an object's header and the block that follows it.
-pub inline fn check_address(words: [u32], address: Int) {
-  if address > words.size - padding { panic("a link leads outside the heap") }
+// Only another heap's Ref can damage a heap. A collection panics in no other way, and the claims
+// that begin `before damaged()` show that it never gets here if the heap is sound.
+pub fn damaged() -> never {
+  panic("the heap is damaged: it may have been given another heap's Ref")
+}
+
+// Whether objects can lie before end, with the padding after them.
+pub spec fn is_padded(words: [u32], end: Int) -> Bool {
+  first_address <= end <= words.size - padding <= first_address + 0xffff_ffff
+}
+
+// The padding follows end, so one test covers an object's header and the block that follows it.
+pub inline fn check_address(address: Int, end: Size) {
+  if address >= end { damaged() }
+}
+
+// Returns where an object's links end, and where it ends, which can't be past end.
+pub inline fn extent(words: [u32], address: Size, end: Size) -> (Size, Size) {
+  links_end = address + header_size + link_count(words, address)
+  object_end = address + object_size(words, address)
+  if links_end > object_end or object_end > end { damaged() }
+  (links_end, object_end)
 }
 
 pub inline fn object_size(words: [u32], address: Int) -> Words { words[address] }

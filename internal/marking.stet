@@ -9,7 +9,7 @@ part proofs/marking
 
 import ./blocks
 import ./copying { Progress, copies_hold, resolved, roots_hold }
-import ./layout { Words, first_address, header_size, null, padding }
+import ./layout { Words, damaged, first_address, header_size, null, padding }
 import ./marks { Marks, is_marked }
 import ./model { Snapshot }
 import ./placement { Placement }
@@ -30,6 +30,11 @@ pub type Marker { pub marks: Marks, stack: List<u32>, depth: Size = 0, overflow:
 pub spec fn Marker.is_idle(self) -> Bool { @has_finished() and marks.none_from(@marks.list(), 0) }
 
 pub spec fn Marker.has_finished(self) -> Bool { @depth == 0 and @overflow is none }
+
+// The marks cover the objects before end, and the padding follows them.
+pub spec fn Marker.covers(self, words: [u32], end: Int) -> Bool {
+  layout.is_padded(words, end) and end + 64 < @marks.list().size
+}
 
 // Whether a link is null, or its target has been copied or marked.
 pub spec fn is_kept(copies: Placement, marked: [Bool], link: Int) -> Bool {
@@ -131,6 +136,10 @@ pub simd fn Marker.mark_uncopied(
     and progress.roots_done <= (old roots).size
 
   require progress.free + padding <= words.size
+  proved require progress.is_within(words) and @covers(words, progress.base)
+  claim terminates
+  claim never panics except [damaged]
+  claim before damaged() { not is_fair }
   claim @has_finished() and has_grown(first.marked, @marks.list())
   claim if is_fair {
     has_marked(heap, copies, progress, @marks.list(), words, roots)
@@ -191,10 +200,10 @@ pub simd fn Marker.mark_uncopied(
 
     proof copying.enter_copy(heap, copies, words, scan, finished, scan)
     links = scan + header_size
-    links_end = links + layout.link_count(words, scan)
+    (links_end, end) = layout.extent(words, scan, progress.free)
     ahead = layout.look_ahead_distance(layout.object_size(words, scan))
     proof skip_data(heap, copies, @work(), words, finished, scan, links)
-    scan += layout.object_size(words, scan)
+    scan = end
     @resolve_links(
       edit words,
       links,
@@ -265,6 +274,8 @@ inline fn Marker.resolve_links(
     and heap.end() <= finished <= from <= end <= copies.end() + shift
     and copying.are_last_links(heap, copies, from, end, end)
 
+  proved require @covers(words, first_address + shift)
+  claim before damaged() { from < end and not is_fair }
   claim has_grown(first.marked, @marks.list())
   claim if from >= end { @work() == first and words == old words }
   claim if is_fair { is_resolving(heap, copies, @work(), words, finished, end) }
@@ -300,6 +311,8 @@ inline fn Marker.resolve(
     and shift == copying.shift(heap)
     and heap.is_live(link)
 
+  proved require @covers(words, first_address + shift)
+  claim before damaged() { not is_fair }
   claim has_grown(first.marked, @marks.list())
   claim if is_fair {
     is_resolving(heap, copies, @work(), words, ends.0, ends.1)
@@ -324,11 +337,16 @@ pub fn Marker.mark_from(
 ) {
   spec first = (old self).work()
   spec base = heap.end()
+  spec is_fair = is_resolving(heap, copies, first, old words, base, base)
+    and shift == copying.shift(heap)
+    and heap.is_live(link)
 
+  proved require @covers(words, first_address + shift)
+  claim terminates
+  claim never panics except [damaged]
+  claim before damaged() { not is_fair }
   claim has_grown(first.marked, @marks.list())
-  claim if is_resolving(heap, copies, first, old words, base, base)
-      and shift == copying.shift(heap)
-      and heap.is_live(link) {
+  claim if is_fair {
     is_resolving(heap, copies, @work(), words, base, base) and is_kept(copies, @marks.list(), link)
   }
 
@@ -350,6 +368,7 @@ inline fn Marker.visit(
   spec is_fair =
     is_marking(heap, copies, first, words) and shift == copying.shift(heap) and heap.is_live(link)
 
+  claim before damaged() { not is_fair }
   claim @work().follows(first)
   claim if is_fair {
     has_advanced(heap, copies, first, words, @work(), words)
@@ -360,10 +379,14 @@ inline fn Marker.visit(
 
   proof if is_fair { read_header(heap, copies, first, words, link) }
   if link == null { return null }
-  layout.check_address(words, link)
-  if layout.is_forwarded(words, link) { return u32(shift + layout.forwarding_address(words, link)) }
+  layout.check_address(link, first_address + shift)
+  if layout.is_forwarded(words, link) {
+    return u32.of(shift + layout.forwarding_address(words, link)) else damaged()
+  }
+
   if @marks.has(link) { return link }
 
+  if link + layout.object_size(words, link) > first_address + shift { damaged() }
   @marks.add(link, layout.object_size(words, link))
   if layout.link_count(words, link) > 0 {
     layout.prefetch_target(words, header_size + Int(link))
@@ -405,6 +428,7 @@ inline fn Marker.follow(
     and at < (old words).size
     and (old words)[at] == heap.word(at)
 
+  claim before damaged() { not is_fair }
   claim @work().follows(first)
   claim blocks.agree(words, old words, at + 1, words.size)
   claim if is_fair {
@@ -430,6 +454,10 @@ simd fn Marker.drain(
   spec first = (old self).work()
   spec is_fair = is_marking(heap, copies, first, old words) and shift == copying.shift(heap)
 
+  proved require @covers(words, first_address + shift)
+  claim terminates
+  claim never panics except [damaged]
+  claim before damaged() { not is_fair }
   claim @depth == 0 and @work().follows(first)
   claim if is_fair { has_advanced(heap, copies, first, old words, @work(), words) }
 
@@ -445,8 +473,9 @@ simd fn Marker.drain(
       one_is_popped(heap, copies, unpopped, @work(), words, address)
     }
 
+    layout.check_address(address, first_address + shift)
     links = address + header_size
-    links_end = links + layout.link_count(words, address)
+    (links_end, _) = layout.extent(words, address, first_address + shift)
     for at in links..links_end {
       invariant @work().follows(unpopped) and @work().left() < unpopped.left()
       invariant if is_fair {
@@ -476,7 +505,10 @@ fn Marker.revisit(
   spec is_fair = is_marking(heap, copies, first, old words) and shift == copying.shift(heap)
   spec end = heap.object_end(span.last)
 
-  proved require @depth == 0 and @overflow == span
+  proved require @depth == 0 and @overflow == span and @covers(words, first_address + shift)
+  claim terminates
+  claim never panics except [damaged]
+  claim before damaged() { not is_fair }
   claim @depth == 0 and @work().follows(first) and @work().left() < first.left()
   claim if is_fair { has_advanced(heap, copies, first, old words, @work(), words) }
 
@@ -490,11 +522,14 @@ fn Marker.revisit(
         and (from == heap.end() or heap.is_object(from))
     }
 
-    address =
-      @marks.next(from, first_address + shift) else panic("the span ends at a marked object")
+    decreases span.last - from
+
+    layout.check_address(from, first_address + shift)
+    address = @marks.next(from, first_address + shift) else damaged()
     proof if is_fair { enter_marked(heap, copies, @work(), words, from, address) }
+    layout.check_address(address, first_address + shift)
     links = address + header_size
-    links_end = links + layout.link_count(words, address)
+    (links_end, object_end) = layout.extent(words, address, first_address + shift)
     for at in links..links_end {
       invariant @depth == 0 and @work().follows(first) and @work().left() < first.left()
       invariant if is_fair {
@@ -507,8 +542,7 @@ fn Marker.revisit(
       if @depth > 0 { @drain(edit words, shift, heap, copies) }
     }
 
-    proof if is_fair { enter_marked(heap, copies, @work(), words, address, address) }
-    from = address + layout.object_size(words, address)
+    from = object_end
   }
 
   proof if is_fair { model.about_object(heap, span.last) }

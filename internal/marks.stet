@@ -3,7 +3,7 @@
 
 part proofs/marks
 
-import ./layout { Words }
+import ./layout { Words, damaged }
 
 const block_size = 64
 const all_bits = u64.max_value()
@@ -56,6 +56,8 @@ pub fn Marks.new(capacity: Size) -> Marks {
 
 // Clears the marks, which must all lie before end.
 pub fn Marks.clear(edit self, end: Size) {
+  proved require end < @list().size
+  claim never panics
   claim @list().size == (old self).list().size
   claim if none_from((old self).list(), end) { none_from(@list(), 0) }
 
@@ -108,14 +110,23 @@ pub inline fn Marks.next(self, from: Size, end: Size) -> Size? {
 
 // The first word at or after from that isn't marked.
 pub inline fn Marks.next_gap(self, from: Size) -> Size {
+  claim before damaged() {
+    every at in from..@list().size { is_marked(@list(), at) }
+  }
+
   claim result >= from and not is_marked(@list(), result)
   claim every at in from..result { is_marked(@list(), at) }
 
   var block = from / block_size
   var bits = ~@blocks[block].bits & bits_from(from)
   while bits == 0 {
+    invariant every at in from..block_size * block { is_marked(@list(), at) }
+    invariant every at in max(from, block_size * block)..block_size * (block + 1) {
+      is_marked(@list(), at) == not has_bit(bits, at % block_size)
+    }
+
     block += 1
-    bits = ~@blocks[block].bits
+    bits = ~(@blocks.get(block) else damaged()).bits
   }
 
   block * block_size + bits.trailing_zeros()
@@ -123,6 +134,12 @@ pub inline fn Marks.next_gap(self, from: Size) -> Size {
 
 // Prepares for count_before, and returns the number of marks, which must all lie before end.
 pub simd fn Marks.tally(edit self, end: Size) -> Words {
+  proved require end < @list().size
+  claim never panics except [damaged]
+  claim before damaged() {
+    count_to((old self).list(), (old self).list().size) > 0xffff_ffff
+  }
+
   claim @list() == (old self).list() and @is_tallied(end)
   claim if none_from(@list(), end) { result == count_to(@list(), end) }
 
@@ -139,7 +156,8 @@ pub simd fn Marks.tally(edit self, end: Size) -> Words {
 
     proof count_whole_block(marks, index, block.bits)
     block.marked_before = total
-    total += u32(block.bits.count_ones())
+    proof count_grows(marks, block_size * (index + 1), marks.size)
+    total = total.checked_add(u32(block.bits.count_ones())) else damaged()
   }
 
   prove @list() == marks
@@ -152,11 +170,12 @@ pub simd fn Marks.tally(edit self, end: Size) -> Words {
 
 // The number of marked words before this one, up to the end that was tallied.
 pub inline fn Marks.count_before(self, at: Size) -> Int {
+  claim before damaged() { at >= @list().size }
   claim every end: Size {
     if at <= end and @is_tallied(end) { result == count_to(@list(), at) }
   }
 
-  block = @blocks[at / block_size]
+  block = @blocks.get(at / block_size) else damaged()
   proof count_in_block(@list(), at / block_size, block.bits, at % block_size)
   Int(block.marked_before) + (block.bits & ~bits_from(at)).count_ones()
 }

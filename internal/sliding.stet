@@ -10,7 +10,7 @@ part proofs/sliding
 
 import ./blocks
 import ./copying { Progress, resolved }
-import ./layout { Words, first_address, header_size, null, padding }
+import ./layout { Words, damaged, first_address, header_size, null, padding }
 import ./marking { has_marked, is_kept, marked_hold, marks_fit }
 import ./marks { Marks, count_to, is_marked }
 import ./model { Snapshot }
@@ -31,6 +31,10 @@ pub fn slide_marked(
     and progress.roots_done <= (old roots).size
   spec copies_end = (old survivors).end()
 
+  proved require progress.is_within(words) and progress.free < bitmap.list().size
+  claim terminates
+  claim never panics except [damaged]
+  claim before damaged() { not is_fair }
   claim bitmap.list() == marked and bitmap.is_tallied(progress.base)
   claim if is_fair {
     is_sliding(heap, old survivors, survivors, marked)
@@ -44,6 +48,7 @@ pub fn slide_marked(
   survivors = proof_only(with_marked(heap, copies, marked, first_address))
   proof if is_fair { start_sliding(heap, copies, marked) }
 
+  proof if is_fair { marks.count_over_gap(marked, heap.end(), marked.size) }
   size = bitmap.tally(progress.base)
   moves = Moves.of(progress)
   update_copies(edit words, edit roots, bitmap, progress, moves, heap, copies, survivors)
@@ -65,7 +70,12 @@ pub fn address_after(
     and progress.describes(heap, copies)
     and not copies.has(link)
     and is_kept(copies, bitmap.list(), link)
+    and heap.is_target(link)
+    and progress.free < bitmap.list().size
 
+  proved require first_address <= progress.base <= progress.free <= first_address + 0xffff_ffff
+  claim never panics except [damaged]
+  claim before damaged() { not is_fair }
   claim if is_fair { result == survivors.target(link) }
 
   moves = Moves.of(progress)
@@ -99,10 +109,23 @@ simd fn update_copies(
     and is_ready(heap, copies, survivors, bitmap, moves)
 
   require progress.free + padding <= words.size
+  proved require progress.is_within(words)
+  claim terminates
+  claim never panics except [damaged]
+  claim before damaged() { not is_fair }
   claim if is_fair {
     blocks.agree(words, old words, 0, heap.end())
       and survivors.has_moved_roots(heap, roots)
       and survivors.fills(heap, words, first_address, copies.end(), moves.shift)
+  }
+
+  prove if is_fair {
+    can_all_move(roots, progress.roots_done, roots.size, marked, moves)
+  } by {
+    prove every at in progress.roots_done..roots.size { can_move(roots[at], marked, moves) } by {
+      model.root_is_live(heap, at)
+      destination_is_right(heap, copies, survivors, marked, moves, heap.roots[at])
+    }
   }
 
   update_links(edit roots, progress.roots_done, roots.size, bitmap, moves)
@@ -116,6 +139,21 @@ simd fn update_copies(
 
   proof if is_fair {
     start_updating(heap, copies, survivors, marked, words, progress.finished(), progress.free)
+  }
+
+  proof if is_fair {
+    copy_can_move(
+      heap,
+      copies,
+      survivors,
+      marked,
+      moves,
+      words,
+      progress.finished(),
+      progress.finished(),
+      progress.links_end,
+      progress.scan,
+    )
   }
 
   update_links(edit words, progress.next_link, progress.links_end, bitmap, moves)
@@ -147,8 +185,12 @@ simd fn update_copies(
     spec (start, before) = (scan, words)
     proof if is_fair { enter_copy(heap, copies, survivors, words, scan) }
     links = scan + header_size
-    links_end = links + layout.link_count(words, scan)
-    scan += layout.object_size(words, scan)
+    (links_end, end) = layout.extent(words, scan, progress.free)
+    scan = end
+    proof if is_fair {
+      copy_can_move(heap, copies, survivors, marked, moves, words, start, links, links_end, scan)
+    }
+
     update_links(edit words, links, links_end, bitmap, moves)
     proof if is_fair {
       copy_is_updated(
@@ -177,14 +219,26 @@ simd fn slide_runs(
     and marked_hold(heap, copies, marked, old words, 0)
     and marking.marked_are_closed(heap, copies, marked)
 
+  proved require first_address + moves.shift + moves.copied + padding <= words.size,
+    first_address + moves.shift < bitmap.list().size
+  proved require layout.is_padded(words, first_address + moves.shift)
+  claim terminates
+  claim never panics except [damaged]
+  claim before damaged() { not is_fair }
   claim if is_fair {
     blocks.agree(words, old words, heap.end(), words.size)
       and survivors.fills(heap, words, copies.end(), survivors.end(), 0)
   }
 
-  proof if is_fair { marking.about_mark(heap, copies, marked, 0) }
+  proof if is_fair {
+    marking.about_mark(heap, copies, marked, 0)
+    start_sliding(heap, copies, marked)
+    prove not marked[heap.end()]
+  }
+
   var end: Size = 0, to: Size = first_address, gathered: Size = 0
   while bitmap.next(end, first_address + moves.shift) is some(start) {
+    invariant end <= first_address + moves.shift and gathered <= end and to <= first_address + end
     invariant if is_fair {
       blocks.agree(words, old words, end, words.size)
         and end <= heap.end()
@@ -202,6 +256,7 @@ simd fn slide_runs(
       about_run(heap, copies, survivors, marked, last_end, start, end)
     }
 
+    if end > first_address + moves.shift { damaged() }
     update_run(edit words[start..end], bitmap, moves, heap, copies, survivors, proof_only(start))
     spec updated = words
     prove if is_fair {
@@ -245,6 +300,7 @@ inline fn update_run(
     and is_run(heap, marked, start, start + (old run).size)
     and every at, word in old run { word == marking.marked_word(heap, copies, start + at) }
 
+  claim before damaged() { not is_fair }
   claim if is_fair {
     every at, word in run { word == survivors.moved_word(heap, start + at) }
   }
@@ -265,11 +321,19 @@ inline fn update_run(
 
     run.prefetch(at + 256)
     links = at + header_size
-    links_end = links + layout.link_count(run, at)
-    at += layout.object_size(run, at)
+    (links_end, end) = layout.extent(run, at, run.size)
+    at = end
     prove if is_fair {
       links_end == heap.links_end(start + object) - start
         and at == heap.object_end(start + object) - start
+    }
+
+    proof if is_fair {
+      prove every word in links..links_end { can_move(run[word], marked, moves) } by {
+        marked_link_is_kept(heap, copies, marked, start + word)
+        model.about_word(heap, start + word)
+        destination_is_right(heap, copies, survivors, marked, moves, heap.word(start + word))
+      }
     }
 
     update_links(edit run, links, links_end, bitmap, moves)
@@ -287,6 +351,10 @@ inline fn update_run(
 }
 
 inline fn update_links(edit words: [u32], from: Size, end: Size, bitmap: Marks, moves: Moves) {
+  claim before damaged() {
+    not (moves.can_use(bitmap) and can_all_move(old words, from, end, bitmap.list(), moves))
+  }
+
   claim if moves.can_use(bitmap) {
     are_updated(old words, words, from, end, bitmap.list(), moves)
   }
@@ -303,11 +371,15 @@ inline fn update_links(edit words: [u32], from: Size, end: Size, bitmap: Marks, 
 // This doesn't read the link's target, which may have been overwritten by now. It works out both
 // answers, since which one applies is hard to predict.
 inline fn final_address(link: u32, bitmap: Marks, moves: Moves) -> u32 {
+  claim before damaged() {
+    not (moves.can_use(bitmap) and can_move(link, bitmap.list(), moves))
+  }
+
   claim if moves.can_use(bitmap) { result == destination(link, bitmap.list(), moves) }
 
   if link == null { return null }
 
   if_copied = link - moves.shift
   if_marked = first_address + moves.copied + bitmap.count_before(link)
-  u32(if if_copied >= first_address { if_copied } else { if_marked })
+  u32.of(if if_copied >= first_address { if_copied } else { if_marked }) else damaged()
 }

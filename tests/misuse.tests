@@ -1,7 +1,7 @@
 // A caller's mistake has to panic, since carrying on would damage other objects.
 import sim
 import tasks
-import thinreserve { Collector }
+import thinreserve { Collector, Policy }
 
 type Mistake =
   | read_stale
@@ -79,5 +79,27 @@ test "a stale Ref panics at any place among any number of links" {
   expect tasks.isolated(() => allocate_with_links(count, none, must_collect)) succeeds
   expect tasks.isolated(
     () => allocate_with_links(count, stale_at, must_collect)
+  ) fails tasks.StopReport { .. }
+}
+
+// Roots another heap's Ref, which here leads to these two words of an object's data.
+fn collect_with_false_header(header: [u32], room: Size) {
+  var other = Collector.new(100)
+  _ = other.allocate(links: 0, data: 0)
+  foreign = other.allocate(links: 0, data: 0)
+
+  var heap = Collector.new(10 + room, Policy { max_share_percent: 0 })
+  heap.push_root(heap.allocate_from([], header + [0, 0, 0, 0, 0, 0]) catch _ { return })
+  heap.set_root(0, foreign)
+  heap.collect()
+}
+
+test "a collection that meets a header which makes no sense panics" {
+  sim.allow_panics(1)
+  (size, links) = each((u32(1), u32(0)), (3, 2), (4, 1000), (1000, 0))
+  room = each(2, 50)
+  expect tasks.isolated(() => collect_with_false_header([2, 0], room) catch _ {}) succeeds
+  expect tasks.isolated(
+    () => collect_with_false_header([size, links], room) catch _ {}
   ) fails tasks.StopReport { .. }
 }

@@ -85,6 +85,7 @@ spec fn is_followed(heap: Snapshot, copies: Placement, work: Work, words: [u32],
 
 spec fn is_marking(heap: Snapshot, copies: Placement, work: Work, words: [u32]) -> Bool {
   copies.fits(heap)
+    and copies.end() + copying.shift(heap) <= first_address + 0xffff_ffff
     and marks_fit(heap, copies, work.marked)
     and stack_fits(heap, work)
     and words_hold(heap, copies, work, words)
@@ -161,7 +162,9 @@ pub proof fn start_marking(
 ) {
   work = marker.work()
 
-  require copies.fits(heap), marker.is_idle(), finished <= copies.end() + copying.shift(heap)
+  require copies.fits(heap),
+    marker.is_idle(),
+    finished <= copies.end() + copying.shift(heap) <= first_address + 0xffff_ffff
   require copying.originals_hold(heap, copies, words),
     copies_hold(heap, copies, words, finished, finished)
 
@@ -211,7 +214,9 @@ proof fn read_header(heap: Snapshot, copies: Placement, work: Work, words: [u32]
   claim if heap.is_object(address) {
     heap.is_sound_object(address)
       and if copies.has(address) {
-        words[address] == 0 and words[address + 1] == copies.target(address)
+        words[address] == 0
+          and words[address + 1] == copies.target(address)
+          and copies.target(address) + header_size <= copies.end()
       } else {
         words[address] == heap.word(address) and words[address + 1] == heap.word(address + 1)
       }
@@ -379,7 +384,7 @@ proof fn one_is_popped(
   claim is_marked_object(heap, work, address)
     and not work.is_stacked(address)
     and heap.is_sound_object(address)
-  claim words[address + 1] == heap.word(address + 1)
+  claim words[address] == heap.word(address) and words[address + 1] == heap.word(address + 1)
   claim every at in address + header_size..links_end {
     words[at] == heap.word(at) and is_marked(work.marked, at) and heap.is_link(at)
   }

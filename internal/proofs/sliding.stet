@@ -65,6 +65,7 @@ spec fn is_ready(
   is_sliding(heap, copies, survivors, bitmap.list())
     and moves.fits(heap, copies)
     and moves.can_use(bitmap)
+    and copies.end() + moves.shift < bitmap.list().size
 }
 
 spec fn destination(link: Int, marked: [Bool], moves: Moves) -> Int {
@@ -74,6 +75,14 @@ spec fn destination(link: Int, marked: [Bool], moves: Moves) -> Int {
   } else {
     first_address + moves.copied + count_to(marked, link)
   }
+}
+
+spec fn can_move(link: Int, marked: [Bool], moves: Moves) -> Bool {
+  link < marked.size and destination(link, marked, moves) <= 0xffff_ffff
+}
+
+spec fn can_all_move(words: [u32], from: Size, end: Int, marked: [Bool], moves: Moves) -> Bool {
+  every at in from..min(end, words.size) { can_move(words[at], marked, moves) }
 }
 
 spec fn are_updated(
@@ -222,7 +231,14 @@ proof fn destination_is_right(
   }
 
   claim if link == null or copies.has(link) { survivors.target(link) == copies.target(link) }
+  claim if is_kept(copies, marked, link)
+      and heap.is_target(link)
+      and copies.end() + moves.shift < marked.size {
+    can_move(resolved(heap, copies, link), marked, moves)
+  }
 
+  model.about_object(heap, link)
+  placement.about_target(heap, survivors, link + 1)
   about_survivor(heap, copies, survivors, marked, link)
 }
 
@@ -284,6 +300,44 @@ proof fn enter_copy(
   copying.about_copy(heap, copies, at)
   unfold copies_are_updated(heap, copies, survivors, words, at)
   prove words[to + 1 + copying.shift(heap)] == heap.word(copies.source(to + 1))
+}
+
+proof fn copy_can_move(
+  heap: Snapshot,
+  copies: Placement,
+  survivors: Placement,
+  marked: [Bool],
+  moves: Moves,
+  words: [u32],
+  start: Int,
+  links: Size,
+  links_end: Int,
+  end: Int,
+) {
+  free = copies.end() + moves.shift
+
+  require is_sliding(heap, copies, survivors, marked),
+    moves.fits(heap, copies),
+    marking.copies_are_closed(heap, copies, marked, free)
+  require copies_are_updated(heap, copies, survivors, words, start),
+    copying.are_last_links(heap, copies, links, links_end, end)
+  require heap.end() <= start <= links, end <= free < marked.size
+
+  claim can_all_move(words, links, links_end, marked, moves)
+
+  unfold copies_are_updated(heap, copies, survivors, words, start)
+  unfold marking.copies_are_closed(heap, copies, marked, free)
+  prove every at in links..links_end { can_move(words[at], marked, moves) } by {
+    placement.about_source(heap, copies, at - moves.shift)
+    destination_is_right(
+      heap,
+      copies,
+      survivors,
+      marked,
+      moves,
+      heap.word(copies.source(at - moves.shift)),
+    )
+  }
 }
 
 // Updating the links of the copy at start..end makes all of it right.
