@@ -124,6 +124,9 @@ internal spec fn Collector.snapshot(self) -> Snapshot {
 // A heap stays sound unless it's given another heap's Ref, so the claims about objects start here.
 internal spec fn Collector.is_sound(self) -> Bool { @snapshot().is_sound() and @marker.is_idle() }
 
+// Where the latest collection put the survivors.
+internal spec fn Collector.placement(self) -> Placement { @moves }
+
 internal spec fn Collector.address(self, target: Ref?) -> Int {
   if target is some(object) { object.position - @origin } else { null }
 }
@@ -170,7 +173,9 @@ spec fn as_link(address: Int) -> u32 {
 }
 
 // A call that claims this of a Ref can't return if the Ref is stale.
-spec fn Collector.is_fresh(self, target: Ref?) -> Bool { 0 <= @address(target) <= 0xffff_ffff }
+internal spec fn Collector.is_fresh(self, target: Ref?) -> Bool {
+  0 <= @address(target) <= 0xffff_ffff
+}
 
 // The capacity is for objects and the reserve together. The fallback's tables take 5.5% more.
 pub fn Collector.new(

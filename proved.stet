@@ -1,0 +1,194 @@
+// Rules about several calls, each as a function that makes them. This file is only here for its
+// proofs, and the package's users can't import it.
+import ./internal/collection { is_collection }
+import ./internal/forecast { Forecast, Percent }
+import ./internal/layout { header_size, null }
+import ./internal/model { Snapshot }
+import ./internal/placement { Placement }
+import ./thinreserve { Collector, Ref, Words }
+
+// A root, and which link to follow from each object on the way.
+pub data Path { root: Size, links: List<Size> }
+
+// What a program can see at the end of a path, and whether another path ends there too.
+data View { link_count: Size, data: List<u32>, is_shared: Bool }
+
+// Rules 1 and 2, by the calls that a program makes: no path leads to anything else afterward, and
+// two paths share an object just if they did before.
+pub fn collecting_changes_no_path(edit heap: Collector, path: Path, other: Path) -> Bool {
+  spec before = (old heap).snapshot()
+
+  claim if (old heap).is_sound() { result }
+
+  seen = view(heap, path, other)
+  heap.collect()
+  proof if (old heap).is_sound() {
+    walk_moves(before, heap.snapshot(), heap.placement(), path.root, path.links)
+    walk_moves(before, heap.snapshot(), heap.placement(), other.root, other.links)
+    contents_move(before, heap.snapshot(), heap.placement(), walk(before, path.root, path.links))
+    contents_move(before, heap.snapshot(), heap.placement(), walk(before, other.root, other.links))
+  }
+
+  view(heap, path, other) == seen
+}
+
+fn view(heap: Collector, path: Path, other: Path) -> View? {
+  spec objects = heap.snapshot()
+  spec address = walk(objects, path.root, path.links)
+
+  claim if heap.is_sound() {
+    if result is some(seen) {
+      address != null
+        and seen.link_count == objects.word(address + 1)
+        and seen.data == data_of(objects, address)
+        and seen.is_shared == (address == walk(objects, other.root, other.links))
+    } else {
+      address == null
+    }
+  }
+
+  object = try follow(heap, path)
+  proof model.about_object(objects, address)
+  View {
+    link_count: heap.link_count(object),
+    data: copy heap.data(object),
+    is_shared: follow(heap, other) == object,
+  }
+}
+
+fn follow(heap: Collector, path: Path) -> Ref? {
+  claim if heap.is_sound() {
+    heap.holds(result) and heap.address(result) == walk(heap.snapshot(), path.root, path.links)
+  }
+
+  var at = if path.root < heap.root_count() { heap.root(path.root) } else { none }
+  for done, index in path.links {
+    invariant if heap.is_sound() {
+      heap.holds(at) and heap.address(at) == walk(heap.snapshot(), path.root, path.links[..done])
+    }
+
+    at = if at is some(object) and index < heap.link_count(object) {
+      heap.link(object, index)
+    } else {
+      none
+    }
+  }
+
+  at
+}
+
+// Writing an object's data changes that one word, and leaves the heap sound.
+pub fn write_data(edit heap: Collector, object: Ref, index: Size, word: u32) {
+  spec before = (old heap).snapshot()
+  spec is_fair = (old heap).is_sound() and (old heap).holds(object)
+
+  claim (old heap).is_current(object)
+  claim if is_fair {
+    heap.is_sound()
+      and heap.snapshot() == before.with_word(before.links_end(heap.address(object)) + index, word)
+  }
+
+  proof model.about_object(before, heap.address(object))
+  heap.data(object)[index] = word
+  proof if is_fair { model.write_is_sound(before, heap.snapshot()) }
+}
+
+// A collection makes a Ref to any of the heap's objects stale, and a stale Ref is never fresh.
+pub fn collecting_makes_stale(edit heap: Collector, object: Ref) -> Bool {
+  claim if (old heap).holds(object) { result and not heap.is_fresh(object) }
+
+  heap.collect()
+  not heap.is_current(object)
+}
+
+// Once four collections in a row have found that little survives, the prediction is as low,
+// whatever came before.
+pub fn forecast_falls(
+  edit rates: Forecast,
+  survived: [Words; 4],
+  capacity: Words,
+  percent: Percent,
+) -> Words {
+  require every size in survived { 100 * size <= percent * capacity }
+  claim 100 * result <= percent * capacity
+
+  for size in survived { rates.observe(size, space: capacity) }
+  rates.plan(capacity, live: 0, request: 0).predicted
+}
+
+spec fn walk(heap: Snapshot, root: Size, links: [Size]) -> Int {
+  index = links.last() else return if root < heap.roots.size { heap.roots[root] } else { null }
+  from = walk(heap, root, links[..links.size - 1])
+  if from != null and index < heap.word(from + 1) {
+    heap.word(from + header_size + index)
+  } else {
+    null
+  }
+}
+
+spec fn data_of(heap: Snapshot, address: Int) -> [u32] {
+  (start, end) = (heap.links_end(address), heap.object_end(address))
+  if 0 <= start <= end <= heap.end() { heap.words[start..end] } else { [] }
+}
+
+proof fn contents_move(before: Snapshot, after: Snapshot, moves: Placement, address: Int) {
+  to = moves.target(address)
+
+  require before.is_sound(), is_collection(before, after, moves), before.is_live(address)
+
+  claim if address != null {
+    to != null
+      and moves.source(to) == address
+      and after.word(to + 1) == before.word(address + 1)
+      and data_of(after, to) == data_of(before, address)
+      and collection.has_survived(before, after, moves, address)
+  }
+
+  if address != null {
+    unfold is_collection(before, after, moves)
+    model.about_object(before, address)
+    model.about_object(after, to)
+    prove collection.has_survived(before, after, moves, address)
+    prove after.word(to) == before.word(address)
+        and after.word(to + 1) == before.word(address + 1) by {
+      prove moves.moved_word(before, address) == before.word(address)
+        and moves.moved_word(before, address + 1) == before.word(address + 1)
+    }
+
+    prove every index in 0..data_of(before, address).size {
+      data_of(after, to)[index] == data_of(before, address)[index]
+    } by {
+      prove moves.moved_word(before, before.links_end(address) + index)
+        == before.word(before.links_end(address) + index)
+    }
+  }
+}
+
+proof fn walk_moves(
+  before: Snapshot,
+  after: Snapshot,
+  moves: Placement,
+  root: Size,
+  links: [Size],
+) {
+  require before.is_sound(),
+    is_collection(before, after, moves),
+    after.roots.size == before.roots.size
+  claim before.is_live(walk(before, root, links))
+  claim walk(after, root, links) == moves.target(walk(before, root, links))
+
+  if links.last() is some(index) {
+    from = walk(before, root, links[..links.size - 1])
+    walk_moves(before, after, moves, root, links[..links.size - 1])
+    contents_move(before, after, moves, from)
+    model.about_object(before, from)
+    model.link_is_live(before, from + header_size + index)
+    prove if from != null and index < before.word(from + 1) {
+      moves.moved_word(before, from + header_size + index)
+        == moves.target(before.word(from + header_size + index))
+    }
+  } else {
+    model.root_is_live(before, root)
+    unfold is_collection(before, after, moves)
+  }
+}
