@@ -96,6 +96,9 @@ spec fn Collector.has_reported(self, earlier: Collector) -> Bool {
   @last_report is some(report)
     and @history.size() == earlier.history.size()
     and (@history.size() == 0 or @history.entry(@collections) == report)
+    and (every number in @collections - @history.size() + 1..@collections {
+      @history.entry(number) == earlier.history.entry(number)
+    })
     and report.number == @collections
     and report.occupied == earlier.used
     and report.predicted == earlier.plan.predicted
@@ -158,6 +161,8 @@ internal spec fn Collector.has_kept(self, earlier: Collector, links: [Ref?], end
     } else {
       is_collection(earlier.snapshot_with(links), kept, @moves)
         and @survived() == earlier.snapshot_with(links).live_words()
+        and (links.size > spare_roots
+          or (@fallbacks > earlier.fallbacks) == (@survived() > @capacity() - earlier.used))
     }
 }
 
@@ -226,6 +231,10 @@ pub inline fn Collector.allocate(edit self, links: Size, data: Size) -> Ref fail
       }
   }
 
+  // It collects just if the object would reach into the reserve.
+  claim (@collections > old @collections)
+    == (old @used + 2 + links + data > @capacity() - (old self).reserve())
+
   // It fails only if what survived a fresh collection leaves too little room, even with no reserve.
   claim if fails {
     @collections == old @collections + 1 and @used + 2 + links + data > @capacity()
@@ -268,6 +277,8 @@ pub inline fn Collector.allocate_from(edit self, links: [Ref?], data: [u32]) -> 
       }
   }
 
+  claim (@collections > old @collections)
+    == (old @used + 2 + links.size + data.size > @capacity() - (old self).reserve())
   claim if fails {
     @collections == old @collections + 1 and @used + 2 + links.size + data.size > @capacity()
   }
