@@ -26,7 +26,6 @@ pub fn collecting_changes_no_path(edit heap: Collector, path: Path, other: Path)
     walk_moves(before, heap.snapshot(), heap.placement(), path.root, path.links)
     walk_moves(before, heap.snapshot(), heap.placement(), other.root, other.links)
     contents_move(before, heap.snapshot(), heap.placement(), walk(before, path.root, path.links))
-    contents_move(before, heap.snapshot(), heap.placement(), walk(before, other.root, other.links))
   }
 
   view(heap, path, other) == seen
@@ -48,7 +47,6 @@ fn view(heap: Collector, path: Path, other: Path) -> View? {
   }
 
   object = try follow(heap, path)
-  proof model.about_object(objects, address)
   View {
     link_count: heap.link_count(object),
     data: copy heap.data(object),
@@ -62,11 +60,7 @@ fn follow(heap: Collector, path: Path) -> Ref? {
   }
 
   var at = if path.root < heap.root_count() { heap.root(path.root) } else { none }
-  for done, index in path.links {
-    invariant if heap.is_sound() {
-      heap.holds(at) and heap.address(at) == walk(heap.snapshot(), path.root, path.links[..done])
-    }
-
+  for index in path.links {
     at = if at is some(object) and index < heap.link_count(object) {
       heap.link(object, index)
     } else {
@@ -88,9 +82,7 @@ pub fn write_data(edit heap: Collector, object: Ref, index: Size, word: u32) {
       and heap.snapshot() == before.with_word(before.links_end(heap.address(object)) + index, word)
   }
 
-  proof model.about_object(before, heap.address(object))
   heap.data(object)[index] = word
-  proof if is_fair { model.write_is_sound(before, heap.snapshot()) }
 }
 
 // A collection makes a Ref to any of the heap's objects stale, and a stale Ref is never fresh.
@@ -143,25 +135,6 @@ proof fn contents_move(before: Snapshot, after: Snapshot, moves: Placement, addr
       and data_of(after, to) == data_of(before, address)
       and collection.has_survived(before, after, moves, address)
   }
-
-  if address != null {
-    unfold is_collection(before, after, moves)
-    model.about_object(before, address)
-    model.about_object(after, to)
-    prove collection.has_survived(before, after, moves, address)
-    prove after.word(to) == before.word(address)
-        and after.word(to + 1) == before.word(address + 1) by {
-      prove moves.moved_word(before, address) == before.word(address)
-        and moves.moved_word(before, address + 1) == before.word(address + 1)
-    }
-
-    prove every index in 0..data_of(before, address).size {
-      data_of(after, to)[index] == data_of(before, address)[index]
-    } by {
-      prove moves.moved_word(before, before.links_end(address) + index)
-        == before.word(before.links_end(address) + index)
-    }
-  }
 }
 
 proof fn walk_moves(
@@ -178,17 +151,6 @@ proof fn walk_moves(
   claim walk(after, root, links) == moves.target(walk(before, root, links))
 
   if links.last() is some(index) {
-    from = walk(before, root, links[..links.size - 1])
     walk_moves(before, after, moves, root, links[..links.size - 1])
-    contents_move(before, after, moves, from)
-    model.about_object(before, from)
-    model.link_is_live(before, from + header_size + index)
-    prove if from != null and index < before.word(from + 1) {
-      moves.moved_word(before, from + header_size + index)
-        == moves.target(before.word(from + header_size + index))
-    }
-  } else {
-    model.root_is_live(before, root)
-    unfold is_collection(before, after, moves)
   }
 }

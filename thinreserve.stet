@@ -76,6 +76,9 @@ pub unique type Collector {
   claim every number in max(@collections - @history.size(), 0) + 1..@collections + 1 {
     @history.entry(number) is not none
   }
+  claim every pub method except [data] {
+    @capacity() == (old self).capacity() and @forecast.policy == old @forecast.policy
+  }
   // No call collects more than once. A collection makes every Ref stale, and nothing else does.
   claim every pub method except [data] {
     if @collections == old @collections {
@@ -240,7 +243,6 @@ pub inline fn Collector.allocate(edit self, links: Size, data: Size) -> Ref fail
     @collections == old @collections + 1 and @used + 2 + links + data > @capacity()
   }
 
-  prove (old self).snapshot_with([]) == (old self).snapshot()
   size = object_size(links, data)
   if not @has_room(size) {
     @collect_for(size, held: 0)
@@ -348,7 +350,6 @@ fn Collector.collect_and_allocate(edit self, links: [Ref?], data: [u32]) -> Ref 
   size = object_size(links.size, data.size)
   if links.size <= spare_roots {
     for index, target in links {
-      invariant blocks.agree(@roots, old @roots, 0, @roots_used)
       invariant every done in 0..index { @roots[@roots_used + done] == @address(links[done]) }
 
       @roots[@roots_used + index] = @to_link(target)
@@ -357,26 +358,18 @@ fn Collector.collect_and_allocate(edit self, links: [Ref?], data: [u32]) -> Ref 
     prove @snapshot() == (old self).snapshot()
       and @roots[..@roots_used + links.size] == before.roots
     @collect_for(size, held: links.size)
-    prove @snapshot().up_to(@snapshot().end()) == @snapshot() or not is_fair
     @check_room(size)
-    spec collected = @snapshot()
     at = first_address + @used + header_size
     @words[at..at + links.size].copy_from(@roots[@roots_used..@roots_used + links.size])
-    prove @snapshot() == collected
   } else {
     @slide_for(size, links)
-    prove @snapshot().up_to(@snapshot().end()) == @snapshot() or not is_fair
     @check_room(size)
   }
 
   spec kept = @snapshot()
   spec moved = links.map(target => @moved(old self, target))
   prove if is_fair { is_collection(before, kept, @moves) }
-  prove if is_fair {
-    every index in 0..links.size {
-      @words[kept.end() + header_size + index] == moved[index] and kept.is_target(moved[index])
-    }
-  } by {
+  proof if is_fair {
     prove every index in 0..links.size {
       @words[kept.end() + header_size + index] == moved[index] and kept.is_target(moved[index])
     } by {
@@ -475,6 +468,8 @@ fn Collector.collect_for(edit self, request: Int, held: Size) -> ignorable Repor
   }
 
   copying.move_copies_home(edit @words, progress)
+
+  // By either path, every survivor is now at its final address, with its links mended.
   prove if is_fair { @moves.fills(heap, @words, first_address, @moves.end(), 0) }
   @finish_collection(request, copied: progress.copied(), slid, heap)
 }
@@ -644,8 +639,6 @@ pub inline fn Collector.link(self, object: Ref, index: Int) -> Ref? {
     @holds(result) and @address(result) == @snapshot().word(@address(object) + header_size + index)
   }
 
-  proof model.about_object(@snapshot(), @address(object))
-  proof model.about_word(@snapshot(), @address(object) + header_size + index)
   @to_ref(@words[@address_of(object) + header_size + index])
 }
 
@@ -660,7 +653,6 @@ pub inline fn Collector.set_link(edit self, object: Ref, index: Int, target: Ref
       and @snapshot() == before.with_word(@address(object) + header_size + index, @address(target))
   }
 
-  proof model.about_object(before, @address(object))
   @words[@address_of(object) + header_size + index] = @to_link(target)
   proof if is_fair { model.write_is_sound(before, @snapshot()) }
 }
@@ -683,7 +675,6 @@ pub fn Collector.push_root(edit self, target: Ref?) -> ignorable Size {
   if @roots_used + spare_roots == @roots.size { @roots.push(null) }
   @roots[@roots_used] = @to_link(target)
   @roots_used += 1
-  proof model.new_roots_are_sound(before, @snapshot().roots)
   @roots_used - 1
 }
 
@@ -696,7 +687,6 @@ pub fn Collector.pop_root(edit self) -> ignorable Ref? {
   claim if (old self).is_sound() { @is_sound() and @holds(result) }
 
   @roots_used -= 1
-  proof model.new_roots_are_sound(before, @snapshot().roots)
   @to_ref(@roots[@roots_used])
 }
 
@@ -708,7 +698,6 @@ pub fn Collector.truncate_roots(edit self, count: Size) {
   claim if (old self).is_sound() { @is_sound() }
 
   @roots_used = min(@roots_used, count)
-  proof model.new_roots_are_sound(before, @snapshot().roots)
 }
 
 pub fn Collector.root_count(self) -> Size { @roots_used }
@@ -718,7 +707,6 @@ pub fn Collector.root(self, index: Int) -> Ref? {
   claim @address(result) == @snapshot().roots[index]
   claim if @is_sound() { @holds(result) }
 
-  proof model.about_roots(@snapshot())
   @to_ref(@roots[index])
 }
 
@@ -731,7 +719,6 @@ pub fn Collector.set_root(edit self, index: Int, target: Ref?) {
   claim if (old self).is_sound() and @holds(target) { @is_sound() }
 
   @roots[index] = @to_link(target)
-  proof model.new_roots_are_sound(before, @snapshot().roots)
 }
 
 fn refuse_stale() -> never {

@@ -70,17 +70,16 @@ pub proof fn arranged_is_collected(before: Snapshot, after: Snapshot, moves: Pla
     moves.has(at) == before.reaches(before.owner(at))
   } by {
     live_is_placed(before, moves, before.owner(at))
-    placement.about_target(before, moves, at)
   }
 
   placed_are_live(before, moves)
   prove every address in first_address..before.end() {
     if before.reaches(address) { has_survived(before, after, moves, address) }
   } by {
-    unfold before.reaches(address)
     about_survivor(before, after, moves, address)
   }
 
+  // Each object afterward came from one live object, so nothing was duplicated.
   prove every to in first_address..after.end() {
     if after.is_object(to) {
       before.reaches(moves.source(to)) and moves.target(moves.source(to)) == to
@@ -88,8 +87,6 @@ pub proof fn arranged_is_collected(before: Snapshot, after: Snapshot, moves: Pla
   } by {
     placement.about_source(before, moves, to)
   }
-
-  unfold is_collection(before, after, moves)
 }
 
 proof fn about_survivor(before: Snapshot, after: Snapshot, moves: Placement, address: Int) {
@@ -100,37 +97,19 @@ proof fn about_survivor(before: Snapshot, after: Snapshot, moves: Placement, add
   claim has_survived(before, after, moves, address) and after.is_sound_object(to)
   claim after.word(to) == before.word(address) and after.word(to + 1) == before.word(address + 1)
 
-  placement.about_target(before, moves, address)
   placement.about_placed(before, moves, to)
-  prove every word in to..to + before.word(address) {
-    after.owner(word) == to and after.word(word) == moves.moved_word(before, address + word - to)
-  }
-
-  prove after.word(to) == before.word(address) and after.word(to + 1) == before.word(address + 1)
 }
 
 proof fn arranged_is_sound(before: Snapshot, after: Snapshot, moves: Placement) {
   require is_arranged(before, after, moves)
   claim after.is_sound()
 
-  unfold moves.is_closed(before)
-  model.about_roots(before)
   prove every to in first_address..after.end() {
     after.is_sound_word(to) and after.is_sound_object(after.owner(to))
   } by {
     at = moves.source(to)
-    placement.about_source(before, moves, to)
     about_survivor(before, after, moves, before.owner(at))
-    if before.is_link(at) and before.word(at) != null {
-      about_survivor(before, after, moves, before.word(at))
-    }
   }
-
-  prove every index in 0..after.roots.size { after.is_target(after.roots[index]) } by {
-    if before.roots[index] != null { about_survivor(before, after, moves, before.roots[index]) }
-  }
-
-  unfold after.is_sound()
 }
 
 // The placed objects are a closed set, so they include all that the roots reach.
@@ -161,7 +140,6 @@ proof fn placed_are_live(heap: Snapshot, moves: Placement) {
   }
 
   count_placed(heap, moves, heap.end())
-  unfold moves.fits(heap)
 }
 
 proof fn count_placed(heap: Snapshot, moves: Placement, end: Int) {
@@ -194,9 +172,6 @@ pub proof fn all_are_copied(
   require progress.roots_done == heap.roots.size
   claim copies.is_closed(heap) and copies.has_moved_roots(heap, roots)
   claim copies.fills(heap, words, first_address, copies.end(), copying.shift(heap))
-
-  unfold copying.copies_hold(heap, copies, words, progress.finished(), progress.finished())
-  unfold copies.is_closed(heap)
 }
 
 // If it wasn't, the live objects couldn't all have been copied.
@@ -209,7 +184,6 @@ pub proof fn too_much_is_live(heap: Snapshot, copies: Placement, room: Int) {
       copies.end() + heap.word(address) <= first_address + heap.live_words()
     }
   } by {
-    unfold heap.reaches(address)
     placement.one_more_fits(heap, copies, address)
     placed_are_live(heap, copies.with_object(heap, address))
   }
@@ -218,7 +192,4 @@ pub proof fn too_much_is_live(heap: Snapshot, copies: Placement, room: Int) {
 pub proof fn root_survives(before: Snapshot, after: Snapshot, moves: Placement, index: Int) {
   require before.is_sound(), is_collection(before, after, moves), 0 <= index < before.roots.size
   claim after.is_target(moves.target(before.roots[index]))
-
-  model.root_is_live(before, index)
-  unfold is_collection(before, after, moves)
 }

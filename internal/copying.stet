@@ -193,10 +193,8 @@ pub simd fn copy_survivors(
   }
 
   copies = proof_only(placement.empty(heap))
-  proof start_copying(heap, words)
   var free: Size = base
   for index in 0..roots.size {
-    invariant base <= free <= words.size - padding
     invariant if heap.is_sound() {
       is_copying(heap, copies, words, free, base)
         and roots_hold(heap, copies, roots, index, index)
@@ -217,7 +215,6 @@ pub simd fn copy_survivors(
 
   var scan: Size = base
   while scan < free {
-    invariant base <= free <= words.size - padding
     invariant if heap.is_sound() {
       is_copying(heap, copies, words, free, scan)
         and roots_hold(heap, copies, roots, roots.size, roots.size)
@@ -231,7 +228,6 @@ pub simd fn copy_survivors(
     links = scan + header_size
     (links_end, end) = layout.extent(words, scan, free)
     ahead = layout.look_ahead_distance(layout.object_size(words, scan))
-    proof skip_copied_data(heap, copies, words, scan, links)
     scan = end
     for at in links..links_end {
       invariant base <= free and scan <= free <= words.size - padding
@@ -288,7 +284,6 @@ inline fn evacuate(
     }
   }
 
-  proof if is_fair { read_original(heap, copies, words, link) }
   if link == null { return null }
   layout.check_address(link, base)
 

@@ -94,7 +94,8 @@ pub inline fn Marks.add(edit self, start: Size, size: Size) {
 
 // The first marked word in from..end, if no mark lies past end.
 pub inline fn Marks.next(self, from: Size, end: Size) -> Size? {
-  claim if result is some(found) { found >= from and is_marked(@list(), found) }
+  claim if result is some(found) { found >= from }
+  claim if result is some(found) { is_marked(@list(), found) }
   claim every at in from..(result else end) { not is_marked(@list(), at) }
 
   var block = from / block_size
@@ -114,7 +115,8 @@ pub inline fn Marks.next_gap(self, from: Size) -> Size {
     every at in from..@list().size { is_marked(@list(), at) }
   }
 
-  claim result >= from and not is_marked(@list(), result)
+  claim result >= from
+  claim not is_marked(@list(), result)
   claim every at in from..result { is_marked(@list(), at) }
 
   var block = from / block_size
@@ -146,8 +148,6 @@ pub simd fn Marks.tally(edit self, end: Size) -> Words {
   var total: u32 = 0
   spec marks = @list()
   for index, edit block in @blocks[..end / block_size + 1] {
-    invariant @blocks.size == old @blocks.size
-    invariant every other in 0..@blocks.size { @blocks[other].bits == (old @blocks)[other].bits }
     invariant every done in 0..index {
       @blocks[done].marked_before == count_to(marks, block_size * done)
     }

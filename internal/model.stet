@@ -118,8 +118,6 @@ pub proof fn about_word(heap: Snapshot, at: Int) {
   claim if heap.is_sound() and first_address <= at < heap.end() {
     heap.is_sound_word(at) and heap.is_sound_object(heap.owner(at))
   }
-
-  unfold heap.is_sound()
 }
 
 pub proof fn about_object(heap: Snapshot, address: Int) {
@@ -127,9 +125,6 @@ pub proof fn about_object(heap: Snapshot, address: Int) {
     heap.is_sound_object(address)
       and (heap.object_end(address) == heap.end() or heap.is_object(heap.object_end(address)))
   }
-
-  about_word(heap, address)
-  about_word(heap, heap.object_end(address))
 }
 
 pub proof fn about_roots(heap: Snapshot) {
@@ -140,19 +135,12 @@ pub proof fn about_roots(heap: Snapshot) {
 
 pub proof fn root_is_live(heap: Snapshot, index: Int) {
   claim if heap.is_sound() and 0 <= index < heap.roots.size { heap.is_live(heap.roots[index]) }
-
-  about_roots(heap)
-  if 0 <= index < heap.roots.size { unfold heap.reaches(heap.roots[index]) }
 }
 
 pub proof fn link_is_live(heap: Snapshot, at: Int) {
   claim if heap.is_sound() and heap.is_link(at) and heap.reaches(heap.owner(at)) {
     heap.is_live(heap.word(at))
   }
-
-  about_word(heap, at)
-  unfold heap.reaches(heap.owner(at))
-  unfold heap.reaches(heap.word(at))
 }
 
 pub proof fn new_roots_are_sound(heap: Snapshot, roots: [u32]) {
@@ -160,8 +148,6 @@ pub proof fn new_roots_are_sound(heap: Snapshot, roots: [u32]) {
       and (every root in roots { heap.roots.has(root) or heap.is_target(root) }) {
     heap.with_roots(roots).is_sound()
   }
-
-  about_roots(heap)
 }
 
 // Anything may be written in an object's data, and any target in one of its links.
@@ -175,51 +161,6 @@ pub proof fn write_is_sound(heap: Snapshot, after: Snapshot) {
   }
 
   claim after.is_sound()
-
-  about_roots(heap)
-  prove every at in first_address..heap.end() {
-    if heap.is_object(at) {
-      after.word(at) == heap.word(at)
-        and after.word(at + 1) == heap.word(at + 1)
-        and after.is_sound_object(at)
-    }
-  } by {
-    about_object(heap, at)
-    prove if heap.is_object(at) { heap.owner(at + 1) == at }
-  }
-
-  prove every at in first_address..heap.end() { after.is_sound_word(at) } by {
-    about_word(heap, at)
-  }
-
-  unfold after.is_sound()
-}
-
-proof fn new_object_is_sound(heap: Snapshot, links: [u32], data: [u32]) {
-  require heap.is_sound(), every link in links { heap.is_target(link) }
-  require heap.end() + header_size + links.size + data.size <= first_address + 0xffff_ffff
-  claim heap.with_object(links, data).is_sound()
-
-  after = heap.with_object(links, data)
-  about_roots(heap)
-  prove every at in 0..heap.end() {
-    after.word(at) == heap.word(at) and after.owner(at) == heap.owner(at)
-  }
-
-  prove every at in heap.end()..after.end() { after.owner(at) == heap.end() }
-  prove after.object_end(heap.end()) == after.end() and after.word(heap.end() + 1) == links.size
-  prove every at in first_address..after.end() {
-    if after.is_object(at) { after.is_sound_object(at) }
-  } by {
-    about_object(heap, at)
-  }
-
-  prove every at in first_address..after.end() { after.is_sound_word(at) } by {
-    about_word(heap, at)
-    cases at < heap.end()
-  }
-
-  unfold after.is_sound()
 }
 
 pub proof fn is_added(heap: Snapshot, after: Snapshot, links: [u32], data: [u32]) {
@@ -238,7 +179,4 @@ pub proof fn is_added(heap: Snapshot, after: Snapshot, links: [u32], data: [u32]
 
   claim after == heap.with_object(links, data) and after.up_to(address) == heap
   claim after.is_sound() and after.is_object(address)
-
-  new_object_is_sound(heap, links, data)
-  prove after.words == heap.with_object(links, data).words
 }

@@ -116,17 +116,12 @@ pub spec fn Placement.with_object(self, heap: Snapshot, address: Int) -> Placeme
 
 pub proof fn empty_fits(heap: Snapshot) {
   claim if heap.is_sound() { empty(heap).fits(heap) }
-
-  unfold empty(heap).fits(heap)
 }
 
 pub proof fn about_target(heap: Snapshot, moves: Placement, at: Int) {
   claim if moves.fits(heap) and first_address <= at < heap.end() {
     moves.fits_word(heap, at) and heap.is_sound_word(at) and heap.is_sound_object(heap.owner(at))
   }
-
-  unfold moves.fits(heap)
-  model.about_word(heap, at)
 }
 
 pub proof fn about_source(heap: Snapshot, moves: Placement, to: Int) {
@@ -137,9 +132,6 @@ pub proof fn about_source(heap: Snapshot, moves: Placement, to: Int) {
       and moves.fits_word(heap, at)
       and heap.is_sound_word(at)
   }
-
-  unfold moves.fits(heap)
-  model.about_word(heap, at)
 }
 
 // A placed object's words lie side by side, up to the next boundary.
@@ -152,24 +144,15 @@ pub proof fn about_placed(heap: Snapshot, moves: Placement, to: Int) {
   claim heap.is_sound_object(address) and moves.is_boundary(heap, to + size)
   claim every word in to..to + size { moves.source(word) == address + word - to }
 
-  about_source(heap, moves, to)
-  model.about_object(heap, address)
   prove every word in to..to + size {
     moves.source(word) == address + word - to and word < moves.end()
   } by {
     about_target(heap, moves, address + word - to)
   }
 
-  prove moves.source(to + size - 1) == address + size - 1 and to + size <= moves.end()
   if to + size < moves.end() {
     next = moves.source(to + size)
-    about_source(heap, moves, to + size)
-    model.about_word(heap, next)
-    if heap.owner(next) != next {
-      prove heap.owner(next - 1) == heap.owner(next)
-      about_target(heap, moves, next - 1)
-      prove next - 1 == address + size - 1
-    }
+    if heap.owner(next) != next { prove heap.owner(next - 1) == heap.owner(next) }
   }
 }
 
@@ -191,34 +174,15 @@ pub proof fn one_more_fits(heap: Snapshot, moves: Placement, address: Int) {
   claim every at in address..end { not moves.has(at) }
 
   model.about_object(heap, address)
-  unfold moves.with_object(heap, address)
-  prove every at in address..end { moves.targets[at] == null } by { about_target(heap, moves, at) }
-  prove every at in 0..heap.end() {
-    after.target(at)
-      == if address <= at < end { moves.end() + at - address } else { moves.target(at) }
-  }
+  prove every at in address..end { moves.targets[at] == null }
 
-  prove every to in 0..after.end() {
-    after.source(to) == if to < moves.end() { moves.source(to) } else { address + to - moves.end() }
-  }
-
-  prove every at in first_address..heap.end() { after.fits_word(heap, at) } by {
-    about_target(heap, moves, at)
-    cases address <= at < end
-  }
-
-  prove every to in first_address..after.end() { after.target(after.source(to)) == to } by {
-    about_source(heap, moves, to)
-  }
+  prove every at in first_address..heap.end() { after.fits_word(heap, at) }
 
   prove after.end() == first_address + after.targets[first_address..].count(to => to != null) by {
-    unfold moves.fits(heap)
     (front, back) = (moves.targets[first_address..address], moves.targets[end..])
     prove moves.targets[first_address..] == front + moves.targets[address..end] + back
     prove after.targets[first_address..] == front + range_list(moves.end(), after.end()) + back
     prove moves.targets[address..end].count(to => to != null) == 0
     prove range_list(moves.end(), after.end()).count(to => to != null) == end - address
   }
-
-  unfold after.fits(heap)
 }

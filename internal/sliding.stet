@@ -119,11 +119,8 @@ simd fn update_copies(
       and survivors.fills(heap, words, first_address, copies.end(), moves.shift)
   }
 
-  prove if is_fair {
-    can_all_move(roots, progress.roots_done, roots.size, marked, moves)
-  } by {
+  proof if is_fair {
     prove every at in progress.roots_done..roots.size { can_move(roots[at], marked, moves) } by {
-      model.root_is_live(heap, at)
       destination_is_right(heap, copies, survivors, marked, moves, heap.roots[at])
     }
   }
@@ -131,17 +128,10 @@ simd fn update_copies(
   update_links(edit roots, progress.roots_done, roots.size, bitmap, moves)
   prove if is_fair {
     every at in 0..roots.size { roots[at] == survivors.target(heap.roots[at]) }
-  } by {
-    prove every at in 0..roots.size { roots[at] == survivors.target(heap.roots[at]) } by {
-      destination_is_right(heap, copies, survivors, marked, moves, heap.roots[at])
-    }
   }
 
   proof if is_fair {
     start_updating(heap, copies, survivors, marked, words, progress.finished(), progress.free)
-  }
-
-  proof if is_fair {
     copy_can_move(
       heap,
       copies,
@@ -157,21 +147,6 @@ simd fn update_copies(
   }
 
   update_links(edit words, progress.next_link, progress.links_end, bitmap, moves)
-  proof if is_fair {
-    copy_is_updated(
-      heap,
-      copies,
-      survivors,
-      marked,
-      moves,
-      old words,
-      words,
-      progress.finished(),
-      progress.finished(),
-      progress.links_end,
-      progress.scan,
-    )
-  }
 
   var scan = progress.scan
   while scan < progress.free {
@@ -198,8 +173,6 @@ simd fn update_copies(
       )
     }
   }
-
-  proof unfold copies_are_updated(heap, copies, survivors, words, scan)
 }
 
 // Moves each run of marked objects that lie side by side as one block.
@@ -219,8 +192,8 @@ simd fn slide_runs(
     and marked_hold(heap, copies, marked, old words, 0)
     and marking.marked_are_closed(heap, copies, marked)
 
-  proved require first_address + moves.shift + moves.copied + padding <= words.size,
-    first_address + moves.shift < bitmap.list().size
+  require first_address + moves.shift + moves.copied + padding <= words.size
+  proved require first_address + moves.shift < bitmap.list().size
   proved require layout.is_padded(words, first_address + moves.shift)
   claim terminates
   claim never panics except [damaged]
@@ -250,7 +223,7 @@ simd fn slide_runs(
         and have_slid(heap, survivors, words, moves.copied, gathered, to)
     }
 
-    spec (last_end, before, gathered_before) = (end, words, gathered)
+    spec last_end = end
     end = bitmap.next_gap(start)
     proof if is_fair {
       about_run(heap, copies, survivors, marked, last_end, start, end)
@@ -258,15 +231,14 @@ simd fn slide_runs(
 
     if end > first_address + moves.shift { damaged() }
     update_run(edit words[start..end], bitmap, moves, heap, copies, survivors, proof_only(start))
-    spec updated = words
-    prove if is_fair {
-      every at in start..end { updated[at] == survivors.moved_word(heap, at) }
-    } by {
-      prove every at in start..end { updated[at] == survivors.moved_word(heap, at) } by {
-        prove updated[start..end][at - start] == updated[at]
+    proof if is_fair {
+      prove every at in start..end { words[at] == survivors.moved_word(heap, at) } by {
+        prove words[start..end][at - start] == words[at]
       }
     }
 
+    // Even in a damaged heap, the moves stay in bounds.
+    prove start <= end and gathered <= start and to <= first_address + start
     if to + moves.copied <= start {
       words.copy_items(start, to + moves.copied, end - start)
     } else {
@@ -330,7 +302,6 @@ inline fn update_run(
 
     proof if is_fair {
       prove every word in links..links_end { can_move(run[word], marked, moves) } by {
-        marked_link_is_kept(heap, copies, marked, start + word)
         model.about_word(heap, start + word)
         destination_is_right(heap, copies, survivors, marked, moves, heap.word(start + word))
       }
@@ -339,7 +310,6 @@ inline fn update_run(
     update_links(edit run, links, links_end, bitmap, moves)
     proof if is_fair {
       prove every word in object..at { run[word] == survivors.moved_word(heap, start + word) } by {
-        marked_link_is_kept(heap, copies, marked, start + word)
         destination_is_right(heap, copies, survivors, marked, moves, heap.word(start + word))
       }
     }
@@ -359,13 +329,7 @@ inline fn update_links(edit words: [u32], from: Size, end: Size, bitmap: Marks, 
     are_updated(old words, words, from, end, bitmap.list(), moves)
   }
 
-  for at in from..end {
-    invariant if moves.can_use(bitmap) {
-      are_updated(old words, words, from, at, bitmap.list(), moves)
-    }
-
-    words[at] = final_address(words[at], bitmap, moves)
-  }
+  for at in from..end { words[at] = final_address(words[at], bitmap, moves) }
 }
 
 // This doesn't read the link's target, which may have been overwritten by now. It works out both

@@ -24,26 +24,6 @@ pub proof fn start_copying(heap: Snapshot, words: [u32]) {
       and originals_hold(heap, none_yet, words)
       and copies_hold(heap, none_yet, words, heap.end(), heap.end())
   }
-
-  placement.empty_fits(heap)
-  unfold originals_hold(heap, none_yet, words)
-  unfold copies_hold(heap, none_yet, words, heap.end(), heap.end())
-}
-
-proof fn read_original(heap: Snapshot, copies: Placement, words: [u32], link: Int) {
-  require copies.fits(heap), originals_hold(heap, copies, words)
-  claim if heap.is_object(link) {
-    heap.is_sound_object(link)
-      and heap.end() <= words.size
-      and if copies.has(link) {
-        words[link] == 0 and words[link + 1] == copies.target(link)
-      } else {
-        words[link] == heap.word(link)
-      }
-  }
-
-  model.about_object(heap, link)
-  unfold originals_hold(heap, copies, words)
 }
 
 proof fn nothing_copied(
@@ -58,16 +38,6 @@ proof fn nothing_copied(
   require is_copying(heap, copies, before, free, finished), blocks.agree(words, before, 0, free)
 
   claim is_copying(heap, copies, words, free, finished)
-
-  unfold originals_hold(heap, copies, before)
-  unfold originals_hold(heap, copies, words)
-  unfold copies_hold(heap, copies, before, finished, finished)
-  unfold copies_hold(heap, copies, words, finished, finished)
-  prove every at in first_address..heap.end() {
-    if heap.is_object(at) { at + 1 < heap.end() }
-  } by {
-    model.about_object(heap, at)
-  }
 }
 
 proof fn one_more_copied(
@@ -94,32 +64,12 @@ proof fn one_more_copied(
   claim after.target(link) == copies.end()
 
   placement.one_more_fits(heap, copies, link)
-  model.about_object(heap, link)
-  prove originals_hold(heap, after, words) by {
-    unfold originals_hold(heap, copies, before)
-    prove every at in first_address..heap.end() {
-      if after.has(at) { is_forwarded(heap, after, words, at) } else { words[at] == heap.word(at) }
-    } by {
-      model.about_object(heap, at)
-      prove if heap.is_object(at) { heap.owner(at + 1) == at }
-      cases link <= at < link + size
-    }
-
-    unfold originals_hold(heap, after, words)
-  }
 
   prove every to in first_address..after.end() {
     copy_holds(heap, after, to, words[to + shift(heap)], finished, finished)
   } by {
-    if to < copies.end() {
-      read_copy(heap, copies, before, to, finished, finished)
-    } else {
-      unfold originals_hold(heap, copies, before)
-      prove not copies.has(link + to - copies.end())
-    }
+    if to < copies.end() { read_copy(heap, copies, before, to, finished, finished) }
   }
-
-  unfold copies_hold(heap, after, words, finished, finished)
 }
 
 pub proof fn read_copy(
@@ -135,8 +85,6 @@ pub proof fn read_copy(
     0 <= to + shift(heap) < words.size
       and copy_holds(heap, copies, to, words[to + shift(heap)], finished, resolved_end)
   }
-
-  unfold copies_hold(heap, copies, words, finished, resolved_end)
 }
 
 // What a scan learns from the header of the copy at this address.
@@ -184,11 +132,7 @@ pub proof fn enter_copy(
     0 <= at < words.size - 1 and is_copy_header(heap, copies, at, words[at], words[at + 1])
   }
 
-  if is_fair {
-    about_copy(heap, copies, at)
-    read_copy(heap, copies, words, to, finished, resolved_end)
-    read_copy(heap, copies, words, to + 1, finished, resolved_end)
-  }
+  if is_fair { about_copy(heap, copies, at) }
 }
 
 pub spec fn has_no_links(heap: Snapshot, copies: Placement, from: Int, end: Int) -> Bool {
@@ -200,9 +144,6 @@ proof fn skip_copied_data(heap: Snapshot, copies: Placement, words: [u32], from:
   claim if copies_hold(heap, copies, words, from, from) and has_no_links(heap, copies, from, end) {
     copies_hold(heap, copies, words, end, end)
   }
-
-  unfold copies_hold(heap, copies, words, from, from)
-  unfold copies_hold(heap, copies, words, end, end)
 }
 
 // A link that hasn't been updated still leads to a live object.
@@ -222,10 +163,6 @@ pub proof fn read_copied_link(
       and heap.is_link(copies.source(to)) {
     0 <= at < words.size and words[at] == heap.word(copies.source(to)) and heap.is_live(words[at])
   }
-
-  read_copy(heap, copies, words, to, finished, at)
-  placement.about_source(heap, copies, to)
-  model.link_is_live(heap, copies.source(to))
 }
 
 proof fn finish_link(heap: Snapshot, copies: Placement, words: [u32], at: Int, moved: u32) {
@@ -240,19 +177,5 @@ proof fn finish_link(heap: Snapshot, copies: Placement, words: [u32], at: Int, m
 
   claim if is_fair {
     is_copying(heap, copies, words.with_item_at(at, moved), free, at + 1)
-  }
-
-  if is_fair {
-    after = words.with_item_at(at, moved)
-    prove every address in first_address..heap.end() {
-      if heap.is_object(address) { address + 1 < heap.end() }
-    } by {
-      model.about_object(heap, address)
-    }
-
-    unfold originals_hold(heap, copies, words)
-    unfold originals_hold(heap, copies, after)
-    unfold copies_hold(heap, copies, words, at, at)
-    unfold copies_hold(heap, copies, after, at + 1, at + 1)
   }
 }

@@ -169,13 +169,6 @@ pub proof fn start_marking(
     copies_hold(heap, copies, words, finished, finished)
 
   claim is_resolving(heap, copies, work, words, finished, finished)
-
-  unfold marks_fit(heap, copies, work.marked)
-  unfold stack_fits(heap, work)
-  unfold copying.originals_hold(heap, copies, words)
-  unfold words_hold(heap, copies, work, words)
-  unfold copies_hold(heap, copies, words, finished, finished)
-  unfold copies_are_closed(heap, copies, work.marked, finished)
 }
 
 proof fn more_marks_count_more(earlier: [Bool], marked: [Bool], at: Int, end: Int) {
@@ -197,16 +190,6 @@ pub proof fn about_mark(heap: Snapshot, copies: Placement, marked: [Bool], at: I
       and heap.is_sound_word(at)
       and heap.is_sound_object(heap.owner(at))
   }
-
-  unfold marks_fit(heap, copies, marked)
-  model.about_word(heap, at)
-}
-
-proof fn read_word(heap: Snapshot, copies: Placement, work: Work, words: [u32], at: Int) {
-  require words_hold(heap, copies, work, words)
-  claim if first_address <= at < heap.end() { word_holds(heap, copies, work, words, at) }
-
-  unfold words_hold(heap, copies, work, words)
 }
 
 proof fn read_header(heap: Snapshot, copies: Placement, work: Work, words: [u32], address: Int) {
@@ -221,11 +204,6 @@ proof fn read_header(heap: Snapshot, copies: Placement, work: Work, words: [u32]
         words[address] == heap.word(address) and words[address + 1] == heap.word(address + 1)
       }
   }
-
-  model.about_object(heap, address)
-  placement.about_target(heap, copies, address + 1)
-  read_word(heap, copies, work, words, address)
-  read_word(heap, copies, work, words, address + 1)
 }
 
 // A marked object's link is as it was, unless it leads to a copy in the reserve.
@@ -241,12 +219,6 @@ proof fn read_marked(heap: Snapshot, copies: Placement, work: Work, words: [u32]
   } else {
     not is_missed(heap, copies, work, words, at)
   }
-
-  about_mark(heap, copies, work.marked, at)
-  model.link_is_live(heap, at)
-  read_word(heap, copies, work, words, at)
-  placement.about_target(heap, copies, heap.word(at))
-  unfold is_missed(heap, copies, work, words, at)
 }
 
 proof fn one_more_marked(
@@ -276,45 +248,9 @@ proof fn one_more_marked(
   claim has_advanced(heap, copies, earlier, words, work, words)
     and only_new_are_stacked(earlier, work)
 
-  model.about_object(heap, address)
-  prove marks_fit(heap, copies, work.marked) by {
-    prove every at in 0..work.marked.size {
-      if work.marked[at] {
-        first_address <= at < heap.end() and not copies.has(at) and heap.reaches(heap.owner(at))
-      }
-    } by {
-      about_mark(heap, copies, earlier.marked, at)
-      placement.about_target(heap, copies, at)
-    }
+  prove marks_fit(heap, copies, work.marked)
 
-    prove every at in first_address..heap.end() {
-      is_marked(work.marked, at) == is_marked(work.marked, heap.owner(at))
-    } by {
-      about_mark(heap, copies, earlier.marked, at)
-    }
-
-    unfold marks_fit(heap, copies, work.marked)
-  }
-
-  prove stack_fits(heap, work) by {
-    unfold stack_fits(heap, earlier)
-    unfold stack_fits(heap, work)
-  }
-
-  prove every at in first_address..heap.end() { word_holds(heap, copies, work, words, at) } by {
-    read_word(heap, copies, earlier, words, at)
-    about_mark(heap, copies, earlier.marked, at)
-  }
-
-  unfold words_hold(heap, copies, work, words)
-  prove every at in first_address..heap.end() {
-    if is_missed(heap, copies, work, words, at) { is_missed(heap, copies, earlier, words, at) }
-  } by {
-    unfold is_missed(heap, copies, work, words, at)
-    unfold is_missed(heap, copies, earlier, words, at)
-    prove if earlier.is_stacked(heap.owner(at)) { work.is_stacked(heap.owner(at)) }
-    prove if work.stack.size > earlier.stack.size { work.stack[earlier.stack.size] == address }
-  }
+  prove stack_fits(heap, work)
 }
 
 proof fn one_more_followed(
@@ -335,23 +271,6 @@ proof fn one_more_followed(
 
   claim has_advanced(heap, copies, work, before, work, words)
     and not is_missed(heap, copies, work, words, at)
-
-  about_mark(heap, copies, work.marked, at)
-  prove every other in first_address..heap.end() {
-    word_holds(heap, copies, work, words, other)
-  } by {
-    read_word(heap, copies, work, before, other)
-    model.about_object(heap, other)
-  }
-
-  unfold words_hold(heap, copies, work, words)
-  unfold is_missed(heap, copies, work, words, at)
-  prove every other in first_address..heap.end() {
-    if is_missed(heap, copies, work, words, other) { is_missed(heap, copies, work, before, other) }
-  } by {
-    unfold is_missed(heap, copies, work, words, other)
-    unfold is_missed(heap, copies, work, before, other)
-  }
 }
 
 proof fn one_is_popped(
@@ -388,32 +307,6 @@ proof fn one_is_popped(
   claim every at in address + header_size..links_end {
     words[at] == heap.word(at) and is_marked(work.marked, at) and heap.is_link(at)
   }
-
-  unfold stack_fits(heap, earlier)
-  unfold stack_fits(heap, work)
-  prove is_marked_object(heap, work, address) and earlier.is_stacked(address)
-  about_mark(heap, copies, work.marked, address)
-  read_header(heap, copies, earlier, words, address)
-  prove every at in address + header_size..links_end {
-    words[at] == heap.word(at) and is_marked(work.marked, at)
-  } by {
-    about_mark(heap, copies, work.marked, at)
-    read_word(heap, copies, earlier, words, at)
-  }
-
-  prove every at in first_address..heap.end() { word_holds(heap, copies, work, words, at) } by {
-    read_word(heap, copies, earlier, words, at)
-  }
-
-  unfold words_hold(heap, copies, work, words)
-  prove every at in first_address..heap.end() {
-    if is_missed(heap, copies, work, words, at) {
-      address + header_size <= at < links_end or is_missed(heap, copies, earlier, words, at)
-    }
-  } by {
-    unfold is_missed(heap, copies, work, words, at)
-    unfold is_missed(heap, copies, earlier, words, at)
-  }
 }
 
 proof fn span_is_taken(heap: Snapshot, copies: Placement, earlier: Work, work: Work, words: [u32]) {
@@ -425,24 +318,6 @@ proof fn span_is_taken(heap: Snapshot, copies: Placement, earlier: Work, work: W
     work == Work { ..earlier, overflow: none }
 
   claim has_advanced_except(heap, copies, earlier, words, work, words, span.first, end)
-
-  unfold stack_fits(heap, earlier)
-  unfold stack_fits(heap, work)
-  prove every at in first_address..heap.end() { word_holds(heap, copies, work, words, at) } by {
-    read_word(heap, copies, earlier, words, at)
-  }
-
-  unfold words_hold(heap, copies, work, words)
-  model.about_object(heap, span.last)
-  prove every at in first_address..heap.end() {
-    if is_missed(heap, copies, work, words, at) {
-      span.first <= at < end or is_missed(heap, copies, earlier, words, at)
-    }
-  } by {
-    unfold is_missed(heap, copies, work, words, at)
-    unfold is_missed(heap, copies, earlier, words, at)
-    model.about_word(heap, at)
-  }
 }
 
 // The first mark at or after an object's start is the start of a marked object.
@@ -460,9 +335,6 @@ pub proof fn first_mark_is_object(
   require from == 0 or from == heap.end() or heap.is_object(from) or not is_marked(marked, from)
   require every at in from..address { not is_marked(marked, at) }
   claim heap.is_object(address)
-
-  about_mark(heap, copies, marked, address)
-  about_mark(heap, copies, marked, from)
 }
 
 proof fn enter_marked(
@@ -487,9 +359,7 @@ proof fn enter_marked(
   claim words[address] == heap.word(address) and words[address + 1] == heap.word(address + 1)
 
   first_mark_is_object(heap, copies, work.marked, from, address)
-  about_mark(heap, copies, work.marked, address)
   read_header(heap, copies, work, words, address)
-  model.about_object(heap, address)
 }
 
 proof fn still_resolving(
@@ -507,11 +377,6 @@ proof fn still_resolving(
       and has_grown(earlier.marked, work.marked) {
     is_resolving(heap, copies, work, words, finished, end)
   }
-
-  unfold copies_hold(heap, copies, before, finished, end)
-  unfold copies_hold(heap, copies, words, finished, end)
-  unfold copies_are_closed(heap, copies, earlier.marked, end)
-  unfold copies_are_closed(heap, copies, work.marked, end)
 }
 
 proof fn skip_data(
@@ -527,11 +392,6 @@ proof fn skip_data(
       and copying.has_no_links(heap, copies, from, end) {
     is_resolving(heap, copies, work, words, finished, end)
   }
-
-  unfold copies_hold(heap, copies, words, finished, from)
-  unfold copies_hold(heap, copies, words, finished, end)
-  unfold copies_are_closed(heap, copies, work.marked, from)
-  unfold copies_are_closed(heap, copies, work.marked, end)
 }
 
 proof fn one_more_resolved(
@@ -553,26 +413,6 @@ proof fn one_more_resolved(
     is_kept(copies, work.marked, heap.word(source))
 
   claim is_resolving(heap, copies, work, words, finished, at + 1)
-
-  prove every other in first_address..heap.end() {
-    word_holds(heap, copies, work, words, other)
-  } by {
-    read_word(heap, copies, work, before, other)
-    model.about_object(heap, other)
-  }
-
-  unfold words_hold(heap, copies, work, words)
-  prove every other in first_address..heap.end() {
-    not is_missed(heap, copies, work, words, other)
-  } by {
-    unfold is_missed(heap, copies, work, words, other)
-    unfold is_missed(heap, copies, work, before, other)
-  }
-
-  unfold copies_hold(heap, copies, before, finished, at)
-  unfold copies_hold(heap, copies, words, finished, at + 1)
-  unfold copies_are_closed(heap, copies, work.marked, at)
-  unfold copies_are_closed(heap, copies, work.marked, at + 1)
 }
 
 proof fn all_are_marked(heap: Snapshot, copies: Placement, work: Work, words: [u32]) {
@@ -580,17 +420,4 @@ proof fn all_are_marked(heap: Snapshot, copies: Placement, work: Work, words: [u
   require every at in first_address..heap.end() { not is_missed(heap, copies, work, words, at) }
   claim marked_hold(heap, copies, work.marked, words, 0)
     and marked_are_closed(heap, copies, work.marked)
-
-  prove every at in 0..heap.end() {
-    if is_marked(work.marked, at) {
-      words[at] == marked_word(heap, copies, at)
-        and (not heap.is_link(at) or is_kept(copies, work.marked, heap.word(at)))
-    }
-  } by {
-    about_mark(heap, copies, work.marked, at)
-    read_word(heap, copies, work, words, at)
-    unfold is_missed(heap, copies, work, words, at)
-  }
-
-  unfold marked_are_closed(heap, copies, work.marked)
 }

@@ -152,29 +152,19 @@ proof fn rest_are_placed(
   decreases heap.end() - address
   claim has_placed(heap, copies, with_marked(heap, placed, marked, address), marked, heap.end())
 
-  unfold with_marked(heap, placed, marked, address)
   if address < heap.end() {
     end = heap.object_end(address)
     next = if is_marked(marked, address) { placed.with_object(heap, address) } else { placed }
     model.about_object(heap, address)
     marking.about_mark(heap, copies, marked, address)
-    unfold has_placed(heap, copies, placed, marked, address)
-    prove every at in address..end { is_marked(marked, at) == is_marked(marked, address) } by {
-      marking.about_mark(heap, copies, marked, at)
-    }
 
     if is_marked(marked, address) {
       placement.one_more_fits(heap, placed, address)
       prove every at in address..end + 1 {
         count_to(marked, at) == count_to(marked, address) + at - address
-      } by {
-        marks.count_over_run(marked, address, at)
       }
-    } else {
-      marks.count_over_gap(marked, address, end)
     }
 
-    unfold has_placed(heap, copies, next, marked, end)
     rest_are_placed(heap, copies, next, marked, end)
   }
 }
@@ -184,10 +174,6 @@ proof fn start_sliding(heap: Snapshot, copies: Placement, marked: [Bool]) {
   claim is_sliding(heap, copies, with_marked(heap, copies, marked, first_address), marked)
   claim marks.none_from(marked, heap.end())
 
-  unfold marks_fit(heap, copies, marked)
-  marks.count_over_gap(marked, 0, first_address)
-  model.about_word(heap, first_address)
-  unfold has_placed(heap, copies, copies, marked, first_address)
   rest_are_placed(heap, copies, copies, marked, first_address)
 }
 
@@ -210,11 +196,6 @@ proof fn about_survivor(
   }
 
   claim if 0 <= at < copies.end() { survivors.source(at) == copies.source(at) }
-
-  unfold has_placed(heap, copies, survivors, marked, heap.end())
-  marking.about_mark(heap, copies, marked, at)
-  placement.about_target(heap, copies, at)
-  placement.about_target(heap, survivors, at)
 }
 
 proof fn destination_is_right(
@@ -238,15 +219,6 @@ proof fn destination_is_right(
   }
 
   model.about_object(heap, link)
-  placement.about_target(heap, survivors, link + 1)
-  about_survivor(heap, copies, survivors, marked, link)
-}
-
-proof fn marked_link_is_kept(heap: Snapshot, copies: Placement, marked: [Bool], at: Int) {
-  require marking.marked_are_closed(heap, copies, marked)
-  claim if is_marked(marked, at) and heap.is_link(at) { is_kept(copies, marked, heap.word(at)) }
-
-  unfold marking.marked_are_closed(heap, copies, marked)
 }
 
 proof fn start_updating(
@@ -265,21 +237,6 @@ proof fn start_updating(
     free == copies.end() + shift
 
   claim copies_are_updated(heap, copies, survivors, words, finished)
-
-  unfold copying.copies_hold(heap, copies, words, finished, free)
-  prove every to in first_address..copies.end() {
-    words[to + shift]
-      == if to + shift < finished {
-        survivors.moved_word(heap, survivors.source(to))
-      } else {
-        marking.marked_word(heap, copies, copies.source(to))
-      }
-  } by {
-    about_survivor(heap, copies, survivors, marked, to)
-    about_survivor(heap, copies, survivors, marked, heap.word(copies.source(to)))
-  }
-
-  unfold copies_are_updated(heap, copies, survivors, words, finished)
 }
 
 proof fn enter_copy(
@@ -298,8 +255,6 @@ proof fn enter_copy(
     and copying.is_copy_header(heap, copies, at, words[at], words[at + 1])
 
   copying.about_copy(heap, copies, at)
-  unfold copies_are_updated(heap, copies, survivors, words, at)
-  prove words[to + 1 + copying.shift(heap)] == heap.word(copies.source(to + 1))
 }
 
 proof fn copy_can_move(
@@ -325,10 +280,7 @@ proof fn copy_can_move(
 
   claim can_all_move(words, links, links_end, marked, moves)
 
-  unfold copies_are_updated(heap, copies, survivors, words, start)
-  unfold marking.copies_are_closed(heap, copies, marked, free)
   prove every at in links..links_end { can_move(words[at], marked, moves) } by {
-    placement.about_source(heap, copies, at - moves.shift)
     destination_is_right(
       heap,
       copies,
@@ -367,22 +319,6 @@ proof fn copy_is_updated(
     links <= end
 
   claim copies_are_updated(heap, copies, survivors, words, end)
-
-  unfold copies_are_updated(heap, copies, survivors, before, start)
-  unfold marking.copies_are_closed(heap, copies, marked, free)
-  prove every to in first_address..copies.end() {
-    words[to + shift]
-      == if to + shift < end {
-        survivors.moved_word(heap, survivors.source(to))
-      } else {
-        marking.marked_word(heap, copies, copies.source(to))
-      }
-  } by {
-    about_survivor(heap, copies, survivors, marked, to)
-    destination_is_right(heap, copies, survivors, marked, moves, heap.word(copies.source(to)))
-  }
-
-  unfold copies_are_updated(heap, copies, survivors, words, end)
 }
 
 // The next run after a gap is made of whole objects, which belong side by side.
@@ -410,11 +346,8 @@ proof fn about_run(
   claim every to in first..first + end - start { survivors.source(to) == start + to - first }
 
   marking.first_mark_is_object(heap, copies, marked, gap, start)
-  marking.about_mark(heap, copies, marked, end - 1)
   marks.count_over_gap(marked, gap, start)
-  marks.count_over_run(marked, start, end)
   prove every to in first..first + end - start { survivors.source(to) == start + to - first } by {
-    marks.count_over_run(marked, start, start + to - first)
     about_survivor(heap, copies, survivors, marked, start + to - first)
   }
 }
@@ -434,10 +367,6 @@ proof fn object_is_in_run(
     address < run_end
 
   claim heap.is_sound_object(address) and (end == run_end or end < run_end and heap.is_object(end))
-
-  model.about_object(heap, address)
-  marking.about_mark(heap, copies, marked, run_end)
-  marking.about_mark(heap, copies, marked, end)
 }
 
 // Marking left no link to an object that isn't kept, so none is left behind.
@@ -455,24 +384,4 @@ pub proof fn survivors_are_closed(
     marking.marked_are_closed(heap, copies, marked)
 
   claim survivors.is_closed(heap) and marks.none_from(marked, heap.end())
-
-  start_sliding(heap, copies, marked)
-  unfold marking.copies_are_closed(heap, copies, marked, free)
-  prove every root in heap.roots { root == null or survivors.has(root) } by {
-    about_survivor(heap, copies, survivors, marked, root)
-  }
-
-  prove every to in first_address..survivors.end() {
-    link = heap.word(survivors.source(to))
-    if heap.is_link(survivors.source(to)) { link == null or survivors.has(link) }
-  } by {
-    at = survivors.source(to)
-    placement.about_source(heap, survivors, to)
-    about_survivor(heap, copies, survivors, marked, to)
-    about_survivor(heap, copies, survivors, marked, at)
-    about_survivor(heap, copies, survivors, marked, heap.word(at))
-    marked_link_is_kept(heap, copies, marked, at)
-  }
-
-  unfold survivors.is_closed(heap)
 }
