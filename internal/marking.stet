@@ -135,7 +135,9 @@ pub simd fn Marker.mark_uncopied(
     and roots_hold(heap, copies, old roots, progress.roots_done, progress.roots_done)
     and progress.roots_done <= (old roots).size
 
-  require progress.free + padding <= words.size
+  require progress.base <= progress.free,
+    progress.free + padding <= words.size,
+    progress.base + 64 < @marks.size()
   proved require progress.is_within(words) and @covers(words, progress.base)
   claim terminates
   claim never panics except [damaged]
@@ -454,6 +456,8 @@ simd fn Marker.drain(
   spec first = (old self).work()
   spec is_fair = is_marking(heap, copies, first, old words) and shift == copying.shift(heap)
 
+  // Testing these once lets the loop do without guards on its indexes.
+  require first_address + shift + padding <= words.size, first_address + shift + 64 < @marks.size()
   proved require @covers(words, first_address + shift)
   claim terminates
   claim never panics except [damaged]

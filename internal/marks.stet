@@ -54,6 +54,9 @@ pub fn Marks.new(capacity: Size) -> Marks {
   Marks { blocks: List.filled(capacity / block_size + 2, Block {}) }
 }
 
+// The number of words that it has bits for.
+pub inline fn Marks.size(self) -> Int { block_size * @blocks.size }
+
 // Clears the marks, which must all lie before end.
 pub fn Marks.clear(edit self, end: Size) {
   proved require end < @list().size
