@@ -2,6 +2,7 @@
 
 ## Open questions
 - **What should the reserve be when survivors crowd the heap?** SPEC.md wants it to reflect the survival seen, but once about 40% of the heap is live, such a reserve would leave the program almost no room between collections. The reserve is then held to a share of the free space, and collections fall back until survival drops. Giving it up altogether would be up to about twice as fast there, but it would no longer follow survival. `Policy.max_share_percent` sets the share.
+- **Should another heap's Ref be refused?** SPEC.md doesn't say, and it isn't checked, so such a Ref can break every rule about objects. A check would need an id for each heap, which a package can only get from its caller or a port.
 
 ## Rules that must always hold
 1. Nothing that I can reach is lost or changed by a collection, wherever the reserve runs out.

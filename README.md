@@ -61,15 +61,35 @@ So a thin reserve in 20 MiB keeps up with a half reserve in 32 MiB. If a third o
 bench/day.stet is a terminal's long day: 6 MiB stays live while it makes 50 million small objects. It takes 1.1, 1.2, 1.6 and 2.5 s in heaps of 40, 20, 14 and 10 MiB.
 
 ## What's proved
-These hold for calls that don't panic.
-- An allocation fails only after a fresh collection, and only if its survivors and the request together exceed the heap. That the survivors are exactly the live objects is only tested.
-- The reserve is never more than half of the heap, or more than the prediction plus its margin.
-- After a collection, the reserve holds everything that just survived, unless that's more than `max_share_percent` of the space left after the request. Then it's at least that share. This leaves out a collection whose request is refused.
-- Neither a collection nor an allocation takes memory from the system.
+The proofs are of the code that runs, at every capacity. Those about objects suppose that a heap is given only its own Refs. Nothing checks that, and another heap's Ref can damage objects silently, or make a later call panic.
+
+- **Nothing is lost, changed or duplicated.** After a collection, the heap has each object that the roots reached, exactly once, and no others. Its data is the same, and its links and the roots lead to the same objects as before. That holds wherever the reserve runs out, and if the mark stack fills. The links that are passed to `allocate_from` count as roots.
+- **An allocation fails exactly when the live objects and the request together exceed the heap,** and the live objects survive that too. Otherwise it makes just the object that was asked for. It collects only if that would reach into the reserve.
+- **Setting a link, a root or a word of data changes nothing else,** and reading one gives what's stored there.
+- **Collecting and allocating always end, and take no memory from the system.** They panic only for a stale Ref, or once the heap's collections have covered about 2^63 words between them.
+- **A collection makes every Ref stale, and a stale Ref is never stored** in a link or a root, or used to write to an object. The call panics instead.
+- **The reserve** is never more than half of the heap, or more than the prediction plus its margin. After a collection, it holds everything that just survived, unless that's more than `max_share_percent` of the space that's left free. Then it's at least that share.
+- **Each collection has a report,** which is kept until `reports_kept` later ones replace it. It has the prediction and reserve that were in force, and the true size of the survivors. A collection falls back just if they don't fit in the free space, except that `allocate_from` always slides for an object with more than 256 links.
 
 ## What's only tested
-- No object is lost, changed or duplicated. The tests compare the heap with a plain one in which nothing moves, on generated programs, and on rings and random graphs with the reserve running out at every word.
-- Reports are accurate, and the reserve follows the survival rate up and down.
-- Collections end, and don't panic.
+- The prediction follows the survival rate up and down. It's proved that the forecast falls after four low rates, but not that the collector gives it the right ones.
+- How much a fallback copied before it stopped, the numbers in `OutOfMemory`, and the text of both.
+- `Collector.new`, and the calls on links, data, roots and reports, don't panic when they're used properly.
 
-Using a stale Ref, or an index outside an object or the roots, is checked on every call, and panics.
+The tests also compare the heap with a plain one in which nothing moves, on generated programs, and on rings and random graphs with the reserve running out at every word.
+
+## What's checked as it runs
+Using a stale Ref, or an index outside an object or the roots, is checked on every call, and panics. A collection panics if it meets a link or a header that leads outside the objects, which only another heap's Ref can cause.
+
+## Reading the proofs
+`stet doc FILE --code` prints a file without its proofs. Parameters and fields of type `ProofOnly` hold nothing at run time.
+
+| Where | What it has |
+|-|-|
+| internal/model.stet | What a sound heap is, and which objects are live. |
+| internal/collection.stet | `is_collection`, which is what a collection has to do. |
+| thinreserve.stet | The claims on each call. |
+| proved.stet | Rules about several calls, such as that no path of links leads to anything else after a collection. |
+| internal/placement.stet, internal/proofs/ | How each phase keeps track of the survivors. Only someone who changes a phase needs these. |
+
+A phase can't require a sound heap, since a caller may have damaged it. So each names what it needs as `is_fair`, and claims its result, and that it never calls `damaged()`, if that holds.
