@@ -73,7 +73,7 @@ The proofs are of the code that runs, at every capacity. Those about objects sup
 
 ## What's only tested
 - The prediction follows the survival rate up and down. It's proved that the forecast falls after four low rates, but not that the collector gives it the right ones.
-- How much a fallback copied before it stopped, the numbers in `OutOfMemory`, and the text of both.
+- How much a fallback copied before it stopped, the numbers in `OutOfMemory`, and how reports and errors print.
 - `Collector.new`, and the calls on links, data, roots and reports, don't panic when they're used properly.
 
 The tests also compare the heap with a plain one in which nothing moves, on generated programs, and on rings and random graphs with the reserve running out at every word.
