@@ -91,6 +91,7 @@ pub unique type Collector {
         and @origin >= old @origin + (old self).snapshot().end()
         and @has_reported(old self)
         and @reserve_holds_survivors(@used)
+        and @leaves_room(@used)
     }
   }
 
@@ -117,6 +118,11 @@ internal spec fn Collector.survived(self) -> Int {
 // The reserve holds all that just survived, unless that's more than its share of the free space.
 spec fn Collector.reserve_holds_survivors(self, used: Int) -> Bool {
   @plan.reserve >= min(@survived(), (@capacity() - used) * @forecast.policy.max_share_percent / 100)
+}
+
+// Whatever the policy, the program can use a hundredth of the free space before it collects again.
+spec fn Collector.leaves_room(self, used: Int) -> Bool {
+  100 * (@space - used) >= @capacity() - used
 }
 
 internal spec fn Collector.snapshot(self) -> Snapshot {
@@ -334,7 +340,7 @@ fn Collector.collect_and_allocate(edit self, links: [Ref?], data: [u32]) -> Ref 
   claim never panics except [damaged, next_origin, refuse_stale]
   claim before damaged() { not is_fair }
   claim links.all(target => (old self).is_fresh(target))
-  claim @has_reported(old self) and @reserve_holds_survivors(@used)
+  claim @has_reported(old self) and @reserve_holds_survivors(@used) and @leaves_room(@used)
   claim if is_fair {
     fails == (before.live_words() + 2 + links.size + data.size > @capacity())
       and if succeeds {
@@ -545,6 +551,7 @@ fn Collector.slide_for(edit self, request: Int, links: [Ref?]) {
 
 // One collection has left room for the request if that can fit at all.
 spec fn Collector.has_collected(self, earlier: Collector, request: Int) -> Bool {
+  used = if request <= @space - @used { @used + request } else { @used }
   @collections == earlier.collections + 1
     and @origin == earlier.origin + earlier.snapshot().end()
     and @capacity() == earlier.capacity()
@@ -552,7 +559,8 @@ spec fn Collector.has_collected(self, earlier: Collector, request: Int) -> Bool 
     and (@used + request <= @capacity()) == (request <= @space - @used)
     and @has_reported(earlier)
     and @survived() == @used
-    and @reserve_holds_survivors(if request <= @space - @used { @used + request } else { @used })
+    and @reserve_holds_survivors(used)
+    and @leaves_room(used)
 }
 
 // Reports on a collection, and sets a reserve that leaves room for the request, if that can fit.

@@ -52,6 +52,9 @@ pub fn Forecast.plan(self, capacity: Words, live: Words, request: Words) -> Plan
   claim live + request + result.reserve <= capacity
   claim 2 * result.reserve <= capacity
 
+  // The program gets on with its work: any policy leaves it a hundredth of the free space.
+  claim 100 * (capacity - live - request - result.reserve) >= capacity - live - request
+
   // It holds all that's live, unless that would take more than its share of the free space.
   claim result.reserve >= min(live, (capacity - live - request) * @policy.max_share_percent / 100)
 
