@@ -43,7 +43,7 @@ The prediction applies the highest survival rate of the last four collections to
 |-|-:|-|
 | `first_guess_percent` | 25 | The survival rate that's assumed before the first collection. |
 | `margin_percent` | 25 | How much is added to the prediction. |
-| `max_share_percent` | 67 | The most of the free space that the reserve may take. With 0, a full heap is always collected by sliding. |
+| `max_share_percent` | 67 | The most of the free space that the reserve may take. With 0, a full heap is always collected by sliding. 100 counts as 99, so that the program always has some room. In a crowded heap, 99 collects 33 times as often as the default. |
 
 ## Speed
 bench/main.stet keeps 4 MiB of trees alive while it allocates 800 MiB of 20-byte nodes. These are from one run on one x86-64 machine, with the number of collections in parentheses. All three columns are this collector, under different policies.
@@ -68,7 +68,7 @@ The proofs are of the code that runs, at every capacity. Those about objects sup
 - **Setting a link, a root or a word of data changes nothing else,** and reading one gives what's stored there.
 - **Collecting and allocating always end, and take no memory from the system.** They panic only for a stale Ref, or once the heap's collections have covered about 2^63 words between them.
 - **A collection makes every Ref stale, and a stale Ref is never stored** in a link or a root, or used to write to an object. The call panics instead.
-- **The reserve** is never more than half of the heap, or more than the prediction plus its margin. After a collection, it holds everything that just survived, unless that's more than `max_share_percent` of the space that's left free. Then it's at least that share.
+- **The reserve** is never more than half of the heap, or more than the prediction plus its margin. After a collection, it holds everything that just survived, unless that's more than `max_share_percent` of the space that's left free. Then it's at least that share. It always leaves the program a hundredth of the free space.
 - **Each collection has a report,** which is kept until `reports_kept` later ones replace it. It has the prediction and reserve that were in force, and the true size of the survivors. A collection falls back just if they don't fit in the free space, except that `allocate_from` always slides for an object with more than 256 links.
 
 ## What's only tested

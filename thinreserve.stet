@@ -117,7 +117,8 @@ internal spec fn Collector.survived(self) -> Int {
 
 // The reserve holds all that just survived, unless that's more than its share of the free space.
 spec fn Collector.reserve_holds_survivors(self, used: Int) -> Bool {
-  @plan.reserve >= min(@survived(), (@capacity() - used) * @forecast.policy.max_share_percent / 100)
+  share = min(@forecast.policy.max_share_percent, 99)
+  @plan.reserve >= min(@survived(), (@capacity() - used) * share / 100)
 }
 
 // Whatever the policy, the program can use a hundredth of the free space before it collects again.

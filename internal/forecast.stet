@@ -9,7 +9,7 @@ pub data Policy {
   first_guess_percent: Percent = 25,
   // How much larger than the predicted survivors the reserve is.
   margin_percent: u16 = 25,
-  // The most of the free space that the reserve may take. Without this limit, a crowded heap would
+  // The most of the free space that the reserve may take. 100 counts as 99, or a crowded heap would
   // leave the program no room, and collect on every allocation.
   max_share_percent: Percent = 67,
 }
@@ -46,6 +46,8 @@ fn Forecast.rate(self) -> Rate {
 // Plans the next collection of a heap that has live words of survivors, and is about to give
 // request words to the program.
 pub fn Forecast.plan(self, capacity: Words, live: Words, request: Words) -> Plan {
+  spec share = min(@policy.max_share_percent, 99)
+
   require live + request <= capacity
 
   // The reserve never costs the program its request, or more than half of the heap.
@@ -56,7 +58,7 @@ pub fn Forecast.plan(self, capacity: Words, live: Words, request: Words) -> Plan
   claim 100 * (capacity - live - request - result.reserve) >= capacity - live - request
 
   // It holds all that's live, unless that would take more than its share of the free space.
-  claim result.reserve >= min(live, (capacity - live - request) * @policy.max_share_percent / 100)
+  claim result.reserve >= min(live, (capacity - live - request) * share / 100)
 
   // It's never more than the prediction and the margin, rounded up.
   claim 100 * (result.reserve - 1) < result.predicted * (100 + @policy.margin_percent)
@@ -73,6 +75,6 @@ pub fn Forecast.plan(self, capacity: Words, live: Words, request: Words) -> Plan
 
   // No more than half is ever needed, since the survivors all come from the rest.
   wanted = min((predicted * scale).ceil_div(100), capacity / 2)
-  allowed = (capacity - live - request) * @policy.max_share_percent / 100
+  allowed = (capacity - live - request) * min(@policy.max_share_percent, 99) / 100
   Plan { predicted, reserve: min(wanted, allowed) }
 }
