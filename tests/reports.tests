@@ -76,3 +76,22 @@ test "a crowded heap doesn't collect on every allocation, even if the reserve ma
   for _ in 0..400 { _ = heap.allocate(links: 0, data: 0) }
   expect heap.collections - earlier <= 10
 }
+
+test "the prediction is for the space that the program gets, when the reserve is held back" {
+  var sliding = Collector.new(100_000, Policy { max_share_percent: 0 })
+  expect churn_until_collected(edit sliding).predicted == 25_000
+
+  var halved = Collector.new(100_000, Policy { first_guess_percent: 100, margin_percent: 65_535 })
+  expect churn_until_collected(edit halved).predicted == 50_000
+}
+
+test "a spike in survival is predicted in full, though the reserve stops at half" {
+  var heap = Collector.new(100_000, Policy { first_guess_percent: 0 })
+  keep_objects(edit heap, 9000)
+  expect churn_until_collected(edit heap).survived == 90_000
+
+  heap.truncate_roots(0)
+  heap.collect()
+  report = churn_until_collected(edit heap)
+  expect report.occupied == 50_000 and report.predicted == 45_000
+}
