@@ -43,12 +43,23 @@ fn Forecast.rate(self) -> Rate {
   max(max(a, b), max(c, d))
 }
 
+// The prediction is the rate's part of the program's space, or else what's live, if that's more.
+// That's true up to rounding, where one more word of prediction takes its margin from the space
+// too.
+pub spec fn Forecast.predicts(self, predicted: Int, live: Int, space: Int) -> Bool {
+  predicted >= live
+    and 100 * whole * (predicted + 1) > @rate() * (100 * (space - 1) - @policy.margin_percent)
+    and (predicted == live or (whole - 1) * predicted <= @rate() * (space + 1))
+}
+
 // Plans the next collection of a heap that has live words of survivors, and is about to give
 // request words to the program.
 pub fn Forecast.plan(self, capacity: Words, live: Words, request: Words) -> Plan {
   spec share = min(@policy.max_share_percent, 99)
 
   require live + request <= capacity
+
+  claim @predicts(result.predicted, live, space: capacity - result.reserve)
 
   // The reserve never costs the program its request, or more than half of the heap.
   claim live + request + result.reserve <= capacity
