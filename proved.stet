@@ -1,7 +1,7 @@
 // Rules about several calls, each as a function that makes them. This file is only here for its
 // proofs, and the package's users can't import it.
 import ./internal/collection { is_collection }
-import ./internal/forecast { Forecast, Percent }
+import ./internal/forecast { Forecast, Percent, whole }
 import ./internal/layout { header_size, null }
 import ./internal/model { Snapshot }
 import ./internal/placement { Placement }
@@ -105,6 +105,8 @@ pub fn forecast_falls(
   claim 100 * result <= percent * capacity
 
   for size in survived { rates.observe(size, space: capacity) }
+  prove 100 * rates.rate() <= percent * whole
+  prove 100 * rates.rate() * capacity <= percent * whole * capacity
   rates.plan(capacity, live: 0, request: 0).predicted
 }
 

@@ -17,8 +17,8 @@ pub data Policy {
 pub data Plan { predicted: Words, reserve: Words }
 
 // A survival rate, in millionths.
-const whole = 1_000_000
-type Rate = Int where 0 <= it <= whole
+pub const whole = 1_000_000
+pub type Rate = Int where 0 <= it <= whole
 
 // The forecast goes by the highest of this many rates, since a reserve that's too small costs more
 // than one that's too large. So it rises at once, and falls only when survival has stayed low.
@@ -38,7 +38,7 @@ pub fn Forecast.observe(edit self, survived: Words, space: Words) {
   @rates = [rate, earlier[0], earlier[1], earlier[2]]
 }
 
-fn Forecast.rate(self) -> Rate {
+pub fn Forecast.rate(self) -> Rate {
   [a, b, c, d] = @rates else return @policy.first_guess_percent * (whole / 100)
   max(max(a, b), max(c, d))
 }
@@ -60,6 +60,7 @@ pub fn Forecast.plan(self, capacity: Words, live: Words, request: Words) -> Plan
   require live + request <= capacity
 
   claim @predicts(result.predicted, live, space: capacity - result.reserve)
+  claim result.predicted == live or whole * result.predicted <= @rate() * capacity
 
   // The reserve never costs the program its request, or more than half of the heap.
   claim live + request + result.reserve <= capacity
@@ -74,6 +75,8 @@ pub fn Forecast.plan(self, capacity: Words, live: Words, request: Words) -> Plan
   // It's never more than the prediction and the margin, rounded up.
   claim 100 * (result.reserve - 1) < result.predicted * (100 + @policy.margin_percent)
 
+  // No more than half is ever needed, since the survivors all come from the rest.
+  limit = min(capacity / 2, (capacity - live - request) * min(@policy.max_share_percent, 99) / 100)
   scale = 100 + Int(@policy.margin_percent)
 
   // The rate applies to the program's space, which is whatever the reserve leaves. This solves
@@ -81,11 +84,14 @@ pub fn Forecast.plan(self, capacity: Words, live: Words, request: Words) -> Plan
   rate = @rate()
   by_rate = capacity * rate / (whole + rate * scale / 100)
 
-  // A larger reserve shrinks that space, but long-lived objects don't shrink with it.
-  predicted = max(by_rate, live)
+  // If the reserve stops at its limit, that space is larger, and so more of it survives.
+  at_limit = (capacity - limit) * rate / whole
 
-  // No more than half is ever needed, since the survivors all come from the rest.
-  wanted = min((predicted * scale).ceil_div(100), capacity / 2)
-  allowed = (capacity - live - request) * min(@policy.max_share_percent, 99) / 100
-  Plan { predicted, reserve: min(wanted, allowed) }
+  // A larger reserve shrinks that space, but long-lived objects don't shrink with it.
+  predicted = max(max(by_rate, at_limit), live)
+  reserve = min((predicted * scale).ceil_div(100), limit)
+  prove (predicted + 1) * (whole + rate * scale / 100) > capacity * rate
+  prove (predicted + 1) * (100 * whole + rate * scale) > 100 * capacity * rate
+  prove reserve == limit or rate * 100 * reserve >= rate * predicted * scale
+  Plan { predicted, reserve }
 }
