@@ -68,11 +68,11 @@ The proofs are of the code that runs, at every capacity. Those about objects sup
 - **Setting a link, a root or a word of data changes nothing else,** and reading one gives what's stored there.
 - **Collecting and allocating always end, and take no memory from the system.** They panic only for a stale Ref, or once the heap's collections have covered about 2^63 words between them.
 - **A collection makes every Ref stale, and a stale Ref is never stored** in a link or a root, or used to write to an object. The call panics instead.
+- **The prediction** is the highest of the last four survival rates, applied to the program's space, up to rounding. If more than that just survived, it's that amount instead. Each rate is what really survived a collection, whether it was copied or slid.
 - **The reserve** is never more than half of the heap, or more than the prediction plus its margin. After a collection, it holds everything that just survived, unless that's more than `max_share_percent` of the space that's left free. Then it's at least that share. It always leaves the program a hundredth of the free space.
 - **Each collection has a report,** which is kept until `reports_kept` later ones replace it. It has the prediction and reserve that were in force, and the true size of the survivors. A collection falls back just if they don't fit in the free space, except that `allocate_from` always slides for an object with more than 256 links.
 
 ## What's only tested
-- The prediction follows the survival rate up and down. It's proved that the forecast falls after four low rates, but not that the collector gives it the right ones.
 - How much a fallback copied before it stopped, the numbers in `OutOfMemory`, and how reports and errors print.
 - `Collector.new`, and the calls on links, data, roots and reports, don't panic when they're used properly.
 

@@ -84,6 +84,7 @@ pub unique type Collector {
     if @collections == old @collections {
       @origin == old @origin
         and @fallbacks == old @fallbacks
+        and @forecast == old @forecast
         and @plan == old @plan
         and @history == old @history
     } else {
@@ -95,7 +96,8 @@ pub unique type Collector {
     }
   }
 
-// The latest collection's report is in the history, and agrees with the heap before and after.
+// The latest collection's report is in the history, and agrees with the heap before and after. The
+// forecast was told what survived of the program's space, and the next prediction follows it.
 spec fn Collector.has_reported(self, earlier: Collector) -> Bool {
   @last_report is some(report)
     and @history.size() == earlier.history.size()
@@ -109,6 +111,8 @@ spec fn Collector.has_reported(self, earlier: Collector) -> Bool {
     and report.reserve == earlier.plan.reserve
     and report.next_reserve == @plan.reserve
     and @fallbacks == earlier.fallbacks + Int(report.copied < report.survived)
+    and @forecast.has_observed(earlier.forecast, report.survived, earlier.space)
+    and @forecast.predicts(@plan.predicted, report.survived, @space)
 }
 
 internal spec fn Collector.survived(self) -> Int {
@@ -201,6 +205,8 @@ pub fn Collector.new(
   claim result.is_sound() and result.used == 0 and result.root_count() == 0
   claim result.capacity() == capacity and result.history.size() == reports_kept
   claim result.collections == 0 and result.fallbacks == 0 and result.forecast.policy == policy
+  claim result.forecast == Forecast.new(policy)
+  claim result.forecast.predicts(result.plan.predicted, 0, result.space)
 
   first_forecast = Forecast.new(policy)
   plan = first_forecast.plan(capacity, live: 0, request: 0)

@@ -29,16 +29,36 @@ pub type Forecast { pub readonly policy: Policy, rates: [Rate; window]? = none }
 
 pub fn Forecast.new(policy: Policy) -> Forecast { Forecast { policy } }
 
+// The latest rate is survived out of space, rounded up, and only the oldest made way for it.
+pub spec fn Forecast.has_observed(self, earlier: Forecast, survived: Int, space: Int) -> Bool {
+  opaque
+
+  claim if result { @policy == earlier.policy }
+
+  @policy == earlier.policy
+    and @rates is some(rates)
+    and rates[1..] == (earlier.rates else [0; window])[..window - 1]
+    and if space == 0 { rates[0] == 0 } else { 0 <= rates[0] * space - survived * whole < space }
+}
+
 // Records that survived words were live, out of a space of this size.
 pub fn Forecast.observe(edit self, survived: Words, space: Words) {
   require survived <= space
+  claim @has_observed(old self, survived, space)
 
   rate: Rate = if space == 0 { 0 } else { (survived * whole).ceil_div(space) }
   earlier = @rates else [0; window]
   @rates = [rate, earlier[0], earlier[1], earlier[2]]
 }
 
+// The highest of the latest rates, or the first guess if there are none.
 pub fn Forecast.rate(self) -> Rate {
+  claim if @rates is some(rates) {
+    rates.has(result) and rates.all(rate => rate <= result)
+  } else {
+    100 * result == @policy.first_guess_percent * whole
+  }
+
   [a, b, c, d] = @rates else return @policy.first_guess_percent * (whole / 100)
   max(max(a, b), max(c, d))
 }
@@ -47,6 +67,7 @@ pub fn Forecast.rate(self) -> Rate {
 // That's true up to rounding, where one more word of prediction takes its margin from the space
 // too.
 pub spec fn Forecast.predicts(self, predicted: Int, live: Int, space: Int) -> Bool {
+  opaque
   predicted >= live
     and 100 * whole * (predicted + 1) > @rate() * (100 * (space - 1) - @policy.margin_percent)
     and (predicted == live or (whole - 1) * predicted <= @rate() * (space + 1))
