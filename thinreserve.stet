@@ -91,8 +91,7 @@ pub unique type Collector {
       @collections == old @collections + 1
         and @origin >= old @origin + (old self).snapshot().end()
         and @has_reported(old self)
-        and @reserve_holds_survivors(@used)
-        and @leaves_room(@used)
+        and @has_planned(@used)
     }
   }
 
@@ -117,6 +116,13 @@ spec fn Collector.has_reported(self, earlier: Collector) -> Bool {
 
 internal spec fn Collector.survived(self) -> Int {
   if @last_report is some(report) { report.survived } else { 0 }
+}
+
+// What a collection makes of the reserve, once the program has used this much.
+spec fn Collector.has_planned(self, used: Int) -> Bool {
+  @forecast.allots(@plan, @capacity(), free: @capacity() - used)
+    and @reserve_holds_survivors(used)
+    and @leaves_room(used)
 }
 
 // The reserve holds all that just survived, unless that's more than its share of the free space.
@@ -206,6 +212,7 @@ pub fn Collector.new(
   claim result.capacity() == capacity and result.history.size() == reports_kept
   claim result.collections == 0 and result.fallbacks == 0 and result.forecast.policy == policy
   claim result.forecast == Forecast.new(policy)
+  claim result.forecast.allots(result.plan, capacity, free: capacity)
   claim result.forecast.predicts(result.plan.predicted, 0, result.space)
 
   first_forecast = Forecast.new(policy)
@@ -347,7 +354,7 @@ fn Collector.collect_and_allocate(edit self, links: [Ref?], data: [u32]) -> Ref 
   claim never panics except [damaged, next_origin, refuse_stale]
   claim before damaged() { not is_fair }
   claim links.all(target => (old self).is_fresh(target))
-  claim @has_reported(old self) and @reserve_holds_survivors(@used) and @leaves_room(@used)
+  claim @has_reported(old self) and @has_planned(@used)
   claim if is_fair {
     fails == (before.live_words() + 2 + links.size + data.size > @capacity())
       and if succeeds {
@@ -558,7 +565,6 @@ fn Collector.slide_for(edit self, request: Int, links: [Ref?]) {
 
 // One collection has left room for the request if that can fit at all.
 spec fn Collector.has_collected(self, earlier: Collector, request: Int) -> Bool {
-  used = if request <= @space - @used { @used + request } else { @used }
   @collections == earlier.collections + 1
     and @origin == earlier.origin + earlier.snapshot().end()
     and @capacity() == earlier.capacity()
@@ -566,8 +572,7 @@ spec fn Collector.has_collected(self, earlier: Collector, request: Int) -> Bool 
     and (@used + request <= @capacity()) == (request <= @space - @used)
     and @has_reported(earlier)
     and @survived() == @used
-    and @reserve_holds_survivors(used)
-    and @leaves_room(used)
+    and @has_planned(if request <= @space - @used { @used + request } else { @used })
 }
 
 // Reports on a collection, and sets a reserve that leaves room for the request, if that can fit.

@@ -73,6 +73,16 @@ pub spec fn Forecast.predicts(self, predicted: Int, live: Int, space: Int) -> Bo
     and (predicted == live or (whole - 1) * predicted <= @rate() * (space + 1))
 }
 
+// The reserve keeps to its share of the free space. It has the prediction and the margin, unless it
+// has reached that share or half of the heap.
+pub spec fn Forecast.allots(self, plan: Plan, capacity: Int, free: Int) -> Bool {
+  opaque
+  most = free * min(@policy.max_share_percent, 99) / 100
+  plan.reserve <= most
+    and (100 * plan.reserve >= plan.predicted * (100 + @policy.margin_percent)
+      or plan.reserve == min(most, capacity / 2))
+}
+
 // Plans the next collection of a heap that has live words of survivors, and is about to give
 // request words to the program.
 pub fn Forecast.plan(self, capacity: Words, live: Words, request: Words) -> Plan {
@@ -82,6 +92,7 @@ pub fn Forecast.plan(self, capacity: Words, live: Words, request: Words) -> Plan
 
   claim @predicts(result.predicted, live, space: capacity - result.reserve)
   claim result.predicted == live or whole * result.predicted <= @rate() * capacity
+  claim @allots(result, capacity, free: capacity - live - request)
 
   // The reserve never costs the program its request, or more than half of the heap.
   claim live + request + result.reserve <= capacity
