@@ -106,7 +106,6 @@ pub fn forecast_falls(
 
   for size in survived { rates.observe(size, space: capacity) }
   prove 100 * rates.rate() <= percent * whole
-  prove 100 * rates.rate() * capacity <= percent * whole * capacity
   rates.plan(capacity, live: 0, request: 0).predicted
 }
 

@@ -84,8 +84,6 @@ pub proof fn arranged_is_collected(before: Snapshot, after: Snapshot, moves: Pla
     if after.is_object(to) {
       before.reaches(moves.source(to)) and moves.target(moves.source(to)) == to
     }
-  } by {
-    placement.about_source(before, moves, to)
   }
 }
 

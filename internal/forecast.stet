@@ -122,8 +122,6 @@ pub fn Forecast.plan(self, capacity: Words, live: Words, request: Words) -> Plan
   // A larger reserve shrinks that space, but long-lived objects don't shrink with it.
   predicted = max(max(by_rate, at_limit), live)
   reserve = min((predicted * scale).ceil_div(100), limit)
-  prove (predicted + 1) * (whole + rate * scale / 100) > capacity * rate
   prove (predicted + 1) * (100 * whole + rate * scale) > 100 * capacity * rate
-  prove reserve == limit or rate * 100 * reserve >= rate * predicted * scale
   Plan { predicted, reserve }
 }

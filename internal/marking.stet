@@ -220,18 +220,7 @@ pub simd fn Marker.mark_uncopied(
     proof skip_data(heap, copies, @work(), words, finished, links_end, scan)
   }
 
-  spec (work_before, words_before) = (@work(), words)
   @drain(edit words, shift, heap, copies)
-  proof still_resolving(
-    heap,
-    copies,
-    work_before,
-    words_before,
-    @work(),
-    words,
-    finished,
-    progress.free,
-  )
   while @overflow is some(span) {
     invariant @depth == 0 and has_grown(after_roots, @marks.list())
     invariant if is_fair {

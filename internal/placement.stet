@@ -182,7 +182,6 @@ pub proof fn one_more_fits(heap: Snapshot, moves: Placement, address: Int) {
     (front, back) = (moves.targets[first_address..address], moves.targets[end..])
     prove moves.targets[first_address..] == front + moves.targets[address..end] + back
     prove after.targets[first_address..] == front + range_list(moves.end(), after.end()) + back
-    prove moves.targets[address..end].count(to => to != null) == 0
     prove range_list(moves.end(), after.end()).count(to => to != null) == end - address
   }
 }

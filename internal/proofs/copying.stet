@@ -67,8 +67,6 @@ proof fn one_more_copied(
 
   prove every to in first_address..after.end() {
     copy_holds(heap, after, to, words[to + shift(heap)], finished, finished)
-  } by {
-    if to < copies.end() { read_copy(heap, copies, before, to, finished, finished) }
   }
 }
 

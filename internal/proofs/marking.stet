@@ -247,10 +247,6 @@ proof fn one_more_marked(
 
   claim has_advanced(heap, copies, earlier, words, work, words)
     and only_new_are_stacked(earlier, work)
-
-  prove marks_fit(heap, copies, work.marked)
-
-  prove stack_fits(heap, work)
 }
 
 proof fn one_more_followed(
@@ -357,9 +353,6 @@ proof fn enter_marked(
     and heap.is_sound_object(address)
     and (end == heap.end() or heap.is_object(end))
   claim words[address] == heap.word(address) and words[address + 1] == heap.word(address + 1)
-
-  first_mark_is_object(heap, copies, work.marked, from, address)
-  read_header(heap, copies, work, words, address)
 }
 
 proof fn still_resolving(

@@ -156,7 +156,6 @@ proof fn rest_are_placed(
     end = heap.object_end(address)
     next = if is_marked(marked, address) { placed.with_object(heap, address) } else { placed }
     model.about_object(heap, address)
-    marking.about_mark(heap, copies, marked, address)
 
     if is_marked(marked, address) {
       placement.one_more_fits(heap, placed, address)
