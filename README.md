@@ -21,17 +21,18 @@ fn main() {
 }
 ```
 
-**A `Ref` lasts until the next collection, and any allocation may collect.** Keep what you need in a root, and read it back afterward. Use a Ref only with the heap that it came from, which isn't checked.
+**A `Ref` lasts until the next collection, and any allocation may collect.** Keep what you need in a root, and read it back afterward. Use a Ref only with the heap that it came from, which isn't checked, not even by `is_current`. If you replace a heap with a new one, drop its Refs.
 
 demo/main.stet is a library terminal that prints its reports as survival rises and falls. Build it with `stet build demo/main.stet -o tmp/demo`.
 
 | Call | What it does |
 |-|-|
-| `Collector.new(capacity, policy, reports_kept)` | Makes a heap of up to 2^32 - 1 words. The last two arguments are optional. The fallback's tables take 5.5% more memory, padding and spare roots take 2 KiB, and each root takes a word. |
+| `Collector.new(capacity, policy, reports_kept)` | Makes a heap of up to 2^32 - 1 words. The last two arguments are optional. The fallback's tables take 5.5% more memory, padding and spare roots take 2 KiB, the 64 reports take 4 KiB, and each root takes a word. |
 | `allocate(links, data)` | Makes a blank object with that many links and data words, plus a header of two words. It may fail with `OutOfMemory`. |
 | `allocate_from(links, data)` | Makes an object from its contents, and keeps the links' targets alive while it does. |
 | `link`, `set_link`, `link_count`, `data` | Read and change an object. |
 | `push_root`, `pop_root`, `root`, `set_root`, `root_count`, `truncate_roots` | Manage the stack of roots. Only what they reach survives. |
+| `is_current(object)` | Says whether a Ref can still be used. |
 | `collect()` | Collects now, and returns the report. |
 | `report(number)` | Gives a collection's prediction, reserve and survivors, and whether it `fell_back()`. The latest 64 are kept by default. |
 | `used`, `reserve()`, `collections`, `fallbacks` | Say how the heap is doing. |
@@ -79,7 +80,9 @@ The proofs are of the code that runs, at every capacity. Those about objects sup
 The tests also compare the heap with a plain one in which nothing moves, on generated programs, and on rings and random graphs with the reserve running out at every word.
 
 ## What's checked as it runs
-Using a stale Ref, or an index outside an object or the roots, is checked on every call, and panics. A collection panics if it meets a link or a header that leads outside the objects, which only another heap's Ref can cause.
+Using a stale Ref, or an index outside an object or the roots, is checked on every call, and panics. But `==` doesn't check: a stale Ref just differs from every current one, even for the same object.
+
+A collection panics if it notices the damage from another heap's Ref, but it often won't notice.
 
 ## Reading the proofs
 `stet doc FILE --code` prints a file without its proofs. Parameters and fields of type `ProofOnly` hold nothing at run time.

@@ -12,7 +12,7 @@ pub data Report {
   next_reserve: Words,
 }
 
-// Whether the reserve ran out.
+// Whether any survivors were slid, because the reserve ran out or allocate_from had too many links.
 pub fn Report.fell_back(self) -> Bool { @copied < @survived }
 
 pub Report is Shown {
