@@ -70,7 +70,7 @@ The proofs are of the code that runs, at every capacity. Those about objects sup
 - **Collecting and allocating always end, and take no memory from the system.** They panic only for a stale Ref, or once the heap's collections have covered about 2^63 words between them.
 - **A collection makes every Ref stale, and a stale Ref is never stored** in a link or a root, or used to write to an object. The call panics instead.
 - **The prediction** is the highest of the last four survival rates, applied to the program's space, up to rounding. If more than that just survived, it's that amount instead. Each rate is what really survived a collection, whether it was copied or slid.
-- **The reserve** is the prediction plus its margin, unless that's more than half of the heap, or more than `max_share_percent` of the space that a collection leaves free. Then it's the smaller of those two. So it holds everything that just survived if that share does, and the program always gets a hundredth of the free space.
+- **The reserve** is the prediction plus its margin, unless that's more than half of the heap, or more than `max_share_percent` of the space that the survivors and any new object leave free. Then it's the smaller of those two. So it holds everything that just survived if that share does, and the program always gets a hundredth of the free space.
 - **Each collection has a report,** which is kept until `reports_kept` later ones replace it. It has the prediction and reserve that were in force, and the true size of the survivors. A collection falls back just if they don't fit in the free space, except that `allocate_from` always slides for an object with more than 256 links.
 
 ## What's only tested
