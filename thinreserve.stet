@@ -19,6 +19,9 @@ pub type Percent = forecast.Percent
 pub type Policy = forecast.Policy
 pub type Report = reports.Report
 
+// Tells heaps apart. The caller chooses it, since a package can't make one up without a permission.
+pub type HeapId = Int where 0 <= it <= 255
+
 // Refers to an object until the next collection, which moves the objects. Any allocation may
 // collect, so keep what you need in a root and read it back. Using a stale Ref panics.
 //
@@ -48,6 +51,7 @@ spec data Owners { list: List<Int> }
 
 // Objects fill the start of words, and new ones are added after them, up to the reserve at the end.
 pub unique type Collector {
+  id: HeapId,
   words: List<u32>,
   marker: Marker,
   forecast: Forecast,
@@ -207,6 +211,7 @@ pub fn Collector.new(
   capacity: Words,
   policy: Policy = Policy {},
   reports_kept: Size = 64,
+  id: HeapId = 0,
 ) -> Collector {
   claim result.is_sound() and result.used == 0 and result.root_count() == 0
   claim result.capacity() == capacity and result.history.size() == reports_kept
@@ -218,6 +223,7 @@ pub fn Collector.new(
   first_forecast = Forecast.new(policy)
   plan = first_forecast.plan(capacity, live: 0, request: 0)
   Collector {
+    id,
     words: List.filled(first_address + capacity + padding, u32(0)),
     marker: Marker.new(capacity),
     forecast: first_forecast,
