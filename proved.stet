@@ -85,6 +85,21 @@ pub fn write_data(edit heap: Collector, object: Ref, index: Size, word: u32) {
   heap.data(object)[index] = word
 }
 
+// An object's data can only be reached by a Ref that the heap accepts.
+pub fn read_data(heap: Collector, object: Ref) -> [u32] {
+  claim heap.is_fresh(object)
+
+  heap.data(object)
+}
+
+// Rule 9. Here other is a heap as it was when it returned theirs, and heap is in any state at all,
+// so it doesn't matter how often either has collected, or whether other still exists.
+pub proof fn other_heaps_ref_is_refused(heap: Collector, mine: Ref, other: Collector, theirs: Ref) {
+  require heap.id != other.id, other.is_fresh(theirs)
+  claim not heap.is_fresh(theirs) and not heap.is_current(theirs)
+  claim if heap.is_fresh(mine) { mine != theirs }
+}
+
 // A collection makes a Ref to any of the heap's objects stale, and a stale Ref is never fresh.
 pub fn collecting_makes_stale(edit heap: Collector, object: Ref) -> Bool {
   claim if (old heap).holds(object) { result and not heap.is_fresh(object) }

@@ -51,7 +51,7 @@ spec data Owners { list: List<Int> }
 
 // Objects fill the start of words, and new ones are added after them, up to the reserve at the end.
 pub unique type Collector {
-  id: HeapId,
+  internal readonly id: HeapId,
   words: List<u32>,
   marker: Marker,
   forecast: Forecast,
@@ -81,7 +81,9 @@ pub unique type Collector {
     @history.entry(number) is not none
   }
   claim every pub method except [data] {
-    @capacity() == (old self).capacity() and @forecast.policy == old @forecast.policy
+    @id == old @id
+      and @capacity() == (old self).capacity()
+      and @forecast.policy == old @forecast.policy
   }
   // No call collects more than once. A collection makes every Ref stale, and nothing else does.
   claim every pub method except [data] {
@@ -201,7 +203,8 @@ spec fn as_link(address: Int) -> u32 {
   if 0 <= address <= 0xffff_ffff { u32(address) } else { null }
 }
 
-// A call that claims this of a Ref can't return if the Ref is stale.
+// Whether the heap accepts this Ref. A call claims it of each Ref that it returns, and of each that
+// it takes, so it can't return if one of those is stale or from a heap with another id.
 internal spec fn Collector.is_fresh(self, target: Ref?) -> Bool {
   0 <= @address(target) <= 0xffff_ffff
 }
@@ -214,7 +217,7 @@ pub fn Collector.new(
   id: HeapId = 0,
 ) -> Collector {
   claim result.is_sound() and result.used == 0 and result.root_count() == 0
-  claim result.capacity() == capacity and result.history.size() == reports_kept
+  claim result.id == id and result.capacity() == capacity and result.history.size() == reports_kept
   claim result.collections == 0 and result.fallbacks == 0 and result.forecast.policy == policy
   claim result.forecast == Forecast.new(policy)
   claim result.forecast.allots(result.plan, capacity, free: capacity)
@@ -251,6 +254,7 @@ pub inline fn Collector.allocate(edit self, links: Size, data: Size) -> Ref fail
   claim terminates
   claim never panics except [damaged, next_origin]
   claim before damaged() { not (old self).is_sound() }
+  claim if succeeds { @is_fresh(result) }
   claim if (old self).is_sound() {
     fails == (live + 2 + links + data > @capacity())
       and if succeeds {
@@ -295,6 +299,7 @@ pub inline fn Collector.allocate_from(edit self, links: [Ref?], data: [u32]) -> 
   claim before damaged() { not is_fair }
   claim before refuse_stale() { links.any(target => not (old self).is_fresh(target)) }
   claim links.all(target => (old self).is_fresh(target))
+  claim if succeeds { @is_fresh(result) }
   claim if is_fair {
     fails == (live + 2 + links.size + data.size > @capacity())
       and if succeeds {
@@ -360,6 +365,7 @@ fn Collector.collect_and_allocate(edit self, links: [Ref?], data: [u32]) -> Ref 
   claim never panics except [damaged, next_origin, refuse_stale]
   claim before damaged() { not is_fair }
   claim links.all(target => (old self).is_fresh(target))
+  claim if succeeds { @is_fresh(result) }
   claim @has_reported(old self) and @has_planned(@used)
   claim if is_fair {
     fails == (before.live_words() + 2 + links.size + data.size > @capacity())
@@ -651,7 +657,11 @@ pub fn Collector.report(self, number: Int) -> Report? {
 }
 
 // Whether a Ref can still be used, because nothing has been collected since it was made.
-pub fn Collector.is_current(self, object: Ref) -> Bool { object.position >= @origin }
+pub fn Collector.is_current(self, object: Ref) -> Bool {
+  claim result == @is_fresh(object)
+
+  object.position >= @origin
+}
 
 pub inline fn Collector.link_count(self, object: Ref) -> Size {
   claim @is_fresh(object) and result == @snapshot().word(@address(object) + 1)
@@ -661,6 +671,7 @@ pub inline fn Collector.link_count(self, object: Ref) -> Size {
 
 pub inline fn Collector.link(self, object: Ref, index: Int) -> Ref? {
   require 0 <= index < @link_count(object)
+  claim @is_fresh(object) and @is_fresh(result)
   claim if @is_sound() and @holds(object) {
     @holds(result) and @address(result) == @snapshot().word(@address(object) + header_size + index)
   }
@@ -709,7 +720,7 @@ pub fn Collector.pop_root(edit self) -> ignorable Ref? {
 
   require @root_count() > 0
   claim @snapshot() == before.with_roots(before.roots[..before.roots.size - 1])
-  claim @address(result) == before.roots[before.roots.size - 1]
+  claim @is_fresh(result) and @address(result) == before.roots[before.roots.size - 1]
   claim if (old self).is_sound() { @is_sound() and @holds(result) }
 
   @roots_used -= 1
@@ -730,7 +741,7 @@ pub fn Collector.root_count(self) -> Size { @roots_used }
 
 pub fn Collector.root(self, index: Int) -> Ref? {
   require 0 <= index < @root_count()
-  claim @address(result) == @snapshot().roots[index]
+  claim @is_fresh(result) and @address(result) == @snapshot().roots[index]
   claim if @is_sound() { @holds(result) }
 
   @to_ref(@roots[index])
