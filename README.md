@@ -21,13 +21,23 @@ fn main() {
 }
 ```
 
-**A `Ref` lasts until the next collection, and any allocation may collect.** Keep what you need in a root, and read it back afterward. Use a Ref only with the heap that it came from, which isn't checked, not even by `is_current`. If you replace a heap with a new one, drop its Refs.
+**A `Ref` lasts until the next collection, and any allocation may collect.** Keep what you need in a root, and read it back afterward.
+
+**Give each heap its own `id`, from 0 to 255.** A heap treats a Ref from a heap with another id as stale, even after that heap is gone. Heaps with the same id aren't told apart, not even by `is_current`, and the default id is 0. Their Refs can read and damage each other's objects. A terminal with a heap for each patron can number them in turn:
+
+```stet
+import local/thinreserve { Collector }
+
+fn heap_for(patrons_served: Size) -> Collector { Collector.new(10_000, id: patrons_served % 256) }
+```
+
+An id then comes round again after 256 patrons, so by then the heap that had it, and all its Refs, have to be gone. If one heap lasts all day, keep an id for it alone.
 
 demo/main.stet is a library terminal that prints its reports as survival rises and falls. Build it with `stet build demo/main.stet -o tmp/demo`.
 
 | Call | What it does |
 |-|-|
-| `Collector.new(capacity, policy, reports_kept)` | Makes a heap of up to 2^32 - 1 words. The last two arguments are optional. The fallback's tables take 5.5% more memory, padding and spare roots take 2 KiB, the 64 reports take 4 KiB, and each root takes a word. |
+| `Collector.new(capacity, policy, reports_kept, id)` | Makes a heap of up to 2^32 - 1 words, which lasts until its collections have covered about 2^55 words. The last three arguments are optional. The fallback's tables take 5.5% more memory, padding and spare roots take 2 KiB, the 64 reports take 4 KiB, and each root takes a word. |
 | `allocate(links, data)` | Makes a blank object with that many links and data words, plus a header of two words. It may fail with `OutOfMemory`. |
 | `allocate_from(links, data)` | Makes an object from its contents, and keeps the links' targets alive while it does. |
 | `link`, `set_link`, `link_count`, `data` | Read and change an object. |
@@ -62,27 +72,29 @@ So a thin reserve in 20 MiB keeps up with a half reserve in 32 MiB. If a third o
 bench/day.stet is a terminal's long day: 6 MiB stays live while it makes 50 million small objects. It takes 1.1, 1.2, 1.6 and 2.5 s in heaps of 40, 20, 14 and 10 MiB.
 
 ## What's proved
-The proofs are of the code that runs, at every capacity. Those about objects suppose that a heap is given only its own Refs. Nothing checks that, and another heap's Ref can damage objects silently, or make a later call panic.
+The proofs are of the code that runs, at every capacity. Those about objects suppose that a heap is never given a Ref from another heap with the same id. Nothing checks that, and such a Ref can damage objects silently, or make a later call panic.
 
 - **Nothing is lost, changed or duplicated.** After a collection, the heap has each object that the roots reached, exactly once, and no others. Its data is the same, and its links and the roots lead to the same objects as before. That holds wherever the reserve runs out, and if the mark stack fills. The links that are passed to `allocate_from` count as roots.
 - **An allocation fails exactly when the live objects and the request together exceed the heap,** and the live objects survive that too. Otherwise it makes just the object that was asked for. It collects only if that would reach into the reserve.
 - **Setting a link, a root or a word of data changes nothing else,** and reading one gives what's stored there.
-- **Collecting and allocating always end, and take no memory from the system.** They panic only for a stale Ref, or once the heap's collections have covered about 2^63 words between them.
-- **A collection makes every Ref stale, and a stale Ref is never stored** in a link or a root, or used to write to an object. The call panics instead.
+- **Collecting and allocating always end, and take no memory from the system.** They panic only for a Ref that's stale or another heap's, or once the heap's collections have covered about 2^55 words between them.
+- **A collection makes every Ref stale, and a stale Ref is never stored** in a link or a root, or used to read or write an object. The call panics instead.
+- **A Ref from a heap with another id is refused** in the same way, however often either heap has collected. `is_current` is false for it, and it equals none of this heap's Refs. Each Ref that a call returns is current in its own heap.
 - **The prediction** is the highest of the last four survival rates, applied to the program's space, up to rounding. If more than that just survived, it's that amount instead. Each rate is what really survived a collection, whether it was copied or slid.
 - **The reserve** is the prediction plus its margin, unless that's more than half of the heap, or more than `max_share_percent` of the space that the survivors and any new object leave free. Then it's the smaller of those two. So it holds everything that just survived if that share does, and the program always gets a hundredth of the free space.
 - **Each collection has a report,** which is kept until `reports_kept` later ones replace it. It has the prediction and reserve that were in force, and the true size of the survivors. A collection falls back just if they don't fit in the free space, except that `allocate_from` always slides for an object with more than 256 links.
 
 ## What's only tested
 - How much a fallback copied before it stopped, the numbers in `OutOfMemory`, and how reports and errors print.
+- The id changes no reserve, report or capacity.
 - `Collector.new`, and the calls on links, data, roots and reports, don't panic when they're used properly.
 
 The tests also compare the heap with a plain one in which nothing moves, on generated programs, and on rings and random graphs with the reserve running out at every word.
 
 ## What's checked as it runs
-Using a stale Ref, or an index outside an object or the roots, is checked on every call, and panics. But `==` doesn't check: a stale Ref just differs from every current one, even for the same object.
+Using a stale Ref, one from a heap with another id, or an index outside an object or the roots, is checked on every call, and panics. But `==` doesn't check: a stale Ref just differs from every current one, even for the same object.
 
-A collection panics if it notices the damage from another heap's Ref, but it often won't notice.
+A collection panics if it notices the damage from a Ref of another heap with the same id, but it often won't notice.
 
 ## Reading the proofs
 `stet doc FILE --code` prints a file without its proofs. Parameters and fields of type `ProofOnly` hold nothing at run time.

@@ -25,13 +25,21 @@ pub type HeapId = Int where 0 <= it <= 255
 // Refers to an object until the next collection, which moves the objects. Any allocation may
 // collect, so keep what you need in a root and read it back. Using a stale Ref panics.
 //
-// Nothing ties a Ref to one Collector, so use it only with the one that it came from.
+// A heap with another id treats it as stale. Heaps with the same id aren't told apart.
 pub type Ref { position: Position }
 
 // An object's address plus the heap's origin. Each collection moves the origin past every position
-// so far, so a single comparison shows that a Ref is both current and inside the heap.
+// so far, and each id has its own range of positions. So a single comparison shows that a Ref is
+// current, is this heap's, and lies inside it.
 type Position = Int where it >= 0
 type Origin = Int where 0 <= it <= 0x7fff_ffff_0000_0000  // Any address can be added to it.
+
+const positions_per_id = 1 << 55
+
+fn first_origin(id: HeapId) -> Origin { id * positions_per_id }
+
+// Any address can be added to this without reaching the next id's positions.
+fn last_origin(id: HeapId) -> Origin { first_origin(id) + (positions_per_id - (1 << 32)) }
 
 pub Ref is Equal
 
@@ -60,7 +68,7 @@ pub unique type Collector {
   history: History,
   roots: List<u32>,
   roots_used: Size = 0,
-  origin: Origin = 0,
+  origin: Origin,
   pub readonly used: Words = 0,
   pub readonly collections: Int = 0,
   pub readonly fallbacks: Int = 0,
@@ -73,6 +81,7 @@ pub unique type Collector {
     roots_used + spare_roots <= roots.size
   claim @marker.covers(@words, @words.size - padding)
   claim 0 <= @fallbacks <= @collections <= @origin
+  claim first_origin(@id) <= @origin <= last_origin(@id)
   claim 2 * @plan.reserve <= @capacity()
   claim @space + @plan.reserve == @capacity()
   claim 100 * (@plan.reserve - 1) < @plan.predicted * (100 + @forecast.policy.margin_percent)
@@ -150,7 +159,8 @@ internal spec fn Collector.snapshot(self) -> Snapshot {
   }
 }
 
-// A heap stays sound unless it's given another heap's Ref, so the claims about objects start here.
+// A heap stays sound unless it's given a Ref from another heap with the same id, so the claims
+// about objects start here.
 internal spec fn Collector.is_sound(self) -> Bool { @snapshot().is_sound() and @marker.is_idle() }
 
 // Where the latest collection put the survivors.
@@ -210,6 +220,7 @@ internal spec fn Collector.is_fresh(self, target: Ref?) -> Bool {
 }
 
 // The capacity is for objects and the reserve together. The fallback's tables take 5.5% more.
+// The heap refuses the Refs of any heap with a different id.
 pub fn Collector.new(
   capacity: Words,
   policy: Policy = Policy {},
@@ -219,7 +230,7 @@ pub fn Collector.new(
   claim result.is_sound() and result.used == 0 and result.root_count() == 0
   claim result.id == id and result.capacity() == capacity and result.history.size() == reports_kept
   claim result.collections == 0 and result.fallbacks == 0 and result.forecast.policy == policy
-  claim result.forecast == Forecast.new(policy)
+  claim result.forecast == Forecast.new(policy) and result.origin == first_origin(id)
   claim result.forecast.allots(result.plan, capacity, free: capacity)
   claim result.forecast.predicts(result.plan.predicted, 0, result.space)
 
@@ -234,6 +245,7 @@ pub fn Collector.new(
     space: capacity - plan.reserve,
     history: History.new(reports_kept),
     roots: List.filled(spare_roots, null),
+    origin: first_origin(id),
   }
 }
 
@@ -252,7 +264,7 @@ pub inline fn Collector.allocate(edit self, links: Size, data: Size) -> Ref fail
 
   claim never allocates
   claim terminates
-  claim never panics except [damaged, next_origin]
+  claim never panics except [damaged, worn_out]
   claim before damaged() { not (old self).is_sound() }
   claim if succeeds { @is_fresh(result) }
   claim if (old self).is_sound() {
@@ -295,7 +307,7 @@ pub inline fn Collector.allocate_from(edit self, links: [Ref?], data: [u32]) -> 
 
   claim never allocates
   claim terminates
-  claim never panics except [damaged, next_origin, refuse_stale]
+  claim never panics except [damaged, worn_out, refuse_stale]
   claim before damaged() { not is_fair }
   claim before refuse_stale() { links.any(target => not (old self).is_fresh(target)) }
   claim links.all(target => (old self).is_fresh(target))
@@ -362,7 +374,7 @@ fn Collector.collect_and_allocate(edit self, links: [Ref?], data: [u32]) -> Ref 
   spec before = (old self).snapshot_with(links)
   spec is_fair = (old self).is_sound() and links.all(target => (old self).holds(target))
 
-  claim never panics except [damaged, next_origin, refuse_stale]
+  claim never panics except [damaged, worn_out, refuse_stale]
   claim before damaged() { not is_fair }
   claim links.all(target => (old self).is_fresh(target))
   claim if succeeds { @is_fresh(result) }
@@ -441,7 +453,7 @@ pub fn Collector.collect(edit self) -> ignorable Report {
 
   claim never allocates
   claim terminates
-  claim never panics except [damaged, next_origin]
+  claim never panics except [damaged, worn_out]
   claim before damaged() { not (old self).is_sound() }
   claim @collections == old @collections + 1 and @root_count() == (old self).root_count()
   claim @last_report == result and result.survived == @used
@@ -459,7 +471,7 @@ fn Collector.collect_for(edit self, request: Int, held: Size) -> ignorable Repor
   spec is_fair = (old self).is_sound() and before.is_sound()
 
   require request >= 0, held <= spare_roots
-  claim never panics except [damaged, next_origin]
+  claim never panics except [damaged, worn_out]
   claim before damaged() { not is_fair }
   claim @has_collected(old self, request) and @last_report == result
   claim if is_fair {
@@ -513,7 +525,7 @@ fn Collector.slide_for(edit self, request: Int, links: [Ref?]) {
   spec is_fair = (old self).is_sound() and before.is_sound()
 
   require request >= header_size + links.size
-  claim never panics except [damaged, next_origin, refuse_stale]
+  claim never panics except [damaged, worn_out, refuse_stale]
   claim before damaged() { not is_fair }
   claim @has_collected(old self, request) and links.all(target => (old self).is_fresh(target))
   claim if is_fair { @is_sound() and is_collection(before, @snapshot(), @moves) }
@@ -603,7 +615,7 @@ fn Collector.finish_collection(
     and (old @moves).fills(heap, old @words, first_address, (old @moves).end(), 0)
 
   require request >= 0
-  claim never panics except [damaged, next_origin]
+  claim never panics except [damaged, worn_out]
   claim before damaged() { not is_fair }
   claim @has_collected(old self, request) and @used == copied + slid
   claim @last_report == result and result.copied == copied
@@ -617,7 +629,7 @@ fn Collector.finish_collection(
   if copied + slid > occupied { damaged() }
   Plan { predicted, reserve } = @plan
   @used = copied + slid
-  @origin = next_origin(@origin, occupied)
+  @origin = next_origin(@id, @origin, occupied)
 
   // The rate is of all the space that the program was given, even if it wasn't full. Otherwise two
   // collections in a row would measure 100%.
@@ -645,8 +657,16 @@ fn Collector.finish_collection(
   report
 }
 
-// This overflows once collections have covered about 2^63 words between them.
-fn next_origin(origin: Origin, occupied: Words) -> Origin { origin + first_address + occupied }
+fn next_origin(id: HeapId, origin: Origin, occupied: Words) -> Origin {
+  claim before worn_out() { origin - first_origin(id) > (1 << 55) - (1 << 34) }
+
+  if origin > last_origin(id) - first_address - occupied { worn_out() }
+  origin + first_address + occupied
+}
+
+fn worn_out() -> never {
+  panic("the heap is worn out: its collections have covered about 2^55 words")
+}
 
 // The report on a collection, numbered from 1 to collections. It's none once reports_kept later
 // ones have replaced it. No call collects more than once.
@@ -656,11 +676,12 @@ pub fn Collector.report(self, number: Int) -> Report? {
   @history.get(number)
 }
 
-// Whether a Ref can still be used, because nothing has been collected since it was made.
+// Whether a Ref can still be used: it's from a heap with this id, and nothing has been collected
+// since it was made.
 pub fn Collector.is_current(self, object: Ref) -> Bool {
   claim result == @is_fresh(object)
 
-  object.position >= @origin
+  @offset(object) <= u32.max_value()
 }
 
 pub inline fn Collector.link_count(self, object: Ref) -> Size {
@@ -759,10 +780,11 @@ pub fn Collector.set_root(edit self, index: Int, target: Ref?) {
 }
 
 fn refuse_stale() -> never {
-  panic("a Ref was kept across a collection: keep it in a root")
+  panic("a Ref was kept across a collection: keep it in a root. Or it is another heap's")
 }
 
-// The target's address. For a stale Ref, it wraps around to more than any address.
+// The target's address. For a stale Ref or another id's, it's more than any address, since a
+// position below the origin wraps around.
 inline fn Collector.offset(self, target: Ref?) -> u64 {
   // Treating none as a Ref to address 0 leaves no branch on whether there's a target.
   object = target else Ref { position: @origin + null }

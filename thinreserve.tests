@@ -1,3 +1,6 @@
+import sim
+import tasks
+
 test "a new object has no links set, and its data is zero" {
   var heap = Collector.new(100)
   object = heap.allocate(links: 2, data: 3)
@@ -106,4 +109,30 @@ test "an object of any shape is written exactly, even at the very end of a dirty
   blank = heap.allocate(link_count, data.size)
   for index in 0..link_count { expect heap.link(blank, index) is none }
   expect heap.data(blank) == List.filled(data.size, u32(0))
+}
+
+// Makes a heap whose collections have already covered this many words, and collects 10 more.
+fn collect_when_old(id: HeapId, covered: Int) -> (Collector, Ref) {
+  var heap = Collector.new(100, id: id)
+  heap.origin += covered
+  heap.push_root(heap.allocate(links: 0, data: 6) catch _ { panic("the object fits") })
+  heap.collect()
+  object = heap.root(0) else panic("the root was set")
+  (heap, object)
+}
+
+test "a heap lasts for about 2^55 words, and then panics before it reaches the next id's Refs" {
+  sim.allow_panics(1)
+  id = each(0, 3, 254, 255)
+  lifetime = (1 << 55) - (1 << 32)
+  (oldest, last) = collect_when_old(id, lifetime - 10)
+  var next = Collector.new(100, id: (id + 1) % 256)
+  first = next.allocate(links: 0, data: 6)
+
+  expect oldest.is_current(last) and oldest.data(last).size == 6
+  expect not oldest.is_current(first) and not next.is_current(last)
+  expect tasks.isolated(() => collect_when_old(id, lifetime - 9).1) fails tasks.StopReport {
+    reason: :panic,
+    ..,
+  }
 }

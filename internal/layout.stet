@@ -26,8 +26,8 @@ pub inline fn look_ahead_distance(size: Words) -> Size { min(16 * size, padding)
 // link at all, but a wasted prefetch costs less than finding out.
 pub inline fn prefetch_target(words: [u32], at: Int) { words.prefetch(words[at]) }
 
-// Only another heap's Ref can damage a heap. The claims that begin `before damaged()` show that a
-// collection never gets here if the heap is sound.
+// Only a Ref from another heap with the same id can damage a heap. The claims that begin
+// `before damaged()` show that a collection never gets here if the heap is sound.
 pub fn damaged() -> never {
   panic("the heap is damaged: it may have been given another heap's Ref")
 }

@@ -82,7 +82,7 @@ test "a stale Ref panics at any place among any number of links" {
   ) fails tasks.StopReport { .. }
 }
 
-// Roots another heap's Ref, which here leads to these two words of an object's data.
+// Roots a Ref from another heap with the same id. Here it leads to these two words of data.
 fn collect_with_false_header(header: [u32], room: Size) {
   var other = Collector.new(100)
   _ = other.allocate(links: 0, data: 0)
