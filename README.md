@@ -26,8 +26,6 @@ fn main() {
 **Give each heap its own `id`, from 0 to 255.** A heap treats a Ref from a heap with another id as stale, even after that heap is gone. Heaps with the same id aren't told apart, not even by `is_current`, and the default id is 0. Their Refs can read and damage each other's objects. A terminal with a heap for each patron can number them in turn:
 
 ```stet
-import local/thinreserve { Collector }
-
 fn heap_for(patrons_served: Size) -> Collector { Collector.new(10_000, id: patrons_served % 256) }
 ```
 
