@@ -46,7 +46,11 @@ demo/main.stet is a library terminal that prints its reports as survival rises a
 | `used`, `reserve()`, `collections`, `fallbacks` | Say how the heap is doing. |
 
 ## How the reserve is sized
-The prediction applies the highest survival rate of the last four collections to the program's space, and is never less than what just survived. The reserve is that plus a margin, up to half of the heap. `Policy` has three settings:
+The prediction applies the highest survival rate of the last four collections to the program's space, and is never less than what just survived. The reserve is that plus a margin, up to half of the heap, and up to its *room*: `max_share_percent` of the words that the survivors and any new object leave free, rounded down.
+
+If the survivors are larger than the room, there's no reserve, and the program gets all of the free space. By default, that's once just over 40% of the heap is live. Each collection decides afresh, so the reserve returns at the first one whose survivors fit.
+
+`Policy` has three settings:
 
 | Setting | Default | Meaning |
 |-|-:|-|
@@ -79,7 +83,7 @@ The proofs are of the code that runs, at every capacity. Those about objects sup
 - **A collection makes every Ref stale, and a stale Ref is never stored** in a link or a root, or used to read or write an object. The call panics instead.
 - **A Ref from a heap with another id is refused** in the same way, however often either heap has collected. `is_current` is false for it, and it equals none of this heap's Refs. Each Ref that a call returns is current in its own heap.
 - **The prediction** is the highest of the last four survival rates, applied to the program's space, up to rounding. If more than that just survived, it's that amount instead. Each rate is what really survived a collection, whether it was copied or slid.
-- **The reserve** is the prediction plus its margin, unless that's more than half of the heap, or more than `max_share_percent` of the space that the survivors and any new object leave free. Then it's the smaller of those two. So it holds everything that just survived if that share does, and the program always gets a hundredth of the free space.
+- **The reserve** is the prediction plus its margin, unless that's more than half of the heap, or more than its room. Then it's the smaller of those two. But if the survivors are larger than the room, it's 0. So after any collection, it holds everything that just survived or there's none at all, and the program always gets a hundredth of the free space.
 - **Each collection has a report,** which is kept until `reports_kept` later ones replace it. It has the prediction and reserve that were in force, and the true size of the survivors. A collection falls back just if they don't fit in the free space, except that `allocate_from` always slides for an object with more than 256 links.
 
 ## What's only tested

@@ -135,15 +135,15 @@ internal spec fn Collector.survived(self) -> Int {
 
 // What a collection makes of the reserve, once the program has used this much.
 spec fn Collector.has_planned(self, used: Int) -> Bool {
-  @forecast.allots(@plan, @capacity(), free: @capacity() - used)
+  @forecast.allots(@plan, @capacity(), live: @survived(), free: @capacity() - used)
     and @reserve_holds_survivors(used)
     and @leaves_room(used)
 }
 
-// The reserve holds all that just survived, unless that's more than its share of the free space.
+// Rule 4: the reserve holds all that just survived, or else that's more than its room, and it's 0.
 spec fn Collector.reserve_holds_survivors(self, used: Int) -> Bool {
-  share = min(@forecast.policy.max_share_percent, 99)
-  @plan.reserve >= min(@survived(), (@capacity() - used) * share / 100)
+  room = (@capacity() - used) * min(@forecast.policy.max_share_percent, 99) / 100
+  if @survived() <= room { @plan.reserve >= @survived() } else { @plan.reserve == 0 }
 }
 
 // Whatever the policy, the program can use a hundredth of the free space before it collects again.
@@ -231,7 +231,7 @@ pub fn Collector.new(
   claim result.id == id and result.capacity() == capacity and result.history.size() == reports_kept
   claim result.collections == 0 and result.fallbacks == 0 and result.forecast.policy == policy
   claim result.forecast == Forecast.new(policy) and result.origin == first_origin(id)
-  claim result.forecast.allots(result.plan, capacity, free: capacity)
+  claim result.forecast.allots(result.plan, capacity, live: 0, free: capacity)
   claim result.forecast.predicts(result.plan.predicted, 0, result.space)
 
   first_forecast = Forecast.new(policy)

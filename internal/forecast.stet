@@ -9,8 +9,9 @@ pub data Policy {
   first_guess_percent: Percent = 25,
   // How much larger than the predicted survivors the reserve is.
   margin_percent: u16 = 25,
-  // The most of the free space that the reserve may take. 100 counts as 99, or a crowded heap would
-  // leave the program no room, and collect on every allocation.
+  // The most of the free space that the reserve may take. If the survivors need more, there's no
+  // reserve. 100 counts as 99, or a half-full heap could leave the program no room, and collect on
+  // every allocation.
   max_share_percent: Percent = 67,
 }
 
@@ -73,14 +74,16 @@ pub spec fn Forecast.predicts(self, predicted: Int, live: Int, space: Int) -> Bo
     and (predicted == live or (whole - 1) * predicted <= @rate() * (space + 1))
 }
 
-// The reserve keeps to its share of the free space. It has the prediction and the margin, unless it
-// has reached that share or half of the heap.
-pub spec fn Forecast.allots(self, plan: Plan, capacity: Int, free: Int) -> Bool {
+// The reserve's room is its share of the free space, and there's no reserve if what's live exceeds
+// that. Otherwise it has the prediction and the margin, unless it has filled its room or half of
+// the heap.
+pub spec fn Forecast.allots(self, plan: Plan, capacity: Int, live: Int, free: Int) -> Bool {
   opaque
-  most = free * min(@policy.max_share_percent, 99) / 100
-  plan.reserve <= most
+  room = free * min(@policy.max_share_percent, 99) / 100
+  if live > room { return plan.reserve == 0 }
+  plan.reserve <= room
     and (100 * plan.reserve >= plan.predicted * (100 + @policy.margin_percent)
-      or plan.reserve == min(most, capacity / 2))
+      or plan.reserve == min(room, capacity / 2))
 }
 
 // Plans the next collection of a heap that has live words of survivors, and is about to give
@@ -92,7 +95,7 @@ pub fn Forecast.plan(self, capacity: Words, live: Words, request: Words) -> Plan
 
   claim @predicts(result.predicted, live, space: capacity - result.reserve)
   claim result.predicted == live or whole * result.predicted <= @rate() * capacity
-  claim @allots(result, capacity, free: capacity - live - request)
+  claim @allots(result, capacity, live, free: capacity - live - request)
 
   // The reserve never costs the program its request, or more than half of the heap.
   claim live + request + result.reserve <= capacity
@@ -101,14 +104,21 @@ pub fn Forecast.plan(self, capacity: Words, live: Words, request: Words) -> Plan
   // The program gets on with its work: any policy leaves it a hundredth of the free space.
   claim 100 * (capacity - live - request - result.reserve) >= capacity - live - request
 
-  // It holds all that's live, unless that would take more than its share of the free space.
-  claim result.reserve >= min(live, (capacity - live - request) * share / 100)
+  // It holds all that's live, unless that would take more than its share of the free space. Then
+  // there's none.
+  claim if 100 * live <= (capacity - live - request) * share {
+    result.reserve >= live
+  } else {
+    result.reserve == 0
+  }
 
   // It's never more than the prediction and the margin, rounded up.
   claim 100 * (result.reserve - 1) < result.predicted * (100 + @policy.margin_percent)
 
-  // No more than half is ever needed, since the survivors all come from the rest.
-  limit = min(capacity / 2, (capacity - live - request) * min(@policy.max_share_percent, 99) / 100)
+  // A reserve that can't hold what's live would fall back anyway, and only make collections more
+  // frequent. No more than half is ever needed, since the survivors all come from the rest.
+  room = (capacity - live - request) * min(@policy.max_share_percent, 99) / 100
+  limit = if live > room { 0 } else { min(capacity / 2, room) }
   scale = 100 + Int(@policy.margin_percent)
 
   // The rate applies to the program's space, which is whatever the reserve leaves. This solves

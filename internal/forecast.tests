@@ -31,8 +31,12 @@ test "the reserve stops at half of the heap" {
   expect after_rates([100]).plan(capacity, 0, 0).reserve == 45_000
 }
 
-test "in a crowded heap, the program keeps its request and a third of the rest" {
-  expect after_rates([90]).plan(capacity, 70_000, 10_000).reserve == 6700
+test "beside a reserve, the program keeps its request and a third of the rest" {
+  expect after_rates([90]).plan(capacity, 6700, 73_300).reserve == 6700
+}
+
+test "in a crowded heap, the program gets all of the free space" {
+  expect after_rates([90]).plan(capacity, 70_000, 10_000) == Plan { predicted: 81_000, reserve: 0 }
   expect after_rates([90]).plan(capacity, 70_000, 20_000).reserve == 0
 }
 

@@ -7,6 +7,6 @@ tmp/day-test 5000000 > tmp/day-test.txt
 diff - tmp/day-test.txt <<END
 40 MiB: 7 collections, 0 fallbacks, 1531539 words live, digest 7311543ad7645e52
 20 MiB: 34 collections, 1 fallbacks, 1531539 words live, digest 259d72c3bb551da8
-14 MiB: 68 collections, 44 fallbacks, 1531539 words live, digest 5a5d1d7f4f3b2bec
-10 MiB: 132 collections, 132 fallbacks, 1531539 words live, digest ef91a63e1c678a1f
+14 MiB: 33 collections, 24 fallbacks, 1531539 words live, digest 5c315a25d4792b8f
+10 MiB: 47 collections, 47 fallbacks, 1531539 words live, digest 1bb692f1d069d1c3
 END

@@ -1,6 +1,6 @@
 // Runs generated programs on both the collector and the plain heap.
 import random
-import thinreserve { Collector, Policy, Ref }
+import thinreserve { Collector, Policy, Ref, Words }
 import ./plain { PlainHeap, PlainObject }
 
 const root_count = 4
@@ -17,10 +17,10 @@ type Step =
   | forget(Root)
   | collect
 
-type Twins { heap: Collector, plain: PlainHeap = PlainHeap {} }
+type Twins { heap: Collector, policy: Policy, plain: PlainHeap = PlainHeap {} }
 
-fn Twins.new(take heap: Collector) -> Twins {
-  var twins = Twins { heap }
+fn Twins.new(capacity: Words, policy: Policy) -> Twins {
+  var twins = Twins { heap: Collector.new(capacity, policy), policy }
   for _ in 0..root_count {
     twins.heap.push_root(none)
     twins.plain.roots.push(none)
@@ -124,6 +124,10 @@ fn Twins.run(edit self, step: Step) {
   expect report.reserve == reserve and report.next_reserve == @heap.reserve()
   expect report.fell_back() == (live > @heap.capacity() - occupied)
   expect @heap.fallbacks == fallbacks + Int(report.fell_back())
+
+  // By now, what's used is the survivors and any request that was granted.
+  room = (@heap.capacity() - @heap.used) * min(@policy.max_share_percent, 99) / 100
+  expect if live <= room { live <= @heap.reserve() <= room } else { @heap.reserve() == 0 }
 }
 
 test "any short program sees the same objects as in the plain heap" (
@@ -131,7 +135,7 @@ test "any short program sees the same objects as in the plain heap" (
   policy: Policy,
   steps: List<Step>,
 ) {
-  var twins = Twins.new(Collector.new(capacity, policy))
+  var twins = Twins.new(capacity, policy)
   for step in steps { twins.run(step) }
   twins.run(:collect)
 }
@@ -151,7 +155,7 @@ fn random_step(edit rng: random.Rng) -> Step {
 
 test "a long program sees the same objects as in the plain heap" (seed: u32, policy: Policy) {
   var rng = random.new(seed)
-  var twins = Twins.new(Collector.new(20 + rng.below(600), policy))
+  var twins = Twins.new(20 + rng.below(600), policy)
   for _ in 0..600 { twins.run(random_step(edit rng)) }
   twins.run(:collect)
 }

@@ -69,10 +69,10 @@ test "only the latest reports are kept" {
 
 test "a crowded heap doesn't collect on every allocation, even if the reserve may take it all" {
   var heap = Collector.new(20_000, Policy { max_share_percent: 100 })
-  keep_objects(edit heap, 1200)
+  keep_objects(edit heap, each(990, 1000, 1200))
   earlier = heap.collect().number
 
-  // 8000 words are free, so even a hundredth of them holds 40 of these objects.
+  // At least 8000 words are free, so even a hundredth of them holds 40 of these objects.
   for _ in 0..400 { _ = heap.allocate(links: 0, data: 0) }
   expect heap.collections - earlier <= 10
 }

@@ -1,0 +1,57 @@
+// A reserve that can't hold the survivors is given up, until they fit again.
+import thinreserve { Collector, OutOfMemory, Ref }
+
+// The size includes the header.
+fn allocate_words(edit heap: Collector, size: Size) -> ignorable Ref {
+  heap.allocate(links: 0, data: size - 2)
+}
+
+fn heap_with_root(size: Size) -> Collector {
+  var heap = Collector.new(1000)
+  heap.push_root(allocate_words(edit heap, size))
+  heap
+}
+
+test "survivors that just fit in the reserve's room get all of it" {
+  var heap = heap_with_root(401)
+  expect heap.collect().next_reserve == 401 and heap.reserve() == 401
+}
+
+test "with one more word there's no reserve, but survival is measured and copies use free room" {
+  var heap = heap_with_root(402)
+  expect heap.collect().next_reserve == 0 and heap.reserve() == 0
+
+  report = heap.collect()
+  expect report.predicted == 527 and report.reserve == 0
+  expect report.survived == 402 and report.copied == 402 and not report.fell_back()
+}
+
+test "a crowded heap collects only when it's full" {
+  var heap = heap_with_root(600)
+  for _ in 0..1000 { allocate_words(edit heap, 10) }
+  expect heap.collections == 25 and heap.fallbacks == 25 and heap.reserve() == 0
+}
+
+test "the reserve returns at the first collection whose survivors fit" {
+  var heap = heap_with_root(600)
+  heap.collect()
+  expect heap.reserve() == 0
+
+  heap.set_root(0, allocate_words(edit heap, 100))
+  expect heap.collect().copied == 100 and heap.reserve() == 495
+}
+
+test "a request that's granted takes from the reserve's room" {
+  (request, reserve) = each((750, 100), (751, 0), (900, 0))
+  var heap = heap_with_root(100)
+  allocate_words(edit heap, 600)
+  allocate_words(edit heap, request)
+  expect heap.collections == 1 and heap.reserve() == reserve
+}
+
+test "a request that's refused takes nothing from the reserve's room" {
+  var heap = heap_with_root(100)
+  allocate_words(edit heap, 600)
+  expect allocate_words(edit heap, 901) fails OutOfMemory { live: 100, .. }
+  expect heap.collections == 1 and heap.reserve() == 140
+}
