@@ -84,7 +84,7 @@ The proofs are of the code that runs, at every capacity. Those about objects sup
 - **A Ref from a heap with another id is refused** in the same way, however often either heap has collected. `is_current` is false for it, and it equals none of this heap's Refs. Each Ref that a call returns is current in its own heap.
 - **The prediction** is the highest of the last four survival rates, applied to the program's space, up to rounding. If more than that just survived, it's that amount instead. Each rate is what really survived a collection, whether it was copied or slid.
 - **The reserve** is the prediction plus its margin, unless that's more than half of the heap, or more than its room. Then it's the smaller of those two. But if the survivors are larger than the room, it's 0. So after any collection, it holds everything that just survived or there's none at all, and the program always gets a hundredth of the free space.
-- **Each collection has a report,** which is kept until `reports_kept` later ones replace it. It has the prediction and reserve that were in force, and the true size of the survivors. A collection falls back just if they don't fit in the free space, except that `allocate_from` always slides for an object with more than 256 links.
+- **Each collection has a report,** which is kept until `reports_kept` later ones replace it. It has the prediction and reserve that were in force, and the true size of the survivors. A collection falls back just if they don't fit in the free space, except that `allocate_from` copies nothing when it collects for an object with more than 256 links. That's a fallback if anything survives, and with nothing live it isn't.
 
 ## What's only tested
 - How much a fallback copied before it stopped, the numbers in `OutOfMemory`, and how reports and errors print.

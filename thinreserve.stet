@@ -197,8 +197,8 @@ internal spec fn Collector.has_kept(self, earlier: Collector, links: [Ref?], end
     } else {
       is_collection(earlier.snapshot_with(links), kept, @moves)
         and @survived() == earlier.snapshot_with(links).live_words()
-        and (links.size > spare_roots
-          or (@fallbacks > earlier.fallbacks) == (@survived() > @capacity() - earlier.used))
+        and (@fallbacks > earlier.fallbacks)
+          == (@survived() > if links.size > spare_roots { 0 } else { @capacity() - earlier.used })
     }
 }
 
@@ -528,6 +528,7 @@ fn Collector.slide_for(edit self, request: Int, links: [Ref?]) {
   claim never panics except [damaged, worn_out, refuse_stale]
   claim before damaged() { not is_fair }
   claim @has_collected(old self, request) and links.all(target => (old self).is_fresh(target))
+  claim (@fallbacks > old @fallbacks) == (@survived() > 0)
   claim if is_fair { @is_sound() and is_collection(before, @snapshot(), @moves) }
   claim if is_fair and @has_room(request) {
     every index, target in links {

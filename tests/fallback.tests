@@ -180,3 +180,11 @@ test "an object with more than 256 links gets its room by sliding, even if copie
   expect heap.collections == 1 and heap.fallbacks == Int(count > 256)
   expect heap.data(try heap.link(wide, count - 1)) == [7]
 }
+
+test "with nothing live, making room for more than 256 links isn't a fallback" {
+  var heap = Collector.new(1000)
+  _ = heap.allocate(links: 0, data: heap.capacity() - heap.reserve() - 10)
+  _ = heap.allocate_from(List<Ref?>.filled(257, none), [])
+  report = try heap.report(1)
+  expect report.survived == 0 and not report.fell_back() and heap.fallbacks == 0
+}
