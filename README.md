@@ -56,22 +56,22 @@ If the survivors are larger than the room, there's no reserve, and the program g
 |-|-:|-|
 | `first_guess_percent` | 25 | The survival rate that's assumed before the first collection. |
 | `margin_percent` | 25 | How much is added to the prediction. |
-| `max_share_percent` | 67 | The most of the free space that the reserve may take. With 0, a full heap is always collected by sliding. 100 counts as 99, so that the program always has some room. In a crowded heap, 99 collects 33 times as often as the default. |
+| `max_share_percent` | 67 | The most of the free space that the reserve may take. With 0, a full heap is always collected by sliding. 100 counts as 99, so that the program always has some space. A larger share keeps the reserve in a fuller heap, which can be slow: with 49% live, 99 collects about 70 times as often as the default. |
 
 ## Speed
-bench/main.stet keeps 4 MiB of trees alive while it allocates 800 MiB of 20-byte nodes. These are from one run on one x86-64 machine, with the number of collections in parentheses. All three columns are this collector, under different policies.
+bench/main.stet keeps 4 MiB of trees alive while it allocates 800 MiB of 20-byte nodes. These are medians of seven runs on one x86-64 machine, with the number of collections in parentheses. All three columns are this collector, under different policies.
 
 | Heap | Half reserved | Thin reserve (the default) | No reserve |
 |-|-:|-:|-:|
-| 32 MiB | 222 ms (66) | 199 ms (34) | 234 ms (28) |
-| 20 MiB | 247 ms (133) | 207 ms (72) | 226 ms (49) |
-| 16 MiB | 279 ms (199) | 233 ms (114) | 246 ms (66) |
-| 12 MiB | 403 ms (400) | 327 ms (266) | 283 ms (99) |
-| 6 MiB | doesn't fit | 1463 ms (1212) | 653 ms (400) |
+| 32 MiB | 257 ms (66) | 230 ms (34) | 256 ms (28) |
+| 20 MiB | 295 ms (133) | 251 ms (72) | 289 ms (49) |
+| 16 MiB | 341 ms (199) | 280 ms (114) | 316 ms (66) |
+| 12 MiB | 486 ms (400) | 389 ms (266) | 366 ms (99) |
+| 6 MiB | doesn't fit | 842 ms (400) | 838 ms (400) |
 
-So a thin reserve in 20 MiB keeps up with a half reserve in 32 MiB. If a third or more of your heap stays live, `max_share_percent: 0` is faster.
+So a thin reserve in 20 MiB keeps up with a half reserve in 32 MiB. A crowded heap doesn't need `max_share_percent: 0`, since past 40% live the default gives up its reserve and is just as fast. Here 0 only helps from about a third to 40% live, where it saves up to 15% of the time.
 
-bench/day.stet is a terminal's long day: 6 MiB stays live while it makes 50 million small objects. It takes 1.1, 1.2, 1.6 and 2.5 s in heaps of 40, 20, 14 and 10 MiB.
+bench/day.stet is a terminal's long day: 6 MiB stays live while it makes 50 million small objects. It takes 1.4, 1.6, 2.4 and 2.9 s in heaps of 40, 20, 14 and 10 MiB.
 
 ## What's proved
 The proofs are of the code that runs, at every capacity. Those about objects suppose that a heap is never given a Ref from another heap with the same id. Nothing checks that, and such a Ref can damage objects silently, or make a later call panic.
