@@ -1,15 +1,17 @@
 # Notes
 
 ## Rules that must always hold
-1. Nothing that I can reach is lost or changed by a collection, wherever the reserve runs out.
+1. Nothing that I can reach from a root or a strong handle is lost or changed by a collection, wherever the reserve runs out.
 2. No object becomes two. Links that shared an object still share it, even in a cycle that was half copied.
-3. My allocation fails only if my live data and the request can't fit in the heap together.
+3. My allocation fails only if my live data and the request can't fit in the heap together. Live means reached from a root, from a strong handle, or from the links given to that allocation.
 4. After any collection, the reserve holds everything that just survived, unless that's more than its room. Then there's no reserve at all. The room is `max_share_percent` (100 counts as 99) of the words that the survivors and any granted request leave free, rounded down.
 5. The reserve never takes more than half of my heap, and shrinks when little survives.
 6. Every collection has a report, with what was predicted and whether it fell back.
-7. A collection needs no memory beyond what the heap took when it was made.
+7. A collection needs no memory beyond what the heap took when it, its roots and its handles were made.
 8. Whatever my policy, a collection leaves me at least a hundredth of the free space to work in.
 9. A Ref from a heap with another id never reads or changes anything in mine, and is never stored in it.
+10. After any collection, copied or fallen back, a weak handle gives the same object as before if that's live, and is cleared if it isn't. It never leads to another object.
+11. A released handle, or one from a heap with another id, never reads or changes anything in mine.
 
 ## Other rules
 - A survival rate is measured against all the space that the program was given, so collecting early doesn't inflate the reserve.
@@ -17,3 +19,6 @@
 - A failed allocation always collects first, even if the request is larger than the heap. So it makes every Ref stale, and has a report.
 - No call collects more than once.
 - If `allocate_from` has to collect for an object with more than 256 links, it slides every survivor and copies none, since holding that many links would take memory (rule 7). That's reported as a fallback if anything survives. With nothing live, it isn't one.
+- No call on handles collects, or gets slower on average as there are more of them.
+- A program that makes no handles gets the reports and reserves that it would without them, and isn't noticeably slower.
+- Turning a cleared handle strong or weak does nothing. It's still given once by taking the cleared, and isn't given again.
