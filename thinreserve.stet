@@ -7,6 +7,7 @@ import ./internal/blocks
 import ./internal/collection { is_collection }
 import ./internal/copying
 import ./internal/forecast { Forecast, Plan }
+import ./internal/handles { Table }
 import ./internal/layout { damaged, first_address, header_size, null, padding }
 import ./internal/marking { Marker }
 import ./internal/model { Snapshot }
@@ -18,6 +19,10 @@ pub type Words = layout.Words
 pub type Percent = forecast.Percent
 pub type Policy = forecast.Policy
 pub type Report = reports.Report
+
+// Follows one object across collections, until it's released. It equals only itself, and can be a
+// map's key. Using one that's released, or from a heap with another id, panics.
+pub type Handle = handles.Handle
 
 // Tells heaps apart. The caller chooses it, since a package can't make one up without a permission.
 pub type HeapId = Int where 0 <= it <= 255
@@ -51,7 +56,8 @@ OutOfMemory is Shown {
   }
 }
 
-// This many slots always follow the roots, to hold a new object's links during a collection.
+// This many slots always follow the roots, and one more for each handle. During a collection they
+// hold the strong handles' links, and then a new object's.
 const spare_roots = 256
 
 // For each word that's in use, the address of its object.
@@ -68,6 +74,7 @@ pub unique type Collector {
   history: History,
   roots: List<u32>,
   roots_used: Size = 0,
+  handles: Table,
   origin: Origin,
   pub readonly used: Words = 0,
   pub readonly collections: Int = 0,
@@ -245,6 +252,7 @@ pub fn Collector.new(
     space: capacity - plan.reserve,
     history: History.new(reports_kept),
     roots: List.filled(spare_roots, null),
+    handles: Table.new(u8(id)),
     origin: first_origin(id),
   }
 }
@@ -393,10 +401,11 @@ fn Collector.collect_and_allocate(edit self, links: [Ref?], data: [u32]) -> Ref 
   prove if is_fair { before.is_sound() }
   size = object_size(links.size, data.size)
   if links.size <= spare_roots {
+    held_at = @strong_end()
     for index, target in links {
-      invariant every done in 0..index { @roots[@roots_used + done] == @address(links[done]) }
+      invariant every done in 0..index { @roots[held_at + done] == @address(links[done]) }
 
-      @roots[@roots_used + index] = @to_link(target)
+      @roots[held_at + index] = @to_link(target)
     }
 
     prove @snapshot() == (old self).snapshot()
@@ -404,7 +413,7 @@ fn Collector.collect_and_allocate(edit self, links: [Ref?], data: [u32]) -> Ref 
     @collect_for(size, held: links.size)
     @check_room(size)
     at = first_address + @used + header_size
-    @words[at..at + links.size].copy_from(@roots[@roots_used..@roots_used + links.size])
+    @words[at..at + links.size].copy_from(@roots[held_at..held_at + links.size])
   } else {
     @slide_for(size, links)
     @check_room(size)
@@ -447,7 +456,7 @@ inline fn Collector.place(edit self, links: Size, data: Size) -> Size {
   address
 }
 
-// Frees every object that the roots don't reach.
+// Frees every object that no root or strong handle reaches.
 pub fn Collector.collect(edit self) -> ignorable Report {
   spec before = (old self).snapshot()
 
@@ -465,7 +474,14 @@ pub fn Collector.collect(edit self) -> ignorable Report {
   @collect_for(0, held: 0)
 }
 
-// Collects, with the first held of the spare slots as more roots.
+// Where the strong handles' links end, while a collection has them after the roots.
+fn Collector.strong_end(self) -> Size { @roots_used + @handles.strong_links().size }
+
+fn Collector.root_strong_handles(edit self) {
+  @roots[@roots_used..@strong_end()].copy_from(@handles.strong_links())
+}
+
+// Collects, with held more roots in the spare slots from strong_end on.
 fn Collector.collect_for(edit self, request: Int, held: Size) -> ignorable Report {
   spec before = (old self).snapshot().with_roots((old @roots)[..old @roots_used + held])
   spec is_fair = (old self).is_sound() and before.is_sound()
@@ -487,7 +503,8 @@ fn Collector.collect_for(edit self, request: Int, held: Size) -> ignorable Repor
 
   base = first_address + @used
   heap: ProofOnly<Snapshot> = proof_only(before)
-  edit roots = @roots[..@roots_used + held]
+  @root_strong_handles()
+  edit roots = @roots[..@strong_end() + held]
   progress = copying.copy_survivors(edit @words, edit roots, base, heap, edit @moves)
   spec copies = @moves
   var slid: Words = 0
@@ -515,6 +532,7 @@ fn Collector.collect_for(edit self, request: Int, held: Size) -> ignorable Repor
 
   // By either path, every survivor is now at its final address, with its links mended.
   prove if is_fair { @moves.fills(heap, @words, first_address, @moves.end(), 0) }
+  @handles.finish_collection(@roots[@roots_used..@strong_end()])
   @finish_collection(request, copied: progress.copied(), slid, heap)
 }
 
@@ -560,7 +578,8 @@ fn Collector.slide_for(edit self, request: Int, links: [Ref?]) {
     @marker.mark_from(edit @words, @to_link(target), @used, heap, copies)
   }
 
-  edit roots = @roots[..@roots_used]
+  @root_strong_handles()
+  edit roots = @roots[..@strong_end()]
   @moves = copies
   @marker.mark_uncopied(edit @words, edit roots, progress, heap, copies)
   slid =
@@ -585,6 +604,7 @@ fn Collector.slide_for(edit self, request: Int, links: [Ref?]) {
   }
 
   @marker.marks.clear(base)
+  @handles.finish_collection(@roots[@roots_used..@strong_end()])
   @finish_collection(request, copied: 0, slid, heap)
 }
 
@@ -731,7 +751,7 @@ pub fn Collector.push_root(edit self, target: Ref?) -> ignorable Size {
   claim @snapshot() == before.with_roots(before.roots + [u32(@address(target))])
   claim if (old self).is_sound() and @holds(target) { @is_sound() }
 
-  if @roots_used + spare_roots == @roots.size { @roots.push(null) }
+  @make_spare_root()
   @roots[@roots_used] = @to_link(target)
   @roots_used += 1
   @roots_used - 1
@@ -778,6 +798,32 @@ pub fn Collector.set_root(edit self, index: Int, target: Ref?) {
   claim if (old self).is_sound() and @holds(target) { @is_sound() }
 
   @roots[index] = @to_link(target)
+}
+
+// Makes a new handle, which keeps the object alive. The tag is the caller's, to read back.
+pub fn Collector.make_handle(edit self, object: Ref, tag: u32) -> Handle {
+  link = u32(@address_of(object))
+  @make_spare_root()
+  @handles.add(link, :strong, tag)
+}
+
+// The handle's object.
+pub fn Collector.target(self, handle: Handle) -> Ref? { @to_ref(@handles.link(handle)) }
+
+pub fn Collector.tag(self, handle: Handle) -> u32 { @handles.tag(handle) }
+
+// Makes the handle invalid for good.
+pub fn Collector.release(edit self, handle: Handle) { @handles.release(handle) }
+
+// Whether a handle can still be used: it's from a heap with this id, and hasn't been released.
+pub fn Collector.is_valid(self, handle: Handle) -> Bool { @handles.has(handle) }
+
+// The number of handles that haven't been released.
+pub fn Collector.handle_count(self) -> Size { @handles.count() }
+
+// Makes room for one more root or handle.
+inline fn Collector.make_spare_root(edit self) {
+  if @roots_used + @handles.count() + spare_roots >= @roots.size { @roots.push(null) }
 }
 
 fn refuse_stale() -> never {

@@ -73,6 +73,13 @@ pub fn Table.release(edit self, handle: Handle) {
   @move(handle.slot, :released)
 }
 
+pub fn Table.strong_links(self) -> [u32] { @links[..@end(:strong)] }
+
+// Ends a collection, which has moved the strong handles' objects to these addresses.
+pub fn Table.finish_collection(edit self, strong: [u32]) {
+  @links[..@end(:strong)].copy_from(strong)
+}
+
 // Where the links in this state end.
 fn Table.end(self, state: State) -> Size { @ends[Int(state)] }
 
