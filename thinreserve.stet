@@ -24,6 +24,10 @@ pub type Report = reports.Report
 // map's key. Using one that's released, or from a heap with another id, panics.
 pub type Handle = handles.Handle
 
+// A strong handle keeps its object alive, as a root does. A weak one keeps nothing alive, and is
+// cleared by the first collection that its object doesn't survive.
+pub type Strength = handles.Strength
+
 // Tells heaps apart. The caller chooses it, since a package can't make one up without a permission.
 pub type HeapId = Int where 0 <= it <= 255
 
@@ -513,6 +517,7 @@ fn Collector.collect_for(edit self, request: Int, held: Size) -> ignorable Repor
       marking.start_marking(heap, copies, @marker, @words, progress.finished())
     }
 
+    copying.resolve_weak(edit @handles.weak_links(), @words, progress)
     @marker.mark_uncopied(edit @words, edit roots, progress, heap, @moves)
     slid =
       sliding.slide_marked(edit @words, edit roots, edit @marker.marks, progress, heap, edit @moves)
@@ -521,19 +526,22 @@ fn Collector.collect_for(edit self, request: Int, held: Size) -> ignorable Repor
       collection.too_much_is_live(heap, copies, @words.size - padding - progress.free)
     }
 
+    sliding.update_weak(edit @handles.weak_links(), @marker.marks, progress)
     @marker.marks.clear(base)
   } else {
     proof if is_fair {
       collection.all_are_copied(heap, copies, progress, @words, roots)
     }
+
+    copying.update_weak(edit @handles.weak_links(), @words, progress)
   }
 
   copying.move_copies_home(edit @words, progress)
 
   // By either path, every survivor is now at its final address, with its links mended.
   prove if is_fair { @moves.fills(heap, @words, first_address, @moves.end(), 0) }
-  @handles.finish_collection(@roots[@roots_used..@strong_end()])
-  @finish_collection(request, copied: progress.copied(), slid, heap)
+  cleared = @handles.finish_collection(@roots[@roots_used..@strong_end()])
+  @finish_collection(request, copied: progress.copied(), slid, cleared, heap)
 }
 
 // Collects for an object that has too many links for the spare slots. Nothing is copied, so the
@@ -603,9 +611,10 @@ fn Collector.slide_for(edit self, request: Int, links: [Ref?]) {
     }
   }
 
+  sliding.update_weak(edit @handles.weak_links(), @marker.marks, progress)
   @marker.marks.clear(base)
-  @handles.finish_collection(@roots[@roots_used..@strong_end()])
-  @finish_collection(request, copied: 0, slid, heap)
+  cleared = @handles.finish_collection(@roots[@roots_used..@strong_end()])
+  @finish_collection(request, copied: 0, slid, cleared, heap)
 }
 
 // One collection has left room for the request if that can fit at all.
@@ -626,6 +635,7 @@ fn Collector.finish_collection(
   request: Int,
   copied: Words,
   slid: Words,
+  cleared: Size,
   heap: ProofOnly<Snapshot>,
 ) -> ignorable Report {
   spec is_fair = (old @moves).fits(heap)
@@ -667,6 +677,7 @@ fn Collector.finish_collection(
     survived: @used,
     copied,
     next_reserve: @reserve(),
+    cleared,
   }
 
   @history.add(report)
@@ -800,19 +811,24 @@ pub fn Collector.set_root(edit self, index: Int, target: Ref?) {
   @roots[index] = @to_link(target)
 }
 
-// Makes a new handle, which keeps the object alive. The tag is the caller's, to read back.
-pub fn Collector.make_handle(edit self, object: Ref, tag: u32) -> Handle {
+// Makes a new handle, even if the object already has one. The tag is the caller's, to read back.
+pub fn Collector.make_handle(edit self, object: Ref, strength: Strength, tag: u32) -> Handle {
   link = u32(@address_of(object))
   @make_spare_root()
-  @handles.add(link, :strong, tag)
+  @handles.add(link, strength, tag)
 }
 
-// The handle's object.
+// The handle's object, or none once the handle has been cleared.
 pub fn Collector.target(self, handle: Handle) -> Ref? { @to_ref(@handles.link(handle)) }
 
 pub fn Collector.tag(self, handle: Handle) -> u32 { @handles.tag(handle) }
 
-// Makes the handle invalid for good.
+// A cleared handle stays cleared.
+pub fn Collector.set_strength(edit self, handle: Handle, strength: Strength) {
+  @handles.set_strength(handle, strength)
+}
+
+// Makes the handle invalid for good, whether or not it has been cleared.
 pub fn Collector.release(edit self, handle: Handle) { @handles.release(handle) }
 
 // Whether a handle can still be used: it's from a heap with this id, and hasn't been released.

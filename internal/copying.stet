@@ -321,3 +321,30 @@ pub fn move_copies_home(edit words: [u32], progress: Progress) {
 
   words.copy_items(progress.base, first_address, progress.copied())
 }
+
+// Once copying is complete, gives each weak link its target's final address, or null if that wasn't
+// copied. The copies mustn't have been moved home yet.
+pub fn update_weak(edit links: [u32], words: [u32], progress: Progress) {
+  for at in 0..links.size {
+    link = links[at]
+    layout.check_address(link, progress.base)
+    links[at] = if layout.is_forwarded(words, link) {
+      layout.forwarding_address(words, link)
+    } else {
+      null
+    }
+  }
+}
+
+// If copying stopped early, points each weak link whose target was copied at the copy in the
+// reserve. That has to be done before sliding overwrites the forwarding addresses.
+pub fn resolve_weak(edit links: [u32], words: [u32], progress: Progress) {
+  for at in 0..links.size {
+    link = links[at]
+    layout.check_address(link, progress.base)
+    if layout.is_forwarded(words, link) {
+      links[at] = u32.of(progress.base - first_address + layout.forwarding_address(words, link))
+        else damaged()
+    }
+  }
+}

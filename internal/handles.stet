@@ -18,8 +18,15 @@ pub Handle is Equal
 
 const serials_per_id = 1 << 55
 
+pub type Strength = strong | weak
+
 // A cleared handle is waiting until it has been taken.
 pub type State = strong | weak | waiting | taken | released
+
+table state_of(strength: Strength) -> State {
+  :strong => :strong
+  :weak   => :weak
+}
 
 // The serial and tag are those of the latest handle that had this slot.
 data Slot { serial: Int, place: Size, tag: u32 }
@@ -50,7 +57,7 @@ pub fn Table.link(self, handle: Handle) -> u32 {
 
 pub fn Table.tag(self, handle: Handle) -> u32 { @slot(handle).tag }
 
-pub fn Table.add(edit self, link: u32, state: State, tag: u32) -> Handle {
+pub fn Table.add(edit self, link: u32, strength: Strength, tag: u32) -> Handle {
   if @made >= serials_per_id { out_of_handles() }
   serial = Int(@id) * serials_per_id + @made
   place = @count()
@@ -64,8 +71,12 @@ pub fn Table.add(edit self, link: u32, state: State, tag: u32) -> Handle {
   @slots[slot] = Slot { serial, place, tag }
   @links[place] = link
   @made += 1
-  @move(slot, state)
+  @move(slot, state_of(strength))
   Handle { slot, serial }
+}
+
+pub fn Table.set_strength(edit self, handle: Handle, strength: Strength) {
+  if @slot(handle).place < @end(:weak) { @move(handle.slot, state_of(strength)) }
 }
 
 pub fn Table.release(edit self, handle: Handle) {
@@ -75,9 +86,21 @@ pub fn Table.release(edit self, handle: Handle) {
 
 pub fn Table.strong_links(self) -> [u32] { @links[..@end(:strong)] }
 
-// Ends a collection, which has moved the strong handles' objects to these addresses.
-pub fn Table.finish_collection(edit self, strong: [u32]) {
+// A collection gives each of these its target's new address, or null if that didn't survive.
+pub fn Table.weak_links(self) -> edit [u32] { @links[@end(:strong)..@end(:weak)] }
+
+// Ends a collection, which has moved the strong handles' objects to these addresses, and updated
+// the weak links. Clears the handles that it left null, and returns how many there were.
+pub fn Table.finish_collection(edit self, strong: [u32]) -> Size {
   @links[..@end(:strong)].copy_from(strong)
+
+  // Clearing a handle swaps it with the last weak one, which the loop has already passed.
+  weak_end = @end(:weak)
+  for place in reverse @end(:strong)..weak_end {
+    if @links[place] == null { @move(@order[place], :waiting) }
+  }
+
+  weak_end - @end(:weak)
 }
 
 // Where the links in this state end.

@@ -12,8 +12,8 @@ test "handles are released in any order, and the others keep their links and tag
       table.release(handle)
       _ = kept.swap_remove(handle)
     } else {
-      state: State = if is_strong { :strong } else { :weak }
-      handle = table.add(u32(100 + made.size), state, tag: u32(made.size))
+      strength: Strength = if is_strong { :strong } else { :weak }
+      handle = table.add(u32(100 + made.size), strength, tag: u32(made.size))
       expect not made.has(handle)
       made.push(handle)
       kept.add(handle)

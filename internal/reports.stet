@@ -10,6 +10,7 @@ pub data Report {
   survived: Words,
   copied: Words,  // The other survivors were slid in place.
   next_reserve: Words,
+  cleared: Size = 0,  // The number of weak handles whose objects didn't survive.
 }
 
 // Whether any survivors were slid, because the reserve ran out or allocate_from had too many links.
@@ -19,7 +20,8 @@ pub Report is Shown {
   fn text(self) -> Text {
     how = if @fell_back() { "fell back after copying {@copied}" } else { "all copied" }
     planned = "predicted {@predicted}, reserved {@reserve}"
-    "#{@number}: {planned}, {@survived} of {@occupied} survived, {how}"
+    cleared = if @cleared == 0 { "" } else { ", cleared {@cleared.with_noun("handle", "handles")}" }
+    "#{@number}: {planned}, {@survived} of {@occupied} survived, {how}{cleared}"
   }
 }
 

@@ -86,6 +86,17 @@ pub fn address_after(
   final_address(link, bitmap, moves)
 }
 
+// Gives each weak link its target's final address, or null if that was neither copied nor marked.
+// Links to copies have to be resolved already, and the marks mustn't have been cleared yet.
+pub simd fn update_weak(edit links: [u32], bitmap: Marks, progress: Progress) {
+  moves = Moves.of(progress)
+  for at in 0..links.size {
+    link = links[at]
+    has_survived = link >= progress.base or bitmap.has(link)
+    links[at] = if has_survived { final_address(link, bitmap, moves) } else { null }
+  }
+}
+
 // The copies move down by shift, and the marked objects go after that many copied words.
 data Moves { shift: Words, copied: Words }
 

@@ -1,7 +1,7 @@
 // What a program sees of its handles. Unless a test says otherwise, its heap has 1000 words.
 import sim
 import tasks
-import thinreserve { Collector, Handle, HeapId, Ref }
+import thinreserve { Collector, Handle, HeapId, OutOfMemory, Ref }
 
 // An object of this size, whose data is all one label.
 fn Collector.labeled(edit self, size: Size, label: u32, links: Size = 0) -> Ref {
@@ -16,12 +16,14 @@ fn Collector.label(self, handle: Handle) -> u32? {
   if data.all(word => word == data[0]) { data[0] } else { none }
 }
 
-type Use = read | read_tag | release
+type Use = read | read_tag | turn_strong | turn_weak | release
 
 fn Collector.use_handle(edit self, handle: Handle, use: Use) {
   match use {
     :read => _ = @target(handle)
     :read_tag => _ = @tag(handle)
+    :turn_strong => @set_strength(handle, :strong)
+    :turn_weak => @set_strength(handle, :weak)
     :release => @release(handle)
   }
 }
@@ -31,7 +33,7 @@ fn Collector.use_handle(edit self, handle: Handle, use: Use) {
 fn release_second(more: Int) -> (Collector, List<Handle>) {
   var heap = Collector.new(1000), made = List<Handle>()
   for label in u32(1)..=3 {
-    made.push(heap.make_handle(heap.labeled(100, label), tag: label))
+    made.push(heap.make_handle(heap.labeled(100, label), :strong, tag: label))
   }
 
   expect heap.root_count() == 0
@@ -39,11 +41,11 @@ fn release_second(more: Int) -> (Collector, List<Handle>) {
   heap.release(made[1])
   heap.truncate_roots(0)
   report = heap.collect()
-  expect report.survived == 200 and heap.handle_count() == 2
+  expect report.survived == 200 and report.cleared == 0 and heap.handle_count() == 2
 
   object = heap.target(made[0]) else panic("a strong handle lost its object")
-  for _ in 0..more { heap.release(heap.make_handle(object, tag: 2)) }
-  if more > 0 { _ = heap.make_handle(object, tag: 2) }
+  for _ in 0..more { heap.release(heap.make_handle(object, :strong, tag: 2)) }
+  if more > 0 { _ = heap.make_handle(object, :strong, tag: 2) }
   (heap, made)
 }
 
@@ -75,7 +77,7 @@ test "each handle is a new one, and can be a map's key" {
   var heap = Collector.new(1000), numbers = Map<Handle, Int>()
   object = heap.labeled(10, 1)
   for number in 0..5 {
-    numbers[heap.make_handle(object, tag: u32.max_value())] = number
+    numbers[heap.make_handle(object, :strong, tag: u32.max_value())] = number
   }
 
   expect heap.used == 10 and heap.capacity() == 1000 and numbers.size == 5
@@ -91,7 +93,7 @@ test "each handle is a new one, and can be a map's key" {
 test "the stack of roots never touches a strong handle" {
   var heap = Collector.new(1000)
   heap.push_root(heap.labeled(10, 1))
-  handle = heap.make_handle(heap.labeled(10, 2), tag: 0)
+  handle = heap.make_handle(heap.labeled(10, 2), :strong, tag: 0)
   expect heap.push_root(heap.labeled(10, 3)) == 1
 
   expect heap.collect().survived == 30 and heap.root_count() == 2
@@ -103,7 +105,7 @@ test "many strong handles and roots outlast a collection for any number of links
   count = each(0, 256, 257)
   var heap = Collector.new(4000), made = List<Handle>()
   for label in u32(0)..300 {
-    made.push(heap.make_handle(heap.labeled(3, label), tag: label))
+    made.push(heap.make_handle(heap.labeled(3, label), :strong, tag: label))
     heap.push_root(heap.labeled(3, 1000 + label))
   }
 
@@ -117,11 +119,124 @@ test "many strong handles and roots outlast a collection for any number of links
   }
 }
 
+test "a weak handle is cleared by the first collection that its object doesn't survive" {
+  var heap = Collector.new(1000)
+  objects = List.filled_by(4, index => heap.labeled(10, u32(index), links: 2))
+  made = List.filled_by(4, index => heap.make_handle(objects[index], :weak, tag: u32(index + 1)))
+  heap.push_root(objects[0])
+  for (from, index, to) in [(0, 0, 1), (2, 0, 3), (3, 0, 2), (2, 1, 0)] {
+    heap.set_link(objects[from], index, objects[to])
+  }
+
+  first = heap.collect()
+  root = try heap.root(0)
+  expect first.survived == 20 and first.cleared == 2
+  expect made.map(handle => heap.target(handle)) == [root, heap.link(root, 0), none, none]
+  expect "{first}"
+    == "#1: predicted 190, reserved 238, 20 of 40 survived, all copied, cleared 2 handles"
+
+  heap.pop_root()
+  expect heap.collect().cleared == 2
+  expect heap.collect().cleared == 0
+  heap.release(made[0])
+  expect heap.handle_count() == 3
+}
+
+test "weak handles follow a ring that's half copied, and those among it are cleared" {
+  var heap = Collector.new(1000), ring = List<Handle>(), others = List<Handle>()
+  for label in u32(0)..70 {
+    handle = heap.make_handle(heap.labeled(10, label, links: 1), :weak, tag: label)
+    if label % 7 == 3 { others.push(handle) } else { ring.push(handle) }
+  }
+
+  for index, handle in ring {
+    heap.set_link(try heap.target(handle), 0, heap.target(ring[(index + 1) % 60]))
+  }
+
+  start = each(0, 45)
+  object = try heap.target(ring[start])
+  strong = if each(false, true) { some(heap.make_handle(object, :strong, tag: 0)) } else { none }
+  if strong is none { heap.push_root(object) }
+
+  report = heap.collect()
+  expect report.fell_back() and report.copied == 300
+  expect report.survived == 600 and report.cleared == 10
+  expect others.all(handle => heap.target(handle) is none)
+
+  var at = if strong is some(handle) { heap.target(handle) } else { heap.root(0) }
+  for step in 0..=60 {
+    handle = ring[(start + step) % 60]
+    expect heap.target(handle) == at and heap.label(handle) == heap.tag(handle)
+    at = heap.link(try at, 0)
+  }
+}
+
+test "turning a handle weak frees its object's room, and a cleared handle stays cleared" {
+  var heap = Collector.new(1000)
+  handle = heap.make_handle(heap.labeled(600, 1), :strong, tag: 0)
+  expect heap.allocate(links: 0, data: 498) fails OutOfMemory { requested: 500, live: 600, .. }
+
+  heap.set_strength(handle, :weak)
+  expect heap.label(handle) == 1
+  expect heap.allocate(links: 0, data: 498) succeeds
+  report = try heap.report(2)
+  expect report.cleared == 1 and "{report}".ends_with("all copied, cleared 1 handle")
+
+  heap.set_strength(handle, :strong)
+  expect heap.target(handle) is none
+  expect heap.collect().cleared == 0 and heap.target(handle) is none
+}
+
+test "until it's cleared, a weak handle's object can be kept again, with all that it links to" {
+  var heap = Collector.new(1000)
+  x = heap.labeled(10, 1, links: 1)
+  heap.set_link(x, 0, heap.labeled(10, 2))
+  handle = heap.make_handle(x, :weak, tag: 0)
+  if each(false, true) {
+    heap.set_strength(handle, :strong)
+  } else {
+    heap.push_root(heap.target(handle))
+  }
+
+  report = heap.collect()
+  expect report.survived == 20 and report.cleared == 0 and heap.label(handle) == 1
+  expect heap.data(try heap.link(try heap.target(handle), 0)) == List.filled(8, u32(2))
+}
+
+// Makes objects of 10 and 740 words, which have only weak handles.
+fn small_and_large() -> (Collector, Handle, Handle) {
+  var heap = Collector.new(1000)
+  small = heap.make_handle(heap.labeled(10, 1), :weak, tag: 0)
+  large = heap.make_handle(heap.labeled(740, 2), :weak, tag: 0)
+  (heap, small, large)
+}
+
+test "a new object's links keep a weak handle's object through the collection that they cause" {
+  count = each(20, 300)
+  var (heap, small, large) = small_and_large()
+  wide = heap.allocate_from(List.filled(count, heap.target(small)), [])
+
+  report = try heap.report(1)
+  expect report.survived == 10 and report.cleared == 1 and report.fell_back() == (count == 300)
+  expect heap.target(large) is none and heap.label(small) == 1
+  for index in 0..count { expect heap.link(wide, index) == heap.target(small) }
+}
+
+test "they keep it even if the allocation fails, but only for that collection" {
+  count = each(20, 300)
+  var (heap, small, large) = small_and_large()
+  (links, data) = (List.filled(count, heap.target(small)), List.filled(989 - count, u32(0)))
+  expect heap.allocate_from(links, data) fails OutOfMemory { requested: 991, live: 10, .. }
+  expect heap.target(large) is none and heap.label(small) == 1
+
+  expect heap.collect().cleared == 1 and heap.target(small) is none
+}
+
 // Any two of these differ only by their id.
 fn heap_with_handle(id: HeapId) -> (Collector, Ref, Handle) {
   var heap = Collector.new(1000, id: id)
   object = heap.labeled(10, 1)
-  handle = heap.make_handle(object, tag: 7)
+  handle = heap.make_handle(object, :strong, tag: 7)
   (heap, object, handle)
 }
 
@@ -151,7 +266,7 @@ test "every call refuses a handle from a heap with another id" {
 fn make_in_heap(id: HeapId, collections: Int, object: Ref) {
   var heap = heap_with_handle(id).0
   for _ in 0..collections { heap.collect() }
-  _ = heap.make_handle(object, tag: 7)
+  _ = heap.make_handle(object, :strong, tag: 7)
 }
 
 test "making a handle from a stale Ref, or another id's, panics" {
