@@ -828,6 +828,10 @@ pub fn Collector.set_strength(edit self, handle: Handle, strength: Strength) {
   @handles.set_strength(handle, strength)
 }
 
+// Gives a cleared handle that it hasn't given before, in no particular order, or none if there's no
+// such handle. The handle keeps its tag, and still has to be released.
+pub fn Collector.take_cleared(edit self) -> Handle? { @handles.take_cleared() }
+
 // Makes the handle invalid for good, whether or not it has been cleared.
 pub fn Collector.release(edit self, handle: Handle) { @handles.release(handle) }
 

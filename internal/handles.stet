@@ -79,6 +79,13 @@ pub fn Table.set_strength(edit self, handle: Handle, strength: Strength) {
   if @slot(handle).place < @end(:weak) { @move(handle.slot, state_of(strength)) }
 }
 
+pub fn Table.take_cleared(edit self) -> Handle? {
+  if @end(:waiting) == @end(:weak) { return none }
+  slot = @order[@end(:waiting) - 1]
+  @move(slot, :taken)
+  Handle { slot, serial: @slots[slot].serial }
+}
+
 pub fn Table.release(edit self, handle: Handle) {
   @check(handle)
   @move(handle.slot, :released)

@@ -1,4 +1,5 @@
 // What a program sees of its handles. Unless a test says otherwise, its heap has 1000 words.
+import random
 import sim
 import tasks
 import thinreserve { Collector, Handle, HeapId, OutOfMemory, Ref }
@@ -14,6 +15,13 @@ fn Collector.labeled(edit self, size: Size, label: u32, links: Size = 0) -> Ref 
 fn Collector.label(self, handle: Handle) -> u32? {
   data = @data(try @target(handle))
   if data.all(word => word == data[0]) { data[0] } else { none }
+}
+
+// Takes all the cleared handles, and returns their tags in order.
+fn Collector.take_tags(edit self) -> List<u32> {
+  var tags = List<u32>()
+  while @take_cleared() is some(handle) { tags.push(@tag(handle)) }
+  tags.sorted()
 }
 
 type Use = read | read_tag | turn_strong | turn_weak | release
@@ -134,12 +142,13 @@ test "a weak handle is cleared by the first collection that its object doesn't s
   expect made.map(handle => heap.target(handle)) == [root, heap.link(root, 0), none, none]
   expect "{first}"
     == "#1: predicted 190, reserved 238, 20 of 40 survived, all copied, cleared 2 handles"
+  expect heap.take_tags() == [3, 4]
 
   heap.pop_root()
   expect heap.collect().cleared == 2
   expect heap.collect().cleared == 0
   heap.release(made[0])
-  expect heap.handle_count() == 3
+  expect heap.take_tags() == [2] and heap.handle_count() == 3
 }
 
 test "weak handles follow a ring that's half copied, and those among it are cleared" {
@@ -185,6 +194,11 @@ test "turning a handle weak frees its object's room, and a cleared handle stays 
   heap.set_strength(handle, :strong)
   expect heap.target(handle) is none
   expect heap.collect().cleared == 0 and heap.target(handle) is none
+  expect heap.take_cleared() == handle
+  expect heap.take_cleared() is none
+
+  heap.set_strength(handle, :weak)
+  expect heap.collect().cleared == 0 and heap.take_cleared() is none and heap.is_valid(handle)
 }
 
 test "until it's cleared, a weak handle's object can be kept again, with all that it links to" {
@@ -230,6 +244,46 @@ test "they keep it even if the allocation fails, but only for that collection" {
   expect heap.target(large) is none and heap.label(small) == 1
 
   expect heap.collect().cleared == 1 and heap.target(small) is none
+}
+
+// An index from record number to record, which keeps no record alive.
+type Index { heap: Collector, handles: Map<u32, Handle> = Map() }
+
+fn Index.look_up(edit self, number: u32) -> Ref {
+  if @handles.get(number) is some(handle) {
+    return @heap.target(handle) else panic("the cleared handles were dropped")
+  }
+
+  record = @heap.labeled(50, number)
+  @handles[number] = @heap.make_handle(record, :weak, tag: number)
+  record
+}
+
+fn Index.drop_cleared(edit self) {
+  while @heap.take_cleared() is some(handle) {
+    expect @handles.swap_remove(@heap.tag(handle)) == handle
+    @heap.release(handle)
+  }
+}
+
+test "an index of weak handles serves a million lookups, and keeps just the rooted records" {
+  set_time_limit(120s)
+  var index = Index { heap: Collector.new(1_000_000) }, rng = random.new(1), latest = [u32(0); 20]
+  for _ in latest { index.heap.push_root(none) }
+  for lookup in 0..1_000_000 {
+    number = u32(rng.below(100_000))
+    record = index.look_up(number)
+    expect index.heap.data(record) == [number; 48]
+    index.heap.set_root(lookup % 20, record)
+    latest[lookup % 20] = number
+    index.drop_cleared()
+  }
+
+  index.heap.collect()
+  index.drop_cleared()
+  expect Set.of(index.handles.keys()) == Set.of(latest)
+  expect index.heap.handle_count() == index.handles.size
+  for root, number in latest { expect index.heap.root(root) == index.look_up(number) }
 }
 
 // Any two of these differ only by their id.
