@@ -1,7 +1,7 @@
 // Makes the reserve run out at chosen points of chosen graphs.
 import random
-import thinreserve { Collector, Policy, Ref, Report }
-import ./plain { PlainHeap, PlainObject }
+import thinreserve { Collector, Policy, Ref, Report, Strength }
+import ./plain { PlainHandle, PlainHeap, PlainObject }
 
 // Builds the graph in a heap with exactly this much room for copies. Also returns each id's Ref.
 fn build(plain: PlainHeap, room: Size) -> (Collector, List<Ref>) {
@@ -103,6 +103,51 @@ test "a large graph survives a fallback" (seed: u32) {
   var rng = random.new(seed)
   plain = random_graph(edit rng, 400)
   collect_with_room(plain, rng.below(plain.live_words() + 1))
+}
+
+// Gives every object a handle, and then collects. If there are links, that's for an object which
+// has them and is too large for the heap.
+fn collect_with_handles(graph: PlainHeap, room: Size, strong: [Int?], links: [Int?]) {
+  var (heap, refs) = build(graph, room)
+  var plain = copy graph
+  for id, object in refs {
+    strength: Strength = if strong.has(id) { :strong } else { :weak }
+    handle = heap.make_handle(object, strength, tag: u32(id))
+    plain.handles[handle] = PlainHandle { object: id, strength, tag: u32(id) }
+  }
+
+  held = PlainHeap { ..plain, roots: plain.roots + links }
+  if links.is_empty() {
+    heap.collect()
+  } else {
+    data = List.filled(heap.capacity(), u32(0))
+    expect heap.allocate_from(links.map(link => link.map(to => refs[to])), data) fails _
+  }
+
+  report = heap.report(1) else panic("a collection wasn't reported")
+  expect report.cleared == plain.clear_handles(held.live_ids())
+  expect plain.matches(heap) and heap.used == held.live_words()
+
+  expect heap.collect().cleared == plain.clear_handles(plain.live_ids())
+  expect plain.matches(heap) and heap.used == plain.live_words()
+}
+
+test "handles follow a small graph wherever the reserve runs out" (seed: u32) {
+  var rng = random.new(seed)
+  graph = random_graph(edit rng, 1 + rng.below(16))
+  strong = List.filled_by(rng.below(4), _ => random_link(edit rng, graph.objects.size))
+  links = List.filled_by(rng.below(3), _ => random_link(edit rng, graph.objects.size))
+  for room in 0..=build(graph, 0).0.used { collect_with_handles(graph, room, strong, links) }
+}
+
+test "handles follow a large graph, with any number of links held" (seed: u32) {
+  var rng = random.new(seed)
+  graph = random_graph(edit rng, 400)
+  strong = List.filled_by(rng.below(300), _ => random_link(edit rng, 400))
+  for count in [0, 256, 257] {
+    links = List.filled_by(count, _ => random_link(edit rng, 400))
+    collect_with_handles(graph, rng.below(graph.live_words() + 1), strong, links)
+  }
 }
 
 test "an object with more children than the mark stack holds keeps its grandchildren" {

@@ -1,7 +1,7 @@
 // Runs generated programs on both the collector and the plain heap.
 import random
-import thinreserve { Collector, Policy, Ref, Words }
-import ./plain { PlainHeap, PlainObject }
+import thinreserve { Collector, Handle, Policy, Ref, Strength, Words }
+import ./plain { PlainHandle, PlainHeap, PlainObject }
 
 const root_count = 4
 
@@ -16,8 +16,18 @@ type Step =
   | follow(Root, Count, Root)
   | forget(Root)
   | collect
+  | make_handle(Root, Strength, u32)
+  | root_handle(u8, Root)
+  | set_strength(u8, Strength)
+  | release(u8)
+  | take_cleared
 
-type Twins { heap: Collector, policy: Policy, plain: PlainHeap = PlainHeap {} }
+type Twins {
+  heap: Collector,
+  policy: Policy,
+  plain: PlainHeap = PlainHeap {},
+  released: List<Handle> = [],
+}
 
 fn Twins.new(capacity: Words, policy: Policy) -> Twins {
   var twins = Twins { heap: Collector.new(capacity, policy), policy }
@@ -88,12 +98,33 @@ fn Twins.object_at(self, root: Root) -> Ref {
   @heap.root(root) else panic("a root lost its object")
 }
 
+fn Twins.pick_handle(self, pick: u8) -> Handle? {
+  if @plain.handles.is_empty() { none } else { @plain.handles.keys()[pick % @plain.handles.size] }
+}
+
+fn Twins.make_handle(edit self, root: Root, strength: Strength, tag: u32) {
+  object = @plain.roots[root] else return
+  handle = @heap.make_handle(@object_at(root), strength, tag)
+  expect not @plain.handles.has(handle) and not @released.has(handle)
+  @plain.handles[handle] = PlainHandle { object, strength, tag }
+}
+
+fn Twins.take_cleared(edit self) {
+  if @heap.take_cleared() is some(handle) {
+    expect @plain.handles.get(handle) is some(PlainHandle { object: none, is_taken: false, .. })
+    @plain.handles[handle].is_taken = true
+  } else {
+    expect @plain.handles.all((_, handle) => handle.object is not none or handle.is_taken)
+  }
+}
+
 fn Twins.run(edit self, step: Step) {
   collections = @heap.collections
   fallbacks = @heap.fallbacks
   occupied = @heap.used
   reserve = @heap.reserve()
   live = @plain.live_words()
+  live_ids = @plain.live_ids()
   match step {
     :allocate(root, links, data) => @allocate(root, links, data)
     :pair(root, other) => @pair(root, other)
@@ -113,12 +144,30 @@ fn Twins.run(edit self, step: Step) {
       @heap.collect()
       expect @heap.used == @plain.live_words()
     }
+    :make_handle(root, strength, tag) => @make_handle(root, strength, tag)
+    :root_handle(pick, root) => if @pick_handle(pick) is some(handle) {
+      @plain.roots[root] = @plain.handles[handle].object
+      @heap.set_root(root, @heap.target(handle))
+    }
+    :set_strength(pick, strength) => if @pick_handle(pick) is some(handle) {
+      @plain.handles[handle].strength = strength
+      @heap.set_strength(handle, strength)
+    }
+    :release(pick) => if @pick_handle(pick) is some(handle) {
+      _ = @plain.handles.swap_remove(handle)
+      @heap.release(handle)
+      @released.push(handle)
+    }
+    :take_cleared => @take_cleared()
   }
 
   if @heap.collections == collections { return }
-  expect @plain.matches(@heap)
+  cleared = @plain.clear_handles(live_ids)
+  expect step is :allocate(_, _, _) | :pair(_, _) | :collect
+  expect @plain.matches(@heap) and not @released.any(handle => @heap.is_valid(handle))
 
   report = @heap.report(collections + 1) else panic("a collection wasn't reported")
+  expect report.cleared == cleared
   expect @heap.collections == collections + 1
   expect report.occupied == occupied and report.survived == live
   expect report.reserve == reserve and report.next_reserve == @heap.reserve()
@@ -158,4 +207,29 @@ test "a long program sees the same objects as in the plain heap" (seed: u32, pol
   var twins = Twins.new(20 + rng.below(600), policy)
   for _ in 0..600 { twins.run(random_step(edit rng)) }
   twins.run(:collect)
+}
+
+fn random_handle_step(edit rng: random.Rng) -> Step {
+  (root, pick) = (rng.below(root_count), u8(rng.below(256)))
+  strength: Strength = if rng.below(5) == 0 { :strong } else { :weak }
+  match rng.below(100) {
+    0..=39 => :make_handle(root, strength, u32(rng.below(1 << 32)))
+    40..=49 => :root_handle(pick, root)
+    50..=59 => :set_strength(pick, strength)
+    60..=84 => :release(pick)
+    else => :take_cleared
+  }
+}
+
+test "a long program sees the same handles as in the plain heap" (seed: u32, policy: Policy) {
+  var rng = random.new(seed)
+  var twins = Twins.new(20 + rng.below(600), policy)
+  for _ in 0..400 {
+    twins.run(random_step(edit rng))
+    twins.run(random_handle_step(edit rng))
+    expect twins.plain.matches(twins.heap)
+  }
+
+  twins.run(:collect)
+  for _ in 0..=twins.plain.handles.size { twins.run(:take_cleared) }
 }
