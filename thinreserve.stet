@@ -3,6 +3,7 @@
 
 pub module
 
+import hint
 import ./internal/blocks
 import ./internal/collection { is_collection }
 import ./internal/copying
@@ -401,6 +402,8 @@ fn Collector.collect_and_allocate(edit self, links: [Ref?], data: [u32]) -> Ref 
       }
   }
 
+  // Inlined, this would cost every caller of allocate_from registers, even when nothing collects.
+  hint.no_inline()
   proof model.new_roots_are_sound(@snapshot(), before.roots)
   prove if is_fair { before.is_sound() }
   size = object_size(links.size, data.size)
