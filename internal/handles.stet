@@ -23,7 +23,7 @@ pub type Strength = strong | weak
 // A cleared handle is waiting until it has been taken.
 pub type State = strong | weak | waiting | taken | released
 
-table state_of(strength: Strength) -> State {
+pub table state_of(strength: Strength) -> State {
   :strong => :strong
   :weak   => :weak
 }
@@ -32,32 +32,100 @@ table state_of(strength: Strength) -> State {
 data Slot { serial: Int, place: Size, tag: u32 }
 
 pub type Table {
-  id: u8,
-  made: Size = 0,
+  pub readonly id: u8,
+  pub readonly made: Size = 0,
   slots: List<Slot> = [],
   links: List<u32> = [],
   order: List<Size> = [],  // The slot that each link belongs to.
   ends: [Size; 4] = [0; 4],
 }
+  claim @links.size == @slots.size and @order.size == @slots.size and @made <= serials_per_id
+  claim @ends[0] <= @ends[1] <= @ends[2] <= @ends[3] <= @slots.size
+  claim every place, slot in @order { slot < @slots.size and @slots[slot].place == place }
+  claim every index, slot in @slots { slot.place < @order.size and @order[slot.place] == index }
+  claim every slot in @slots { 0 <= slot.serial - Int(@id) * serials_per_id < @made }
 
-pub fn Table.new(id: u8) -> Table { Table { id } }
+// All that there is to know of a valid handle. Its link is null if it has been cleared.
+pub spec data Entry { state: State, link: Int, tag: u32 }
+
+pub spec fn Entry.is_cleared(self) -> Bool { @state is :waiting | :taken }
+
+// A handle's entry, or none if it isn't valid.
+pub spec fn Table.entry(self, handle: Handle) -> Entry? {
+  slot = @slots.get(handle.slot) else return none
+  state = @state_at(slot.place)
+  if slot.serial != handle.serial or state is :released { return none }
+  Entry {
+    state,
+    link: if state is :strong | :weak { @link_at(slot.place) } else { null },
+    tag: slot.tag,
+  }
+}
+
+spec fn Table.state_at(self, place: Int) -> State {
+  if place < @ends[0] { return :strong }
+  if place < @ends[1] { return :weak }
+  if place < @ends[2] { return :waiting }
+  if place < @ends[3] { :taken } else { :released }
+}
+
+spec fn Table.link_at(self, place: Int) -> Int {
+  if 0 <= place < @links.size { @links[place] } else { null }
+}
+
+// Whether the handle's serial is one that this table has given out.
+pub spec fn Table.has_made(self, handle: Handle) -> Bool {
+  0 <= handle.serial - Int(@id) * serials_per_id < @made
+}
+
+pub spec fn Table.has_released(self, handle: Handle) -> Bool {
+  @has_made(handle) and @entry(handle) is none
+}
+
+// No other handle has changed.
+pub spec fn Table.changed_only(self, earlier: Table, handle: Handle) -> Bool {
+  @id == earlier.id
+    and every other: Handle { other == handle or @entry(other) == earlier.entry(other) }
+}
+
+pub fn Table.new(id: u8) -> Table {
+  claim result.id == id and result.made == 0 and result.count() == 0
+
+  Table { id }
+}
 
 // The number of handles that haven't been released.
 pub fn Table.count(self) -> Size { @end(:taken) }
 
 pub fn Table.has(self, handle: Handle) -> Bool {
+  claim never panics
+  claim result == (@entry(handle) is not none)
+  claim if result { @has_made(handle) }
+
   @slots.get(handle.slot) is some(slot) and slot.serial == handle.serial and slot.place < @count()
 }
 
 // The address of the handle's object, or null once it has been cleared.
 pub fn Table.link(self, handle: Handle) -> u32 {
+  claim @entry(handle) is some(entry) and result == entry.link
+
   place = @slot(handle).place
   if place < @end(:weak) { @links[place] } else { null }
 }
 
-pub fn Table.tag(self, handle: Handle) -> u32 { @slot(handle).tag }
+pub fn Table.tag(self, handle: Handle) -> u32 {
+  claim @entry(handle) is some(entry) and result == entry.tag
+
+  @slot(handle).tag
+}
 
 pub fn Table.add(edit self, link: u32, strength: Strength, tag: u32) -> Handle {
+  claim before out_of_handles() { old @made == 1 << 55 }
+  claim @entry(result) == Entry { state: state_of(strength), link, tag }
+  claim @has_made(result) and not (old self).has_made(result)
+  claim @changed_only(old self, result) and @count() == (old self).count() + 1
+  claim @made == old @made + 1
+
   if @made >= serials_per_id { out_of_handles() }
   serial = Int(@id) * serials_per_id + @made
   place = @count()
@@ -76,10 +144,26 @@ pub fn Table.add(edit self, link: u32, strength: Strength, tag: u32) -> Handle {
 }
 
 pub fn Table.set_strength(edit self, handle: Handle, strength: Strength) {
+  claim (old self).entry(handle) is some(entry)
+    and @entry(handle)
+      == if entry.is_cleared() { entry } else { Entry { ..entry, state: state_of(strength) } }
+  claim @changed_only(old self, handle) and @count() == (old self).count() and @made == old @made
+
   if @slot(handle).place < @end(:weak) { @move(handle.slot, state_of(strength)) }
 }
 
 pub fn Table.take_cleared(edit self) -> Handle? {
+  claim if result is some(handle) {
+    (old self).entry(handle) is some(entry)
+      and entry.state is :waiting
+      and @entry(handle) == Entry { ..entry, state: :taken }
+      and @changed_only(old self, handle)
+  } else {
+    self == old self and every handle: Handle { @entry(handle)?.state != State.waiting }
+  }
+
+  claim @count() == (old self).count() and @made == old @made
+
   if @end(:waiting) == @end(:weak) { return none }
   slot = @order[@end(:waiting) - 1]
   @move(slot, :taken)
@@ -87,6 +171,11 @@ pub fn Table.take_cleared(edit self) -> Handle? {
 }
 
 pub fn Table.release(edit self, handle: Handle) {
+  claim (old self).entry(handle) is not none and @has_released(handle)
+  claim @changed_only(old self, handle)
+    and @count() == (old self).count() - 1
+    and @made == old @made
+
   @check(handle)
   @move(handle.slot, :released)
 }
@@ -122,9 +211,37 @@ fn Table.check(self, handle: Handle) {
   if not @has(handle) { refuse_invalid() }
 }
 
+// Each slot has the same serial, tag and link, wherever that link is now.
+spec fn Table.has_same_slots(self, earlier: Table) -> Bool {
+  @id == earlier.id
+    and @made == earlier.made
+    and @slots.size == earlier.slots.size
+    and every index, slot in @slots {
+      slot.serial == earlier.slots[index].serial
+        and slot.tag == earlier.slots[index].tag
+        and @link_at(slot.place) == earlier.link_at(earlier.slots[index].place)
+    }
+}
+
+spec fn Table.moved_only(self, earlier: Table, moved: Int) -> Bool {
+  @has_same_slots(earlier) and every index, slot in @slots {
+    index == moved or @state_at(slot.place) == earlier.state_at(earlier.slots[index].place)
+  }
+}
+
 // Changes one slot's state. Only one of the loops has anything to do.
 fn Table.move(edit self, slot: Size, state: State) {
+  spec was_counted = (old @slots)[slot].place < (old self).count()
+
+  proved require slot < @slots.size
+  claim never panics
+  claim @moved_only(old self, slot) and @state_at(@slots[slot].place) == state
+  claim @count() == (old self).count() - Int(was_counted) + Int(state is not :released)
+
   for boundary in 0..Int(state) {
+    invariant @moved_only(old self, slot) and Int(@state_at(@slots[slot].place)) >= boundary
+    invariant @count() - Int(@slots[slot].place < @count()) == (old self).count() - Int(was_counted)
+
     if @slots[slot].place < @ends[boundary] {
       @ends[boundary] -= 1
       @swap(@slots[slot].place, @ends[boundary])
@@ -132,6 +249,10 @@ fn Table.move(edit self, slot: Size, state: State) {
   }
 
   for boundary in reverse Int(state)..@ends.size {
+    invariant @moved_only(old self, slot)
+      and Int(state) <= Int(@state_at(@slots[slot].place)) <= boundary
+    invariant @count() - Int(@slots[slot].place < @count()) == (old self).count() - Int(was_counted)
+
     if @slots[slot].place >= @ends[boundary] {
       @swap(@slots[slot].place, @ends[boundary])
       @ends[boundary] += 1
@@ -140,6 +261,14 @@ fn Table.move(edit self, slot: Size, state: State) {
 }
 
 fn Table.swap(edit self, place: Size, other: Size) {
+  proved require place < @slots.size and other < @slots.size
+  claim never panics
+  claim @has_same_slots(old self) and @ends == old @ends
+  claim every index, slot in old @slots {
+    @slots[index].place
+      == if slot.place == place { other } else if slot.place == other { place } else { slot.place }
+  }
+
   @links.swap(place, other)
   @order.swap(place, other)
   @slots[@order[place]].place = place
