@@ -16,16 +16,20 @@ data View { link_count: Size, data: List<u32>, is_shared: Bool }
 // Rules 1 and 2, by the calls that a program makes: no path leads to anything else afterward, and
 // two paths share an object just if they did before.
 pub fn collecting_changes_no_path(edit heap: Collector, path: Path, other: Path) -> Bool {
-  spec before = (old heap).snapshot()
+  spec before = (old heap).rooted()
+  spec from = start_of(old heap, path)
+  spec other_from = start_of(old heap, other)
 
   claim if (old heap).is_sound() { result }
 
   seen = view(heap, path, other)
   heap.collect()
   proof if (old heap).is_sound() {
-    walk_moves(before, heap.snapshot(), heap.placement(), path.root, path.links)
-    walk_moves(before, heap.snapshot(), heap.placement(), other.root, other.links)
-    contents_move(before, heap.snapshot(), heap.placement(), walk(before, path.root, path.links))
+    start_moves(old heap, heap, path)
+    start_moves(old heap, heap, other)
+    walk_moves(before, heap.snapshot(), heap.placement(), from, path.links)
+    walk_moves(before, heap.snapshot(), heap.placement(), other_from, other.links)
+    contents_move(before, heap.snapshot(), heap.placement(), walk(before.words, from, path.links))
   }
 
   view(heap, path, other) == seen
@@ -33,14 +37,14 @@ pub fn collecting_changes_no_path(edit heap: Collector, path: Path, other: Path)
 
 fn view(heap: Collector, path: Path, other: Path) -> View? {
   spec objects = heap.snapshot()
-  spec address = walk(objects, path.root, path.links)
+  spec address = end_of(heap, path)
 
   claim if heap.is_sound() {
     if result is some(seen) {
       address != null
         and seen.link_count == objects.word(address + 1)
         and seen.data == data_of(objects, address)
-        and seen.is_shared == (address == walk(objects, other.root, other.links))
+        and seen.is_shared == (address == end_of(heap, other))
     } else {
       address == null
     }
@@ -56,7 +60,7 @@ fn view(heap: Collector, path: Path, other: Path) -> View? {
 
 fn follow(heap: Collector, path: Path) -> Ref? {
   claim if heap.is_sound() {
-    heap.holds(result) and heap.address(result) == walk(heap.snapshot(), path.root, path.links)
+    heap.holds(result) and heap.address(result) == end_of(heap, path)
   }
 
   var at = if path.root < heap.root_count() { heap.root(path.root) } else { none }
@@ -124,11 +128,19 @@ pub fn forecast_falls(
   rates.plan(capacity, live: 0, request: 0).predicted
 }
 
-spec fn walk(heap: Snapshot, root: Size, links: [Size]) -> Int {
-  index = links.last() else return if root < heap.roots.size { heap.roots[root] } else { null }
-  from = walk(heap, root, links[..links.size - 1])
-  if from != null and index < heap.word(from + 1) {
-    heap.word(from + header_size + index)
+spec fn start_of(heap: Collector, path: Path) -> Int {
+  heap.snapshot().roots.get(path.root) else null
+}
+
+spec fn end_of(heap: Collector, path: Path) -> Int {
+  walk(heap.snapshot().words, start_of(heap, path), path.links)
+}
+
+spec fn walk(words: [u32], start: Int, links: [Size]) -> Int {
+  index = links.last() else return start
+  from = walk(words, start, links[..links.size - 1])
+  if from != null and index < (words.get(from + 1) else 0) {
+    words.get(from + header_size + index) else null
   } else {
     null
   }
@@ -153,20 +165,29 @@ proof fn contents_move(before: Snapshot, after: Snapshot, moves: Placement, addr
   }
 }
 
+proof fn start_moves(earlier: Collector, heap: Collector, path: Path) {
+  require earlier.is_sound(), is_collection(earlier.rooted(), heap.snapshot(), heap.placement())
+  require heap.root_count() == earlier.root_count()
+  claim earlier.rooted().is_sound() and earlier.rooted().is_live(start_of(earlier, path))
+  claim start_of(heap, path) == heap.placement().target(start_of(earlier, path))
+
+  model.new_roots_are_sound(earlier.snapshot(), earlier.rooted().roots)
+  model.root_is_live(earlier.rooted(), path.root)
+}
+
 proof fn walk_moves(
   before: Snapshot,
   after: Snapshot,
   moves: Placement,
-  root: Size,
+  start: Int,
   links: [Size],
 ) {
-  require before.is_sound(),
-    is_collection(before, after, moves),
-    after.roots.size == before.roots.size
-  claim before.is_live(walk(before, root, links))
-  claim walk(after, root, links) == moves.target(walk(before, root, links))
+  require before.is_sound(), is_collection(before, after, moves), before.is_live(start)
+  claim before.is_live(walk(before.words, start, links))
+  claim walk(after.words, moves.target(start), links)
+    == moves.target(walk(before.words, start, links))
 
   if links.last() is some(index) {
-    walk_moves(before, after, moves, root, links[..links.size - 1])
+    walk_moves(before, after, moves, start, links[..links.size - 1])
   }
 }

@@ -8,7 +8,7 @@ import ./internal/blocks
 import ./internal/collection { is_collection }
 import ./internal/copying
 import ./internal/forecast { Forecast, Plan }
-import ./internal/handles { Table }
+import ./internal/handles { Entry, Table, out_of_handles, refuse_invalid, state_of }
 import ./internal/layout { damaged, first_address, header_size, null, padding }
 import ./internal/marking { Marker }
 import ./internal/model { Snapshot }
@@ -92,6 +92,7 @@ pub unique type Collector {
     first_address + space + padding <= words.size,
     roots_used + spare_roots <= roots.size
   claim @marker.covers(@words, @words.size - padding)
+  claim @handles.id == @id and @roots_used + @handles.count() + spare_roots <= @roots.size
   claim 0 <= @fallbacks <= @collections <= @origin
   claim first_origin(@id) <= @origin <= last_origin(@id)
   claim 2 * @plan.reserve <= @capacity()
@@ -121,6 +122,20 @@ pub unique type Collector {
         and @has_planned(@used)
     }
   }
+  // Only a collection, or a call on handles, changes any handle.
+  claim every pub method except [data, make_handle, set_strength, take_cleared, release] {
+    if @collections == old @collections {
+      @handles == old @handles
+    } else {
+      @handles.has_same_handles(old @handles)
+    }
+  }
+  // A released handle never becomes valid again.
+  claim every pub method except [data] {
+    every handle: Handle {
+      if (old self).has_released(handle) { @has_released(handle) }
+    }
+  }
 
 // The latest collection's report is in the history, and agrees with the heap before and after. The
 // forecast was told what survived of the program's space, and the next prediction follows it.
@@ -143,6 +158,10 @@ spec fn Collector.has_reported(self, earlier: Collector) -> Bool {
 
 internal spec fn Collector.survived(self) -> Int {
   if @last_report is some(report) { report.survived } else { 0 }
+}
+
+internal spec fn Collector.cleared(self) -> Int {
+  if @last_report is some(report) { report.cleared } else { 0 }
 }
 
 // What a collection makes of the reserve, once the program has used this much.
@@ -173,7 +192,9 @@ internal spec fn Collector.snapshot(self) -> Snapshot {
 
 // A heap stays sound unless it's given a Ref from another heap with the same id, so the claims
 // about objects start here.
-internal spec fn Collector.is_sound(self) -> Bool { @snapshot().is_sound() and @marker.is_idle() }
+internal spec fn Collector.is_sound(self) -> Bool {
+  @snapshot().is_sound() and @marker.is_idle() and @handles.leads_into(@snapshot())
+}
 
 // Where the latest collection put the survivors.
 internal spec fn Collector.placement(self) -> Placement { @moves }
@@ -187,9 +208,19 @@ internal spec fn Collector.holds(self, target: Ref?) -> Bool {
   target is none or @snapshot().is_object(@address(target))
 }
 
-// A snapshot in which the links are roots too.
+// A snapshot in which the strong handles are roots too. What it reaches is what's live.
+internal spec fn Collector.rooted(self) -> Snapshot {
+  @snapshot().with_roots(@snapshot().roots + @handles.strong_links())
+}
+
+// The same, with a new object's links as more roots.
 internal spec fn Collector.snapshot_with(self, links: [Ref?]) -> Snapshot {
-  @snapshot().with_roots(@snapshot().roots + links.map(target => as_link(@address(target))))
+  @snapshot().with_roots(@rooted().roots + links.map(target => as_link(@address(target))))
+}
+
+// The latest collection moved each handle with its object, or cleared it, and counted those.
+internal spec fn Collector.has_moved_handles(self, earlier: Collector) -> Bool {
+  @handles.has_followed(earlier.handles, @moves, @cleared())
 }
 
 // Where an earlier state's object is now. There has been one collection since, or none.
@@ -208,6 +239,7 @@ internal spec fn Collector.has_kept(self, earlier: Collector, links: [Ref?], end
       kept == earlier.snapshot()
     } else {
       is_collection(earlier.snapshot_with(links), kept, @moves)
+        and @has_moved_handles(earlier)
         and @survived() == earlier.snapshot_with(links).live_words()
         and (@fallbacks > earlier.fallbacks)
           == (@survived() > if links.size > spare_roots { 0 } else { @capacity() - earlier.used })
@@ -240,6 +272,7 @@ pub fn Collector.new(
   id: HeapId = 0,
 ) -> Collector {
   claim result.is_sound() and result.used == 0 and result.root_count() == 0
+  claim result.handle_count() == 0 and every handle: Handle { result.entry(handle) is none }
   claim result.id == id and result.capacity() == capacity and result.history.size() == reports_kept
   claim result.collections == 0 and result.fallbacks == 0 and result.forecast.policy == policy
   claim result.forecast == Forecast.new(policy) and result.origin == first_origin(id)
@@ -273,7 +306,7 @@ pub inline fn object_size(links: Size, data: Size) -> Int { header_size + links 
 // Makes an object whose links are none and whose data is zero. It collects first if the object
 // would reach into the reserve.
 pub inline fn Collector.allocate(edit self, links: Size, data: Size) -> Ref fails OutOfMemory {
-  spec live = (old self).snapshot().live_words()
+  spec live = (old self).rooted().live_words()
 
   claim never allocates
   claim terminates
@@ -416,7 +449,7 @@ fn Collector.collect_and_allocate(edit self, links: [Ref?], data: [u32]) -> Ref 
     }
 
     prove @snapshot() == (old self).snapshot()
-      and @roots[..@roots_used + links.size] == before.roots
+      and @rooted().roots + @roots[held_at..held_at + links.size] == before.roots
     @collect_for(size, held: links.size)
     @check_room(size)
     at = first_address + @used + header_size
@@ -433,8 +466,8 @@ fn Collector.collect_and_allocate(edit self, links: [Ref?], data: [u32]) -> Ref 
     prove every index in 0..links.size {
       @words[kept.end() + header_size + index] == moved[index] and kept.is_target(moved[index])
     } by {
-      prove before.roots[@roots_used + index] == (old self).address(links[index])
-      collection.root_survives(before, kept, @moves, @roots_used + index)
+      prove before.roots[@strong_end() + index] == (old self).address(links[index])
+      collection.root_survives(before, kept, @moves, @strong_end() + index)
     }
   }
 
@@ -465,7 +498,7 @@ inline fn Collector.place(edit self, links: Size, data: Size) -> Size {
 
 // Frees every object that no root or strong handle reaches.
 pub fn Collector.collect(edit self) -> ignorable Report {
-  spec before = (old self).snapshot()
+  spec before = (old self).rooted()
 
   claim never allocates
   claim terminates
@@ -474,6 +507,7 @@ pub fn Collector.collect(edit self) -> ignorable Report {
   claim @collections == old @collections + 1 and @root_count() == (old self).root_count()
   claim @last_report == result and result.survived == @used
   claim if (old self).is_sound() { @is_sound() and is_collection(before, @snapshot(), @moves) }
+  claim if (old self).is_sound() { @has_moved_handles(old self) }
   claim if (old self).is_sound() {
     result.fell_back() == (before.live_words() > @capacity() - old @used)
   }
@@ -485,12 +519,20 @@ pub fn Collector.collect(edit self) -> ignorable Report {
 fn Collector.strong_end(self) -> Size { @roots_used + @handles.strong_links().size }
 
 fn Collector.root_strong_handles(edit self) {
+  claim never panics
+  claim identical(self, Collector { ..old self, roots: @roots })
+  claim @roots[..@strong_end()] == (old self).rooted().roots
+    and @snapshot() == (old self).snapshot()
+  claim blocks.agree(@roots, old @roots, @strong_end(), @roots.size)
+
   @roots[@roots_used..@strong_end()].copy_from(@handles.strong_links())
 }
 
 // Collects, with held more roots in the spare slots from strong_end on.
 fn Collector.collect_for(edit self, request: Int, held: Size) -> ignorable Report {
-  spec before = (old self).snapshot().with_roots((old @roots)[..old @roots_used + held])
+  spec held_at = (old self).strong_end()
+  spec before = (old self).snapshot()
+    .with_roots((old self).rooted().roots + (old @roots)[held_at..held_at + held])
   spec is_fair = (old self).is_sound() and before.is_sound()
 
   require request >= 0, held <= spare_roots
@@ -500,7 +542,8 @@ fn Collector.collect_for(edit self, request: Int, held: Size) -> ignorable Repor
   claim if is_fair {
     @is_sound()
       and is_collection(before, @snapshot(), @moves)
-      and @moves.has_moved_roots(before, @roots[..@roots_used + held])
+      and @moves.has_moved_roots(before, @roots[..held_at + held])
+      and @has_moved_handles(old self)
   }
 
   // It falls back only if the live objects don't fit in the space that's free.
@@ -510,17 +553,20 @@ fn Collector.collect_for(edit self, request: Int, held: Size) -> ignorable Repor
 
   base = first_address + @used
   heap: ProofOnly<Snapshot> = proof_only(before)
+  earlier: ProofOnly<Table> = proof_only(@handles)
   @root_strong_handles()
+  prove @roots[..held_at + held] == before.roots
+  prove if is_fair { before.are_objects(earlier.weak_links()) }
   edit roots = @roots[..@strong_end() + held]
   progress = copying.copy_survivors(edit @words, edit roots, base, heap, edit @moves)
-  spec copies = @moves
+  copies = @moves
   var slid: Words = 0
   if not progress.is_complete {
     proof if is_fair {
       marking.start_marking(heap, copies, @marker, @words, progress.finished())
     }
 
-    copying.resolve_weak(edit @handles.weak_links(), @words, progress)
+    copying.resolve_weak(edit @handles.weak_links(), @words, progress, heap, copies)
     @marker.mark_uncopied(edit @words, edit roots, progress, heap, @moves)
     slid =
       sliding.slide_marked(edit @words, edit roots, edit @marker.marks, progress, heap, edit @moves)
@@ -529,22 +575,43 @@ fn Collector.collect_for(edit self, request: Int, held: Size) -> ignorable Repor
       collection.too_much_is_live(heap, copies, @words.size - padding - progress.free)
     }
 
-    sliding.update_weak(edit @handles.weak_links(), @marker.marks, progress)
+    sliding.update_weak(
+      edit @handles.weak_links(),
+      @marker.marks,
+      progress,
+      heap,
+      copies,
+      @moves,
+      proof_only(earlier.weak_links()),
+    )
     @marker.marks.clear(base)
   } else {
     proof if is_fair {
       collection.all_are_copied(heap, copies, progress, @words, roots)
     }
 
-    copying.update_weak(edit @handles.weak_links(), @words, progress)
+    copying.update_weak(edit @handles.weak_links(), @words, progress, heap, copies)
   }
 
   copying.move_copies_home(edit @words, progress)
 
   // By either path, every survivor is now at its final address, with its links mended.
   prove if is_fair { @moves.fills(heap, @words, first_address, @moves.end(), 0) }
-  cleared = @handles.finish_collection(@roots[@roots_used..@strong_end()])
-  @finish_collection(request, copied: progress.copied(), slid, cleared, heap)
+  prove if is_fair {
+    @moves.has_moved(earlier.strong_links(), @roots[@roots_used..@strong_end()])
+  }
+
+  prove if is_fair {
+    @moves.has_moved(earlier.weak_links(), @handles.weak_links())
+  }
+
+  cleared = @handles.finish_collection(@roots[@roots_used..@strong_end()], earlier, @moves)
+  report = @finish_collection(request, copied: progress.copied(), slid, cleared, heap)
+  proof if is_fair {
+    handles.handles_survive(earlier, @handles, heap, @snapshot(), @moves, cleared, @roots_used)
+  }
+
+  report
 }
 
 // Collects for an object that has too many links for the spare slots. Nothing is copied, so the
@@ -552,13 +619,17 @@ fn Collector.collect_for(edit self, request: Int, held: Size) -> ignorable Repor
 fn Collector.slide_for(edit self, request: Int, links: [Ref?]) {
   spec before = (old self).snapshot_with(links)
   spec is_fair = (old self).is_sound() and before.is_sound()
+  spec links_at = (old self).strong_end()
 
   require request >= header_size + links.size
   claim never panics except [damaged, worn_out, refuse_stale]
   claim before damaged() { not is_fair }
   claim @has_collected(old self, request) and links.all(target => (old self).is_fresh(target))
   claim (@fallbacks > old @fallbacks) == (@survived() > 0)
-  claim if is_fair { @is_sound() and is_collection(before, @snapshot(), @moves) }
+  claim if is_fair {
+    @is_sound() and is_collection(before, @snapshot(), @moves) and @has_moved_handles(old self)
+  }
+
   claim if is_fair and @has_room(request) {
     every index, target in links {
       @words[first_address + @used + header_size + index]
@@ -570,6 +641,8 @@ fn Collector.slide_for(edit self, request: Int, links: [Ref?]) {
   progress = copying.Progress { base, free: base, roots_done: 0, scan: base }
   heap: ProofOnly<Snapshot> = proof_only(before)
   copies: ProofOnly<Placement> = proof_only(placement.empty(heap))
+  earlier: ProofOnly<Table> = proof_only(@handles)
+  @root_strong_handles()
   proof if is_fair {
     copying.start_copying(heap, @words)
     marking.start_marking(heap, copies, @marker, @words, base)
@@ -580,16 +653,15 @@ fn Collector.slide_for(edit self, request: Int, links: [Ref?]) {
     invariant every done in 0..index { @is_fresh(links[done]) }
     invariant if is_fair {
       marking.is_resolving(heap, copies, @marker.work(), @words, base, base)
-        and every at in @roots_used..@roots_used + index {
+        and every at in links_at..links_at + index {
           marking.is_kept(copies, @marker.marks.list(), heap.roots[at])
         }
     }
 
-    proof model.root_is_live(heap, @roots_used + index)
+    proof model.root_is_live(heap, links_at + index)
     @marker.mark_from(edit @words, @to_link(target), @used, heap, copies)
   }
 
-  @root_strong_handles()
   edit roots = @roots[..@strong_end()]
   @moves = copies
   @marker.mark_uncopied(edit @words, edit roots, progress, heap, copies)
@@ -608,16 +680,31 @@ fn Collector.slide_for(edit self, request: Int, links: [Ref?]) {
         every done in 0..index { @words[at + done] == @moves.target(@address(links[done])) }
       }
 
-      prove heap.roots[@roots_used + index] == @address(target)
+      prove heap.roots[links_at + index] == @address(target)
       @words[at + index] =
         sliding.address_after(@to_link(target), @marker.marks, progress, heap, copies, @moves)
     }
   }
 
-  sliding.update_weak(edit @handles.weak_links(), @marker.marks, progress)
+  sliding.update_weak(
+    edit @handles.weak_links(),
+    @marker.marks,
+    progress,
+    heap,
+    copies,
+    @moves,
+    proof_only(earlier.weak_links()),
+  )
   @marker.marks.clear(base)
-  cleared = @handles.finish_collection(@roots[@roots_used..@strong_end()])
+  prove if is_fair {
+    @moves.has_moved(earlier.strong_links(), @roots[@roots_used..@strong_end()])
+  }
+
+  cleared = @handles.finish_collection(@roots[@roots_used..@strong_end()], earlier, @moves)
   @finish_collection(request, copied: 0, slid, cleared, heap)
+  proof if is_fair {
+    handles.handles_survive(earlier, @handles, heap, @snapshot(), @moves, cleared, @roots_used)
+  }
 }
 
 // One collection has left room for the request if that can fit at all.
@@ -626,6 +713,7 @@ spec fn Collector.has_collected(self, earlier: Collector, request: Int) -> Bool 
     and @origin == earlier.origin + earlier.snapshot().end()
     and @capacity() == earlier.capacity()
     and @roots_used == earlier.roots_used
+    and @handles.has_same_handles(earlier.handles)
     and (@used + request <= @capacity()) == (request <= @space - @used)
     and @has_reported(earlier)
     and @survived() == @used
@@ -652,9 +740,10 @@ fn Collector.finish_collection(
   claim never panics except [damaged, worn_out]
   claim before damaged() { not is_fair }
   claim @has_collected(old self, request) and @used == copied + slid
-  claim @last_report == result and result.copied == copied
+  claim @last_report == result and result.copied == copied and result.cleared == cleared
   claim @words == old @words
     and @roots == old @roots
+    and @handles == old @handles
     and @marker == old @marker
     and @moves == old @moves
   claim if is_fair { is_collection(heap, @snapshot(), @moves) }
@@ -814,32 +903,117 @@ pub fn Collector.set_root(edit self, index: Int, target: Ref?) {
   @roots[index] = @to_link(target)
 }
 
+// A handle's state, link and tag, or none if it isn't valid. Each call on a handle claims that it
+// has an entry, so it can't return if the handle is released or from a heap with another id.
+internal spec fn Collector.entry(self, handle: Handle) -> Entry? { @handles.entry(handle) }
+
+internal spec fn Collector.has_made(self, handle: Handle) -> Bool { @handles.has_made(handle) }
+
+internal spec fn Collector.has_released(self, handle: Handle) -> Bool {
+  @handles.has_released(handle)
+}
+
+// Nothing was collected, and no object, root or other handle changed.
+spec fn Collector.changed_only(self, earlier: Collector, handle: Handle) -> Bool {
+  @collections == earlier.collections
+    and @snapshot() == earlier.snapshot()
+    and @handles.changed_only(earlier.handles, handle)
+}
+
 // Makes a new handle, even if the object already has one. The tag is the caller's, to read back.
 pub fn Collector.make_handle(edit self, object: Ref, strength: Strength, tag: u32) -> Handle {
+  claim never panics except [refuse_stale, out_of_handles]
+  claim before refuse_stale() { not ((old self).is_sound() and (old self).holds(object)) }
+  claim @is_fresh(object) and @has_made(result) and not (old self).has_made(result)
+  claim @entry(result) == Entry { state: state_of(strength), link: @address(object), tag }
+  claim @changed_only(old self, result) and @handle_count() == (old self).handle_count() + 1
+  claim if (old self).is_sound() and @holds(object) { @is_sound() }
+
   link = u32(@address_of(object))
   @make_spare_root()
-  @handles.add(link, strength, tag)
+  handle = @handles.add(link, strength, tag)
+  proof handles.still_leads_into(old @handles, @handles, handle, @snapshot())
+  handle
 }
 
 // The handle's object, or none once the handle has been cleared.
-pub fn Collector.target(self, handle: Handle) -> Ref? { @to_ref(@handles.link(handle)) }
+pub fn Collector.target(self, handle: Handle) -> Ref? {
+  claim never panics except [refuse_invalid]
+  claim before refuse_invalid() { @entry(handle) is none }
+  claim @entry(handle) is some(entry) and @address(result) == entry.link and @is_fresh(result)
+  claim if @is_sound() {
+    @holds(result) and @entry(handle) is some(entry) and (result is none) == entry.is_cleared()
+  }
 
-pub fn Collector.tag(self, handle: Handle) -> u32 { @handles.tag(handle) }
+  @to_ref(@handles.link(handle))
+}
+
+pub fn Collector.tag(self, handle: Handle) -> u32 {
+  claim never panics except [refuse_invalid]
+  claim before refuse_invalid() { @entry(handle) is none }
+  claim @entry(handle) is some(entry) and result == entry.tag
+
+  @handles.tag(handle)
+}
 
 // A cleared handle stays cleared.
 pub fn Collector.set_strength(edit self, handle: Handle, strength: Strength) {
+  claim never panics except [refuse_invalid]
+  claim before refuse_invalid() { (old self).entry(handle) is none }
+  claim (old self).entry(handle) is some(entry)
+    and @entry(handle)
+      == if entry.is_cleared() { entry } else { Entry { ..entry, state: state_of(strength) } }
+  claim @changed_only(old self, handle) and @handle_count() == (old self).handle_count()
+  claim if (old self).is_sound() { @is_sound() }
+
   @handles.set_strength(handle, strength)
+  proof handles.still_leads_into(old @handles, @handles, handle, @snapshot())
 }
 
 // Gives a cleared handle that it hasn't given before, in no particular order, or none if there's no
 // such handle. The handle keeps its tag, and still has to be released.
-pub fn Collector.take_cleared(edit self) -> Handle? { @handles.take_cleared() }
+pub fn Collector.take_cleared(edit self) -> Handle? {
+  claim never panics
+  claim if result is some(handle) {
+    (old self).entry(handle) is some(entry)
+      and entry.state is :waiting
+      and @entry(handle) == Entry { ..entry, state: :taken }
+      and @changed_only(old self, handle)
+  } else {
+    identical(self, old self)
+      and every handle: Handle { @entry(handle)?.state != handles.State.waiting }
+  }
+
+  claim @handle_count() == (old self).handle_count()
+  claim if (old self).is_sound() { @is_sound() }
+
+  taken = @handles.take_cleared()
+  proof if taken is some(handle) {
+    handles.still_leads_into(old @handles, @handles, handle, @snapshot())
+  }
+
+  taken
+}
 
 // Makes the handle invalid for good, whether or not it has been cleared.
-pub fn Collector.release(edit self, handle: Handle) { @handles.release(handle) }
+pub fn Collector.release(edit self, handle: Handle) {
+  claim never panics except [refuse_invalid]
+  claim before refuse_invalid() { (old self).entry(handle) is none }
+  claim (old self).entry(handle) is not none and @has_released(handle)
+  claim @changed_only(old self, handle) and @handle_count() == (old self).handle_count() - 1
+  claim if (old self).is_sound() { @is_sound() }
+
+  @handles.release(handle)
+  proof handles.still_leads_into(old @handles, @handles, handle, @snapshot())
+}
 
 // Whether a handle can still be used: it's from a heap with this id, and hasn't been released.
-pub fn Collector.is_valid(self, handle: Handle) -> Bool { @handles.has(handle) }
+pub fn Collector.is_valid(self, handle: Handle) -> Bool {
+  claim never panics
+  claim result == (@entry(handle) is not none)
+
+  @handles.has(handle)
+}
 
 // The number of handles that haven't been released.
 pub fn Collector.handle_count(self) -> Size { @handles.count() }

@@ -19,6 +19,9 @@ pub spec fn is_collection(before: Snapshot, after: Snapshot, moves: Placement) -
     and (every address in first_address..before.end() {
       if before.reaches(address) { has_survived(before, after, moves, address) }
     })
+    and (every address in first_address..before.end() {
+      if before.is_object(address) and moves.has(address) { before.reaches(address) }
+    })
     and every to in first_address..after.end() {
       if after.is_object(to) {
         before.reaches(moves.source(to)) and moves.target(moves.source(to)) == to

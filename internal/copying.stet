@@ -324,9 +324,30 @@ pub fn move_copies_home(edit words: [u32], progress: Progress) {
 
 // Once copying is complete, gives each weak link its target's final address, or null if that wasn't
 // copied. The copies mustn't have been moved home yet.
-pub fn update_weak(edit links: [u32], words: [u32], progress: Progress) {
+pub fn update_weak(
+  edit links: [u32],
+  words: [u32],
+  progress: Progress,
+  heap: ProofOnly<Snapshot>,
+  copies: ProofOnly<Placement>,
+) {
+  spec is_fair = progress.describes(heap, copies)
+    and originals_hold(heap, copies, words)
+    and heap.are_objects(old links)
+
+  proved require progress.is_within(words)
+  claim never panics except [damaged]
+  claim before damaged() { not is_fair }
+  claim if is_fair { copies.has_moved(old links, links) }
+
   for at in 0..links.size {
+    invariant blocks.agree(links, old links, at, links.size)
+    invariant if is_fair {
+      every done in 0..at { links[done] == copies.target((old links)[done]) }
+    }
+
     link = links[at]
+    proof if is_fair { read_original(heap, copies, words, link) }
     layout.check_address(link, progress.base)
     links[at] = if layout.is_forwarded(words, link) {
       layout.forwarding_address(words, link)
@@ -336,15 +357,41 @@ pub fn update_weak(edit links: [u32], words: [u32], progress: Progress) {
   }
 }
 
+pub spec fn are_resolved(heap: Snapshot, copies: Placement, before: [u32], links: [u32]) -> Bool {
+  links.size == before.size
+    and every at in 0..links.size { links[at] == resolved(heap, copies, before[at]) }
+}
+
 // If copying stopped early, points each weak link whose target was copied at the copy in the
 // reserve. That has to be done before sliding overwrites the forwarding addresses.
-pub fn resolve_weak(edit links: [u32], words: [u32], progress: Progress) {
+pub fn resolve_weak(
+  edit links: [u32],
+  words: [u32],
+  progress: Progress,
+  heap: ProofOnly<Snapshot>,
+  copies: ProofOnly<Placement>,
+) {
+  spec is_fair = progress.describes(heap, copies)
+    and originals_hold(heap, copies, words)
+    and heap.are_objects(old links)
+
+  proved require progress.is_within(words)
+  claim never panics except [damaged]
+  claim before damaged() { not is_fair }
+  claim if is_fair { are_resolved(heap, copies, old links, links) }
+
   for at in 0..links.size {
+    invariant blocks.agree(links, old links, at, links.size)
+    invariant if is_fair {
+      every done in 0..at { links[done] == resolved(heap, copies, (old links)[done]) }
+    }
+
     link = links[at]
+    proof if is_fair { read_original(heap, copies, words, link) }
     layout.check_address(link, progress.base)
     if layout.is_forwarded(words, link) {
-      links[at] = u32.of(progress.base - first_address + layout.forwarding_address(words, link))
-        else damaged()
+      copy_address = progress.base - first_address + layout.forwarding_address(words, link)
+      links[at] = u32.of(copy_address) else damaged()
     }
   }
 }

@@ -8,7 +8,12 @@
 // So a collection finds the links that it needs side by side, and never looks at the rest. A handle
 // changes its state by one swap at each boundary that it crosses.
 
+part proofs/handles
+
+import ./collection { is_collection }
 import ./layout { null }
+import ./model { Snapshot }
+import ./placement { Placement }
 
 // No two of a table's handles have the same serial, and each heap id has its own range of them. So
 // a handle doesn't become valid again when its slot is reused.
@@ -86,6 +91,34 @@ pub spec fn Table.has_released(self, handle: Handle) -> Bool {
 pub spec fn Table.changed_only(self, earlier: Table, handle: Handle) -> Bool {
   @id == earlier.id
     and every other: Handle { other == handle or @entry(other) == earlier.entry(other) }
+}
+
+// The same handles are valid, and as many of them are strong.
+pub spec fn Table.has_same_handles(self, earlier: Table) -> Bool {
+  @id == earlier.id
+    and @made == earlier.made
+    and @count() == earlier.count()
+    and @strong_links().size == earlier.strong_links().size
+    and every handle: Handle { (@entry(handle) is none) == (earlier.entry(handle) is none) }
+}
+
+// What a collection makes of an entry. Its link follows its object, and a weak one whose object was
+// left behind is cleared.
+pub spec fn Entry.moved(self, moves: Placement) -> Entry {
+  state = if @state is :weak and not moves.has(@link) { State.waiting } else { @state }
+  Entry { state, link: moves.target(@link), tag: @tag }
+}
+
+pub spec fn Table.has_followed(self, earlier: Table, moves: Placement, cleared: Int) -> Bool {
+  opaque
+  cleared == earlier.weak_links().count(link => not moves.has(link)) and every handle: Handle {
+    if earlier.entry(handle) is some(entry) { @entry(handle) == entry.moved(moves) }
+  }
+}
+
+// Each handle that hasn't been cleared leads to one of the heap's objects.
+pub spec fn Table.leads_into(self, heap: Snapshot) -> Bool {
+  every place in 0..@ends[1] { heap.is_object(@link_at(place)) }
 }
 
 pub fn Table.new(id: u8) -> Table {
@@ -187,20 +220,55 @@ pub fn Table.weak_links(self) -> edit [u32] { @links[@end(:strong)..@end(:weak)]
 
 // Ends a collection, which has moved the strong handles' objects to these addresses, and updated
 // the weak links. Clears the handles that it left null, and returns how many there were.
-pub fn Table.finish_collection(edit self, strong: [u32]) -> Size {
-  @links[..@end(:strong)].copy_from(strong)
+pub fn Table.finish_collection(
+  edit self,
+  strong: [u32],
+  earlier: ProofOnly<Table>,
+  moves: ProofOnly<Placement>,
+) -> Size {
+  proved require strong.size == @strong_links().size and @differs_only_in_links(earlier)
+  claim never panics
+  claim @has_same_handles(earlier)
+  claim if moves.has_moved(earlier.strong_links(), strong)
+      and moves.has_moved(earlier.weak_links(), (old self).weak_links()) {
+    @has_followed(earlier, moves, result)
+  }
 
-  // Clearing a handle swaps it with the last weak one, which the loop has already passed.
+  @links[..@end(:strong)].copy_from(strong)
+  spec updated = self
+  cleared = @clear_nulls()
+  proof if moves.has_moved(earlier.strong_links(), strong)
+      and moves.has_moved(earlier.weak_links(), (old self).weak_links()) {
+    cleared_has_followed(earlier, updated, self, moves, cleared)
+  }
+
+  cleared
+}
+
+fn Table.clear_nulls(edit self) -> Size {
+  claim never panics
+  claim @has_cleared(old self, from: old @ends[0])
+  claim result == (old self).weak_links().count(link => link == null)
+
+  // Each is swapped with the last weak link, which the loop has already passed.
   weak_end = @end(:weak)
   for place in reverse @end(:strong)..weak_end {
-    if @links[place] == null { @move(@order[place], :waiting) }
+    invariant @has_cleared(old self, from: place)
+    invariant weak_end - @ends[1] == (old @links)[place..weak_end].count(link => link == null)
+
+    if @links[place] == null {
+      @ends[Int(State.weak)] -= 1
+      @swap(place, @end(:weak))
+    }
   }
 
   weak_end - @end(:weak)
 }
 
 // Where the links in this state end.
-fn Table.end(self, state: State) -> Size { @ends[Int(state)] }
+fn Table.end(self, state: State) -> Size {
+  if state is :released { @links.size } else { @ends[Int(state)] }
+}
 
 fn Table.slot(self, handle: Handle) -> Slot {
   @check(handle)

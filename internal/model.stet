@@ -33,6 +33,10 @@ pub spec fn Snapshot.is_link(self, at: Int) -> Bool {
 
 pub spec fn Snapshot.is_target(self, link: Int) -> Bool { link == null or @is_object(link) }
 
+pub spec fn Snapshot.are_objects(self, links: [u32]) -> Bool {
+  every link in links { @is_object(link) }
+}
+
 // The word lies in an object, and if it's a link, it doesn't dangle.
 pub spec fn Snapshot.is_sound_word(self, at: Int) -> Bool {
   @is_object(@owner(at))

@@ -94,6 +94,11 @@ pub spec fn Placement.has_moved_roots(self, heap: Snapshot, roots: [u32]) -> Boo
     and every at in 0..roots.size { roots[at] == @target(heap.roots[at]) }
 }
 
+// Each link leads to wherever its target went, and is null if that was left behind.
+pub spec fn Placement.has_moved(self, before: [u32], links: [u32]) -> Bool {
+  links.size == before.size and every at in 0..links.size { links[at] == @target(before[at]) }
+}
+
 pub spec fn empty(heap: Snapshot) -> Placement {
   opaque
 

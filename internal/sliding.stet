@@ -88,9 +88,39 @@ pub fn address_after(
 
 // Gives each weak link its target's final address, or null if that was neither copied nor marked.
 // Links to copies have to be resolved already, and the marks mustn't have been cleared yet.
-pub simd fn update_weak(edit links: [u32], bitmap: Marks, progress: Progress) {
+pub simd fn update_weak(
+  edit links: [u32],
+  bitmap: Marks,
+  progress: Progress,
+  heap: ProofOnly<Snapshot>,
+  copies: ProofOnly<Placement>,
+  survivors: ProofOnly<Placement>,
+  unresolved: ProofOnly<List<u32>>,
+) {
+  spec is_fair = is_sliding(heap, copies, survivors, bitmap.list())
+    and bitmap.is_tallied(progress.base)
+    and progress.describes(heap, copies)
+    and heap.are_objects(unresolved)
+    and copying.are_resolved(heap, copies, unresolved, old links)
+
+  proved require first_address <= progress.base <= progress.free <= first_address + 0xffff_ffff
+  proved require progress.free < bitmap.list().size
+  claim never panics except [damaged]
+  claim before damaged() { not is_fair }
+  claim if is_fair { survivors.has_moved(unresolved, links) }
+
   moves = Moves.of(progress)
   for at in 0..links.size {
+    invariant blocks.agree(links, old links, at, links.size)
+    invariant if is_fair {
+      every done in 0..at { links[done] == survivors.target(unresolved[done]) }
+    }
+
+    proof if is_fair {
+      about_survivor(heap, copies, survivors, bitmap.list(), unresolved[at])
+      destination_is_right(heap, copies, survivors, bitmap.list(), moves, unresolved[at])
+    }
+
     link = links[at]
     has_survived = link >= progress.base or bitmap.has(link)
     links[at] = if has_survived { final_address(link, bitmap, moves) } else { null }

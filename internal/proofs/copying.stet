@@ -177,3 +177,12 @@ proof fn finish_link(heap: Snapshot, copies: Placement, words: [u32], at: Int, m
     is_copying(heap, copies, words.with_item_at(at, moved), free, at + 1)
   }
 }
+
+// An object's old header says whether it was copied, and where to.
+proof fn read_original(heap: Snapshot, copies: Placement, words: [u32], address: Int) {
+  require copies.fits(heap), originals_hold(heap, copies, words), heap.is_object(address)
+  claim address + 1 < words.size and (words[address] == 0) == copies.has(address)
+  claim if copies.has(address) { words[address + 1] == copies.target(address) < copies.end() }
+
+  placement.about_target(heap, copies, address)
+}
