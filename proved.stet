@@ -2,29 +2,35 @@
 // proofs, and the package's users can't import it.
 import ./internal/collection { is_collection }
 import ./internal/forecast { Forecast, Percent, whole }
+import ./internal/handles
 import ./internal/layout { header_size, null }
 import ./internal/model { Snapshot }
 import ./internal/placement { Placement }
-import ./thinreserve { Collector, Ref, Words }
+import ./thinreserve { Collector, Handle, Ref, Words }
 
-// A root, and which link to follow from each object on the way.
-pub data Path { root: Size, links: List<Size> }
+pub type Start = root(Size) | handle(Handle)
+
+// Where to start, and which link to follow from each object on the way.
+pub data Path { start: Start, links: List<Size> }
 
 // What a program can see at the end of a path, and whether another path ends there too.
 data View { link_count: Size, data: List<u32>, is_shared: Bool }
 
-// Rules 1 and 2, by the calls that a program makes: no path leads to anything else afterward, and
-// two paths share an object just if they did before.
+// Rules 1, 2 and 10, by the calls that a program makes: no path leads to anything else afterward,
+// and two paths share an object just if they did before. That leaves out only a path from a weak
+// handle whose object isn't live, which the next rule covers.
 pub fn collecting_changes_no_path(edit heap: Collector, path: Path, other: Path) -> Bool {
   spec before = (old heap).rooted()
   spec from = start_of(old heap, path)
   spec other_from = start_of(old heap, other)
+  spec is_fair =
+    (old heap).is_sound() and not starts_dead(old heap, path) and not starts_dead(old heap, other)
 
-  claim if (old heap).is_sound() { result }
+  claim if is_fair { result }
 
   seen = view(heap, path, other)
   heap.collect()
-  proof if (old heap).is_sound() {
+  proof if is_fair {
     start_moves(old heap, heap, path)
     start_moves(old heap, heap, other)
     walk_moves(before, heap.snapshot(), heap.placement(), from, path.links)
@@ -33,6 +39,30 @@ pub fn collecting_changes_no_path(edit heap: Collector, path: Path, other: Path)
   }
 
   view(heap, path, other) == seen
+}
+
+// Rule 10: a handle that gave an object gives none afterward just if it's weak and that isn't live.
+// One that gave none still does.
+pub fn collecting_clears_just_the_dead(edit heap: Collector, handle: Handle) -> (Ref?, Ref?) {
+  claim if (old heap).is_sound() {
+    (result.1 is none) == (result.0 is none or is_dying(old heap, handle))
+  }
+
+  seen = heap.target(handle)
+  heap.collect()
+  proof if (old heap).is_sound() { handle_moves(old heap, heap, handle) }
+  (seen, heap.target(handle))
+}
+
+// What's live is reached from the stack of roots and from the strong handles, and from nothing
+// else.
+pub proof fn strong_handles_are_roots(heap: Collector, link: u32) {
+  claim heap.rooted().roots.has(link)
+    == (heap.snapshot().roots.has(link) or any handle: Handle {
+      heap.entry(handle) is some(entry) and entry.state is :strong and entry.link == link
+    })
+
+  handles.about_strong_links(heap.handles, link)
 }
 
 fn view(heap: Collector, path: Path, other: Path) -> View? {
@@ -63,7 +93,11 @@ fn follow(heap: Collector, path: Path) -> Ref? {
     heap.holds(result) and heap.address(result) == end_of(heap, path)
   }
 
-  var at = if path.root < heap.root_count() { heap.root(path.root) } else { none }
+  var at = match path.start {
+    :root(index) => if index < heap.root_count() { heap.root(index) } else { none }
+    :handle(handle) => if heap.is_valid(handle) { heap.target(handle) } else { none }
+  }
+
   for index in path.links {
     at = if at is some(object) and index < heap.link_count(object) {
       heap.link(object, index)
@@ -104,6 +138,18 @@ pub proof fn other_heaps_ref_is_refused(heap: Collector, mine: Ref, other: Colle
   claim if heap.is_fresh(mine) { mine != theirs }
 }
 
+// Rule 11. Here other is a heap as it was when it made theirs, and heap is in any state at all.
+pub proof fn other_heaps_handle_is_refused(
+  heap: Collector,
+  mine: Handle,
+  other: Collector,
+  theirs: Handle,
+) {
+  require heap.id != other.id, other.has_made(theirs)
+  claim heap.entry(theirs) is none and not heap.is_valid(theirs)
+  claim if heap.has_made(mine) { mine != theirs }
+}
+
 // A collection makes a Ref to any of the heap's objects stale, and a stale Ref is never fresh.
 pub fn collecting_makes_stale(edit heap: Collector, object: Ref) -> Bool {
   claim if (old heap).holds(object) { result and not heap.is_fresh(object) }
@@ -129,7 +175,21 @@ pub fn forecast_falls(
 }
 
 spec fn start_of(heap: Collector, path: Path) -> Int {
-  heap.snapshot().roots.get(path.root) else null
+  match path.start {
+    :root(index) => heap.snapshot().roots.get(index) else null
+    :handle(handle) => heap.entry(handle)?.link else null
+  }
+}
+
+// Whether the handle is weak, and no root or strong handle reaches its object.
+spec fn is_dying(heap: Collector, handle: Handle) -> Bool {
+  heap.entry(handle) is some(entry)
+    and entry.state is :weak
+    and not heap.rooted().reaches(entry.link)
+}
+
+spec fn starts_dead(heap: Collector, path: Path) -> Bool {
+  path.start is :handle(handle) and is_dying(heap, handle)
 }
 
 spec fn end_of(heap: Collector, path: Path) -> Int {
@@ -165,14 +225,41 @@ proof fn contents_move(before: Snapshot, after: Snapshot, moves: Placement, addr
   }
 }
 
+// What collect claims.
+spec fn is_collected(earlier: Collector, heap: Collector) -> Bool {
+  earlier.is_sound()
+    and is_collection(earlier.rooted(), heap.snapshot(), heap.placement())
+    and heap.root_count() == earlier.root_count()
+    and heap.handles.has_same_handles(earlier.handles)
+    and heap.has_moved_handles(earlier)
+}
+
+proof fn handle_moves(earlier: Collector, heap: Collector, handle: Handle) {
+  link = earlier.entry(handle)?.link else null
+
+  require is_collected(earlier, heap)
+
+  claim (heap.entry(handle)?.link else null) == heap.placement().target(link)
+  claim earlier.rooted().is_live(link) == not is_dying(earlier, handle)
+  claim heap.placement().has(link) == (link != null and not is_dying(earlier, handle))
+
+  model.new_roots_are_sound(earlier.snapshot(), earlier.rooted().roots)
+  if earlier.entry(handle) is some(entry) and entry.state is :strong {
+    strong_handles_are_roots(earlier, u32(link))
+    model.root_is_live(earlier.rooted(), earlier.rooted().roots.find(u32(link)) else 0)
+  }
+}
+
 proof fn start_moves(earlier: Collector, heap: Collector, path: Path) {
-  require earlier.is_sound(), is_collection(earlier.rooted(), heap.snapshot(), heap.placement())
-  require heap.root_count() == earlier.root_count()
+  require is_collected(earlier, heap), not starts_dead(earlier, path)
   claim earlier.rooted().is_sound() and earlier.rooted().is_live(start_of(earlier, path))
   claim start_of(heap, path) == heap.placement().target(start_of(earlier, path))
 
   model.new_roots_are_sound(earlier.snapshot(), earlier.rooted().roots)
-  model.root_is_live(earlier.rooted(), path.root)
+  match path.start {
+    :root(index) => model.root_is_live(earlier.rooted(), index)
+    :handle(handle) => handle_moves(earlier, heap, handle)
+  }
 }
 
 proof fn walk_moves(

@@ -79,7 +79,7 @@ pub unique type Collector {
   history: History,
   roots: List<u32>,
   roots_used: Size = 0,
-  handles: Table,
+  internal readonly handles: Table,
   origin: Origin,
   pub readonly used: Words = 0,
   pub readonly collections: Int = 0,

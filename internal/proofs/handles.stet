@@ -103,3 +103,15 @@ pub proof fn still_leads_into(earlier: Table, table: Table, handle: Handle, heap
     }
   }
 }
+
+pub proof fn about_strong_links(table: Table, link: u32) {
+  claim table.strong_links().has(link) == any handle: Handle {
+    table.entry(handle) is some(entry) and entry.state is :strong and entry.link == link
+  }
+
+  if table.strong_links().find(link) is some(place) {
+    prove table.entry(table.handle_at(place)) is some(entry)
+      and entry.state is :strong
+      and entry.link == link
+  }
+}
