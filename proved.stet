@@ -242,12 +242,6 @@ proof fn handle_moves(earlier: Collector, heap: Collector, handle: Handle) {
   claim (heap.entry(handle)?.link else null) == heap.placement().target(link)
   claim earlier.rooted().is_live(link) == not is_dying(earlier, handle)
   claim heap.placement().has(link) == (link != null and not is_dying(earlier, handle))
-
-  model.new_roots_are_sound(earlier.snapshot(), earlier.rooted().roots)
-  if earlier.entry(handle) is some(entry) and entry.state is :strong {
-    strong_handles_are_roots(earlier, u32(link))
-    model.root_is_live(earlier.rooted(), earlier.rooted().roots.find(u32(link)) else 0)
-  }
 }
 
 proof fn start_moves(earlier: Collector, heap: Collector, path: Path) {

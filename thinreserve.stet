@@ -555,7 +555,6 @@ fn Collector.collect_for(edit self, request: Int, held: Size) -> ignorable Repor
   heap: ProofOnly<Snapshot> = proof_only(before)
   earlier: ProofOnly<Table> = proof_only(@handles)
   @root_strong_handles()
-  prove @roots[..held_at + held] == before.roots
   prove if is_fair { before.are_objects(earlier.weak_links()) }
   edit roots = @roots[..@strong_end() + held]
   progress = copying.copy_survivors(edit @words, edit roots, base, heap, edit @moves)

@@ -342,12 +342,8 @@ pub fn update_weak(
 
   for at in 0..links.size {
     invariant blocks.agree(links, old links, at, links.size)
-    invariant if is_fair {
-      every done in 0..at { links[done] == copies.target((old links)[done]) }
-    }
 
     link = links[at]
-    proof if is_fair { read_original(heap, copies, words, link) }
     layout.check_address(link, progress.base)
     links[at] = if layout.is_forwarded(words, link) {
       layout.forwarding_address(words, link)

@@ -235,14 +235,7 @@ pub fn Table.finish_collection(
   }
 
   @links[..@end(:strong)].copy_from(strong)
-  spec updated = self
-  cleared = @clear_nulls()
-  proof if moves.has_moved(earlier.strong_links(), strong)
-      and moves.has_moved(earlier.weak_links(), (old self).weak_links()) {
-    cleared_has_followed(earlier, updated, self, moves, cleared)
-  }
-
-  cleared
+  @clear_nulls()
 }
 
 fn Table.clear_nulls(edit self) -> Size {

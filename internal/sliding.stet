@@ -111,13 +111,11 @@ pub simd fn update_weak(
 
   moves = Moves.of(progress)
   for at in 0..links.size {
-    invariant blocks.agree(links, old links, at, links.size)
     invariant if is_fair {
       every done in 0..at { links[done] == survivors.target(unresolved[done]) }
     }
 
     proof if is_fair {
-      about_survivor(heap, copies, survivors, bitmap.list(), unresolved[at])
       destination_is_right(heap, copies, survivors, bitmap.list(), moves, unresolved[at])
     }
 

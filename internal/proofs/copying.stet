@@ -183,6 +183,4 @@ proof fn read_original(heap: Snapshot, copies: Placement, words: [u32], address:
   require copies.fits(heap), originals_hold(heap, copies, words), heap.is_object(address)
   claim address + 1 < words.size and (words[address] == 0) == copies.has(address)
   claim if copies.has(address) { words[address + 1] == copies.target(address) < copies.end() }
-
-  placement.about_target(heap, copies, address)
 }

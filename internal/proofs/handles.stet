@@ -26,33 +26,6 @@ spec fn Table.has_cleared(self, earlier: Table, from: Int) -> Bool {
     }
 }
 
-proof fn cleared_has_followed(
-  earlier: Table,
-  updated: Table,
-  after: Table,
-  moves: Placement,
-  cleared: Int,
-) {
-  require updated.differs_only_in_links(earlier), after.has_cleared(updated, from: updated.ends[0])
-  require moves.has_moved(earlier.strong_links(), updated.strong_links())
-  require moves.has_moved(earlier.weak_links(), updated.weak_links())
-  require cleared == updated.weak_links().count(link => link == null)
-  claim after.has_followed(earlier, moves, cleared)
-
-  prove every place in 0..earlier.ends[1] {
-    updated.link_at(place) == moves.target(earlier.link_at(place))
-  } by {
-    if place < earlier.ends[0] {
-      prove updated.strong_links()[place] == moves.target(earlier.strong_links()[place])
-    } else {
-      prove updated.weak_links()[place - earlier.ends[0]]
-        == moves.target(earlier.weak_links()[place - earlier.ends[0]])
-    }
-  }
-
-  prove cleared == earlier.weak_links().count(link => not moves.has(link))
-}
-
 spec fn Table.handle_at(self, place: Int) -> Handle {
   slot = @order.get(place) else return Handle { slot: 0, serial: -1 }
   Handle { slot, serial: @slots[slot].serial }
@@ -77,12 +50,7 @@ pub proof fn handles_survive(
   prove every place in 0..table.ends[1] { after.is_object(table.link_at(place)) } by {
     handle = table.handle_at(place)
     was_at = earlier.slots[handle.slot].place
-    prove table.entry(handle) is some(entry)
-      and entry.link == table.link_at(place)
-      and not entry.is_cleared()
-    prove earlier.entry(handle) is some(entry) and table.entry(handle) == entry.moved(moves)
     model.root_is_live(before, strong_at + was_at)
-    prove before.reaches(earlier.link_at(was_at))
   }
 }
 
