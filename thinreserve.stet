@@ -33,7 +33,7 @@ pub type Strength = handles.Strength
 pub type HeapId = Int where 0 <= it <= 255
 
 // Refers to an object until the next collection, which moves the objects. Any allocation may
-// collect, so keep what you need in a root and read it back. Using a stale Ref panics.
+// collect, so keep what you need in a root or a handle, and read it back. Using a stale Ref panics.
 //
 // A heap with another id treats it as stale. Heaps with the same id aren't told apart.
 pub type Ref { position: Position }
@@ -518,6 +518,7 @@ pub fn Collector.collect(edit self) -> ignorable Report {
 // Where the strong handles' links end, while a collection has them after the roots.
 fn Collector.strong_end(self) -> Size { @roots_used + @handles.strong_links().size }
 
+// A collection updates the copies along with the roots, and then hands them back to the table.
 fn Collector.root_strong_handles(edit self) {
   claim never panics
   claim identical(self, Collector { ..old self, roots: @roots })

@@ -20,7 +20,8 @@ pub Report is Shown {
   fn text(self) -> Text {
     how = if @fell_back() { "fell back after copying {@copied}" } else { "all copied" }
     planned = "predicted {@predicted}, reserved {@reserve}"
-    cleared = if @cleared == 0 { "" } else { ", cleared {@cleared.with_noun("handle", "handles")}" }
+    noun = if @cleared == 1 { "handle" } else { "handles" }
+    cleared = if @cleared == 0 { "" } else { ", cleared {@cleared} {noun}" }
     "#{@number}: {planned}, {@survived} of {@occupied} survived, {how}{cleared}"
   }
 }

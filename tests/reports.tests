@@ -95,3 +95,12 @@ test "a spike in survival is predicted in full, though the reserve stops at half
   report = churn_until_collected(edit heap)
   expect report.occupied == 50_000 and report.predicted == 45_000
 }
+
+test "a report mentions handles only if it cleared some" {
+  (count, ending) = each((0, ""), (1, ", cleared 1 handle"), (1200, ", cleared 1200 handles"))
+  var heap = Collector.new(1000)
+  object = heap.allocate(links: 0, data: 8)
+  for _ in 0..count { _ = heap.make_handle(object, :weak, tag: 0) }
+  expect "{heap.collect()}"
+    == "#1: predicted 190, reserved 238, 0 of 10 survived, all copied{ending}"
+}
