@@ -21,29 +21,77 @@ fn main() {
 }
 ```
 
-**A `Ref` lasts until the next collection, and any allocation may collect.** Keep what you need in a root, and read it back afterward.
+**A `Ref` lasts until the next collection, and any allocation may collect.** Keep what you need in a root or a [handle](#handles), and read it back afterward.
 
-**Give each heap its own `id`, from 0 to 255.** A heap treats a Ref from a heap with another id as stale, even after that heap is gone. Heaps with the same id aren't told apart, not even by `is_current`, and the default id is 0. Their Refs can read and damage each other's objects. A terminal with a heap for each patron can number them in turn:
+**Give each heap its own `id`, from 0 to 255.** A heap treats a Ref from a heap with another id as stale, and its handles as invalid, even after that heap is gone. Heaps with the same id aren't told apart, not even by `is_current` or `is_valid`, and the default id is 0. Their Refs can read and damage each other's objects, and their handles can be equal. A terminal with a heap for each patron can number them in turn:
 
 ```stet
 fn heap_for(patrons_served: Size) -> Collector { Collector.new(10_000, id: patrons_served % 256) }
 ```
 
-An id then comes round again after 256 patrons, so by then the heap that had it, and all its Refs, have to be gone. If one heap lasts all day, keep an id for it alone.
+An id then comes round again after 256 patrons, so by then the heap that had it, and all its Refs and handles, have to be gone. If one heap lasts all day, keep an id for it alone.
 
 demo/main.stet is a library terminal that prints its reports as survival rises and falls. Build it with `stet build demo/main.stet -o tmp/demo`.
 
 | Call | What it does |
 |-|-|
-| `Collector.new(capacity, policy, reports_kept, id)` | Makes a heap of up to 2^32 - 1 words, which lasts until its collections have covered about 2^55 words. The last three arguments are optional. The fallback's tables take 5.5% more memory, padding and spare roots take 2 KiB, the 64 reports take 4 KiB, and each root takes a word. |
+| `Collector.new(capacity, policy, reports_kept, id)` | Makes a heap of up to 2^32 - 1 words, which lasts until its collections have covered about 2^55 words. The last three arguments are optional. The fallback's tables take 5.5% more memory, padding and spare roots take 2 KiB, the 64 reports take 4.5 KiB, and each root takes a word. |
 | `allocate(links, data)` | Makes a blank object with that many links and data words, plus a header of two words. It may fail with `OutOfMemory`. |
 | `allocate_from(links, data)` | Makes an object from its contents, and keeps the links' targets alive while it does. |
 | `link`, `set_link`, `link_count`, `data` | Read and change an object. |
-| `push_root`, `pop_root`, `root`, `set_root`, `root_count`, `truncate_roots` | Manage the stack of roots. Only what they reach survives. |
+| `push_root`, `pop_root`, `root`, `set_root`, `root_count`, `truncate_roots` | Manage the stack of roots. Only what they or strong handles reach survives. |
 | `is_current(object)` | Says whether a Ref can still be used. |
 | `collect()` | Collects now, and returns the report. |
-| `report(number)` | Gives a collection's prediction, reserve and survivors, and whether it `fell_back()`. The latest 64 are kept by default. |
+| `report(number)` | Gives a collection's prediction, reserve and survivors, how many handles it `cleared`, and whether it `fell_back()`. The latest 64 are kept by default. |
 | `used`, `reserve()`, `collections`, `fallbacks` | Say how the heap is doing. |
+
+## Handles
+A `Handle` follows one object across collections, until you release it. A *strong* one keeps its object alive, as a root does, but is no part of the stack of roots. A *weak* one keeps nothing alive, and is *cleared* by the first collection at which its object isn't live. Live means reached from a root, from a strong handle, or from the links given to the allocation that caused the collection, even if that allocation fails. Until then, a weak handle gives its object intact, and you may root it again.
+
+This index lets screens share one copy of each record, and forgets the records that no screen holds:
+
+```stet
+import local/thinreserve { Collector, Handle, Ref }
+
+fn look_up(edit heap: Collector, edit index: Map<u32, Handle>, number: u32) -> Ref {
+  // Drop the dead records' entries first, so that an old handle's tag can't drop a new entry.
+  while heap.take_cleared() is some(handle) {
+    _ = index.swap_remove(heap.tag(handle))
+    heap.release(handle)
+  }
+
+  if index.get(number) is some(handle) and heap.target(handle) is some(record) { return record }
+
+  record = heap.allocate_from([], [number; 48])
+  index[number] = heap.make_handle(record, :weak, tag: number)
+  record
+}
+
+fn main() {
+  var heap = Collector.new(1_000_000), index = Map<u32, Handle>()
+  screen = heap.push_root(look_up(edit heap, edit index, 7))
+  for number in 0..1_000_000 { _ = look_up(edit heap, edit index, u32(number % 100_000)) }
+
+  Console.print("{heap.collect()}")
+  is_shared = look_up(edit heap, edit index, 7) == heap.root(screen)
+  Console.print("{index.size} record is left, and the screen shares it: {is_shared}")
+}
+```
+
+| Call | What it does |
+|-|-|
+| `make_handle(object, strength, tag)` | Makes a `:strong` or `:weak` handle, with any `u32` as its tag. Each handle equals only itself, even if another has the same object, and can be a map's key. |
+| `target(handle)` | Gives a current Ref to the object, or none once the handle has been cleared. |
+| `tag(handle)` | Gives the tag, cleared or not. |
+| `set_strength(handle, strength)` | Turns a handle strong or weak. A cleared one stays cleared. |
+| `take_cleared()` | Gives a cleared handle that it hasn't given before, in any order, or none. They wait through any number of collections. Taking one doesn't release it, and a released one is never given. |
+| `release(handle)` | Makes a handle invalid for good, cleared or not. |
+| `is_valid(handle)` | Says whether a handle is from a heap with this id, and isn't released. Every other call on an invalid handle panics. |
+| `handle_count()` | Says how many handles are unreleased. |
+
+**Memory.** A `Handle` is a value of 16 bytes. Until it's released, even if it's cleared, it also takes 40 bytes from the system, and none of the heap's capacity. Those bytes are in lists that grow as needed and never shrink, and a released handle's are used again. A heap can make 2^55 handles in its life, and panics at the next.
+
+**Time.** No call on handles collects, and each takes constant time on average. In each collection, a strong handle costs what a root does, plus copying one word twice. A weak one costs a look at its object's header, and after a fallback, at its mark too. Cleared and released handles cost a collection nothing. In bench/handles.stet, with 100,000 to 10 million handles, a strong or weak one adds 1 to 4 ns to a collection. Making one takes 15 to 55 ns, and taking and releasing it 12 ns. Its handles are in address order, so expect a cache miss for each when they're scattered over a large heap.
 
 ## How the reserve is sized
 The prediction applies the highest survival rate of the last four collections to the program's space, and is never less than what just survived. The reserve is that plus a margin, up to half of the heap, and up to its *room*: `max_share_percent` of the words that the survivors and any new object leave free, rounded down.
@@ -76,12 +124,15 @@ bench/day.stet is a terminal's long day: 6 MiB stays live while it makes 50 mill
 ## What's proved
 The proofs are of the code that runs, at every capacity. Those about objects suppose that a heap is never given a Ref from another heap with the same id. Nothing checks that, and such a Ref can damage objects silently, or make a later call panic.
 
-- **Nothing is lost, changed or duplicated.** After a collection, the heap has each object that the roots reached, exactly once, and no others. Its data is the same, and its links and the roots lead to the same objects as before. That holds wherever the reserve runs out, and if the mark stack fills. The links that are passed to `allocate_from` count as roots.
+- **Nothing is lost, changed or duplicated.** After a collection, the heap has each object that the roots reached, exactly once, and no others. Its data is the same, and its links and the roots lead to the same objects as before. That holds wherever the reserve runs out, and if the mark stack fills. Strong handles, and the links that are passed to `allocate_from`, count as roots.
 - **An allocation fails exactly when the live objects and the request together exceed the heap,** and the live objects survive that too. Otherwise it makes just the object that was asked for. It collects only if that would reach into the reserve.
 - **Setting a link, a root or a word of data changes nothing else,** and reading one gives what's stored there.
 - **Collecting and allocating always end, and take no memory from the system.** They panic only for a Ref that's stale or another heap's, or once the heap's collections have covered about 2^55 words between them.
 - **A collection makes every Ref stale, and a stale Ref is never stored** in a link or a root, or used to read or write an object. The call panics instead.
 - **A Ref from a heap with another id is refused** in the same way, however often either heap has collected. `is_current` is false for it, and it equals none of this heap's Refs. Each Ref that a call returns is current in its own heap.
+- **A handle follows its object.** After any collection, copied or slid, a strong handle gives the same object as before. So does a weak one if that's live, and otherwise it's cleared, and counted in the report. A cleared handle stays cleared, and every handle keeps its tag.
+- **A call on handles changes just the handle that it's about,** as the table above says, and no object or root. It never collects. Each handle that's made differs from all that the heap made before. `take_cleared` gives only a cleared handle that's unreleased and hasn't been given, and gives none only if there's no such handle. `handle_count` goes up by one for each handle made, and down by one for each released.
+- **A released handle is never valid again, and one from a heap with another id never is.** A call that's given one can't return, apart from `is_valid`. Calls on handles panic only for that, for making one from a Ref that isn't to one of the heap's objects, or at the limit of 2^55.
 - **The prediction** is the highest of the last four survival rates, applied to the program's space, up to rounding. If more than that just survived, it's that amount instead. Each rate is what really survived a collection, whether it was copied or slid.
 - **The reserve** is the prediction plus its margin, unless that's more than half of the heap, or more than its room. Then it's the smaller of those two. But if the survivors are larger than the room, it's 0. So after any collection, it holds everything that just survived or there's none at all, and the program always gets a hundredth of the free space.
 - **Each collection has a report,** which is kept until `reports_kept` later ones replace it. It has the prediction and reserve that were in force, and the true size of the survivors. A collection falls back just if they don't fit in the free space, except that `allocate_from` copies nothing when it collects for an object with more than 256 links. That's a fallback if anything survives, and with nothing live it isn't.
@@ -89,12 +140,13 @@ The proofs are of the code that runs, at every capacity. Those about objects sup
 ## What's only tested
 - How much a fallback copied before it stopped, the numbers in `OutOfMemory`, and how reports and errors print.
 - The id changes no reserve, report or capacity.
+- A released handle's memory is used again. What handles cost in bytes and time is only measured.
 - `Collector.new`, and the calls on links, data, roots and reports, don't panic when they're used properly.
 
-The tests also compare the heap with a plain one in which nothing moves, on generated programs, and on rings and random graphs with the reserve running out at every word.
+The tests also compare the heap with a plain one in which nothing moves, on generated programs, and on rings and random graphs with the reserve running out at every word. The programs and random graphs are run with handles too.
 
 ## What's checked as it runs
-Using a stale Ref, one from a heap with another id, or an index outside an object or the roots, is checked on every call, and panics. But `==` doesn't check: a stale Ref just differs from every current one, even for the same object.
+Using a stale Ref, one from a heap with another id, an invalid handle, or an index outside an object or the roots, is checked on every call, and panics. But `==` doesn't check: a stale Ref just differs from every current one, even for the same object.
 
 A collection panics if it notices the damage from a Ref of another heap with the same id, but it often won't notice.
 
@@ -105,6 +157,7 @@ A collection panics if it notices the damage from a Ref of another heap with the
 |-|-|
 | internal/model.stet | What a sound heap is, and which objects are live. |
 | internal/collection.stet | `is_collection`, which is what a collection has to do. |
+| internal/handles.stet | `Entry`, which is all that there is to know of a handle, and what a collection makes of it. |
 | thinreserve.stet | The claims on each call. |
 | proved.stet | Rules about several calls, such as that no path of links leads to anything else after a collection. |
 | internal/placement.stet, internal/proofs/ | How each phase keeps track of the survivors. Only someone who changes a phase needs these. |
