@@ -1016,7 +1016,11 @@ pub fn Collector.is_valid(self, handle: Handle) -> Bool {
 }
 
 // The number of handles that haven't been released.
-pub fn Collector.handle_count(self) -> Size { @handles.count() }
+pub fn Collector.handle_count(self) -> Size {
+  claim never panics
+
+  @handles.count()
+}
 
 // Makes room for one more root or handle.
 inline fn Collector.make_spare_root(edit self) {
