@@ -19,6 +19,5 @@
 - A failed allocation always collects first, even if the request is larger than the heap. So it makes every Ref stale, and has a report.
 - No call collects more than once.
 - If `allocate_from` has to collect for an object with more than 256 links, it slides every survivor and copies none, since holding that many links would take memory (rule 7). That's reported as a fallback if anything survives. With nothing live, it isn't one.
-- No call on handles collects, or gets slower on average as there are more of them.
-- A program that makes no handles gets the reports and reserves that it would without them, and isn't noticeably slower.
-- Turning a cleared handle strong or weak does nothing. It's still given once by taking the cleared, and isn't given again.
+- A report whose collection cleared handles prints with that at its end, as in "all copied, cleared 2 handles".
+- Turning a cleared handle strong or weak does nothing, so it's still taken just once.
