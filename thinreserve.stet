@@ -3,7 +3,6 @@
 
 pub module
 
-import hint
 import ./internal/blocks
 import ./internal/collection { is_collection }
 import ./internal/copying
@@ -415,8 +414,10 @@ inline fn Collector.write_links(edit self, at: Size, links: [Ref?]) {
   }
 }
 
-// Keeps the links' targets alive while the objects move.
-fn Collector.collect_and_allocate(edit self, links: [Ref?], data: [u32]) -> Ref fails OutOfMemory {
+// Keeps the links' targets alive while the objects move. It's simd so that it isn't inlined, which
+// would cost the callers of allocate_from registers even when nothing collects.
+simd fn Collector.collect_and_allocate(edit self, links: [Ref?], data: [u32]) -> Ref
+    fails OutOfMemory {
   spec before = (old self).snapshot_with(links)
   spec is_fair = (old self).is_sound() and links.all(target => (old self).holds(target))
 
@@ -435,8 +436,6 @@ fn Collector.collect_and_allocate(edit self, links: [Ref?], data: [u32]) -> Ref 
       }
   }
 
-  // Inlined, this would cost every caller of allocate_from registers, even when nothing collects.
-  hint.no_inline()
   proof model.new_roots_are_sound(@snapshot(), before.roots)
   prove if is_fair { before.is_sound() }
   size = object_size(links.size, data.size)
