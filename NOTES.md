@@ -1,17 +1,22 @@
 # Notes
 
+## Open questions
+- Should the least reserve outrank the limits on the reserve? Its ticket doesn't mention them, so they win: it's cut to half of the heap (rule 5) and to the room (rules 3, 4 and 8), and there's none while the survivors exceed the room (rule 4). So a least reserve that only just fits its room can be cut, or lost, at an idle collection with a little more live or a larger request. It returns at the first collection that has room for it.
+
 ## Rules that must always hold
 1. Nothing that I can reach from a root or a strong handle is lost or changed by a collection, wherever the reserve runs out.
 2. No object becomes two. Links that shared an object still share it, even in a cycle that was half copied.
 3. My allocation fails only if my live data and the request can't fit in the heap together. Live means reached from a root, from a strong handle, or from the links given to that allocation.
 4. After any collection, the reserve holds everything that just survived, unless that's more than its room. Then there's no reserve at all. The room is `max_share_percent` (100 counts as 99) of the words that the survivors and any granted request leave free, rounded down.
-5. The reserve never takes more than half of my heap, and shrinks when little survives.
+5. The reserve never takes more than half of my heap, and shrinks when little survives, down to my least reserve.
 6. Every collection has a report, with what was predicted and whether it fell back.
 7. A collection needs no memory beyond what the heap took when it, its roots and its handles were made.
 8. Whatever my policy, a collection leaves me at least a hundredth of the free space to work in.
 9. A Ref from a heap with another id never reads or changes anything in mine, and is never stored in it.
 10. After any collection, copied or fallen back, a weak handle gives the same object as before if that's live, and is cleared if it isn't. It never leads to another object.
 11. A released handle, or one from a heap with another id, never reads or changes anything in mine.
+12. In a new heap, and after any collection, the reserve is at least my least reserve, as far as its room and half of the heap allow, unless rule 4 leaves none. So going idle, for however long, doesn't cost me the least reserve that I had.
+13. A least reserve of 0, or one that the prediction and its margin already reach, changes no reserve or report.
 
 ## Other rules
 - A survival rate is measured against all the space that the program was given, so collecting early doesn't inflate the reserve.
