@@ -97,6 +97,7 @@ pub unique type Collector {
   claim 2 * @plan.reserve <= @capacity()
   claim @space + @plan.reserve == @capacity()
   claim 100 * (@plan.reserve - 1) < @plan.predicted * (100 + @forecast.policy.margin_percent)
+    or @plan.reserve <= @forecast.policy.least_reserve
   // Each of the latest collections has a report.
   claim every number in max(@collections - @history.size(), 0) + 1..@collections + 1 {
     @history.entry(number) is not none

@@ -13,6 +13,9 @@ pub data Policy {
   // reserve. 100 counts as 99, or a half-full heap could leave the program no room, and collect on
   // every allocation.
   max_share_percent: Percent = 67,
+  // What's set aside when the prediction and its margin come to less. Like them, it gives way to
+  // max_share_percent, and stops at half of the heap.
+  least_reserve: Words = 0,
 }
 
 pub data Plan { predicted: Words, reserve: Words }
@@ -75,13 +78,14 @@ pub spec fn Forecast.predicts(self, predicted: Int, live: Int, space: Int) -> Bo
 }
 
 // The reserve's room is its share of the free space, and there's no reserve if what's live exceeds
-// that. Otherwise it has the prediction and the margin, unless it has filled its room or half of
-// the heap.
+// that. Otherwise it has the prediction and the margin, and is no less than the least reserve,
+// unless it has filled its room or half of the heap.
 pub spec fn Forecast.allots(self, plan: Plan, capacity: Int, live: Int, free: Int) -> Bool {
   opaque
   room = free * min(@policy.max_share_percent, 99) / 100
   if live > room { return plan.reserve == 0 }
   plan.reserve <= room
+    and plan.reserve >= min(@policy.least_reserve, min(room, capacity / 2))
     and (100 * plan.reserve >= plan.predicted * (100 + @policy.margin_percent)
       or plan.reserve == min(room, capacity / 2))
 }
@@ -112,8 +116,9 @@ pub fn Forecast.plan(self, capacity: Words, live: Words, request: Words) -> Plan
     result.reserve == 0
   }
 
-  // It's never more than the prediction and the margin, rounded up.
+  // It's never more than the prediction and the margin, rounded up, or else the least reserve.
   claim 100 * (result.reserve - 1) < result.predicted * (100 + @policy.margin_percent)
+    or result.reserve <= @policy.least_reserve
 
   // A reserve that can't hold what's live would fall back anyway, and only make collections more
   // frequent. No more than half is ever needed, since the survivors all come from the rest.
@@ -133,5 +138,11 @@ pub fn Forecast.plan(self, capacity: Words, live: Words, request: Words) -> Plan
   predicted = max(max(by_rate, at_limit), live)
   reserve = min((predicted * scale).ceil_div(100), limit)
   prove (predicted + 1) * (100 * whole + rate * scale) > 100 * capacity * rate
-  Plan { predicted, reserve }
+  least = min(@policy.least_reserve, limit)
+  if reserve >= least { return Plan { predicted, reserve } }
+
+  // The least reserve leaves a smaller space, so less of it survives. Rounding mustn't raise the
+  // prediction, or its margin could take it past the reserve.
+  at_least = (capacity - least) * rate / whole
+  Plan { predicted: max(min(at_least, predicted), live), reserve: least }
 }

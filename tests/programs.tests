@@ -29,7 +29,10 @@ type Twins {
   released: List<Handle> = [],
 }
 
-fn Twins.new(capacity: Words, policy: Policy) -> Twins {
+fn Twins.new(capacity: Words, drawn: Policy) -> Twins {
+  // A least reserve that's drawn often dwarfs these heaps, and then they'd seldom fall back.
+  least_reserve = each(0, drawn.least_reserve % (capacity / 2 + 1), drawn.least_reserve)
+  policy = Policy { ..drawn, least_reserve }
   var twins = Twins { heap: Collector.new(capacity, policy), policy }
   for _ in 0..root_count {
     twins.heap.push_root(none)
@@ -177,6 +180,12 @@ fn Twins.run(edit self, step: Step) {
   // By now, what's used is the survivors and any request that was granted.
   room = (@heap.capacity() - @heap.used) * min(@policy.max_share_percent, 99) / 100
   expect if live <= room { live <= @heap.reserve() <= room } else { @heap.reserve() == 0 }
+
+  half = @heap.capacity() / 2
+  expect @heap.reserve() <= half
+  if live <= room {
+    expect @heap.reserve() >= min(@policy.least_reserve, min(room, half))
+  }
 }
 
 test "any short program sees the same objects as in the plain heap" (

@@ -1,0 +1,102 @@
+// A least reserve takes the place of a prediction and margin that come to less.
+import thinreserve { Collector, Policy, Report, Words }
+
+fn new_heap(least_reserve: Words, capacity: Words = 1000) -> Collector {
+  Collector.new(capacity, Policy { least_reserve })
+}
+
+// The size includes the header.
+fn root_object(edit heap: Collector, size: Size) {
+  heap.push_root(heap.allocate(links: 0, data: size - 2))
+}
+
+// Roots a list of objects of 10 words, each of which is filled with its number.
+fn root_list(edit heap: Collector, count: Int) {
+  list = heap.push_root(none)
+  for number in 0..count {
+    heap.set_root(list, heap.allocate_from([heap.root(list)], [u32(number); 7]))
+  }
+}
+
+fn churn_until_collected(edit heap: Collector) -> ignorable Report {
+  number = heap.collections + 1
+  while heap.collections < number { _ = heap.allocate(links: 0, data: 8) }
+  heap.report(number) else panic("the latest report is kept")
+}
+
+// Collects this many times, and returns the reserve after each.
+fn reserves_after(edit heap: Collector, collections: Int) -> ignorable List<Words> {
+  var reserves = List<Words>()
+  for _ in 0..collections {
+    heap.collect()
+    reserves.push(heap.reserve())
+  }
+
+  reserves
+}
+
+// A heap that has collected five times with just 20 words live.
+fn idle_heap(least_reserve: Words) -> Collector {
+  var heap = new_heap(least_reserve)
+  root_object(edit heap, 20)
+  reserves = reserves_after(edit heap, 5)
+  if least_reserve > 0 { expect reserves.all(reserve => reserve == least_reserve) }
+  heap
+}
+
+test "a new heap has its least reserve, and predicts for the space that's left" {
+  var heap = new_heap(400)
+  expect heap.reserve() == 400
+  for _ in 0..60 { _ = heap.allocate(links: 0, data: 8) }
+  expect heap.collections == 0
+
+  _ = heap.allocate(links: 0, data: 8)
+  expect "{try heap.report(1)}" == "#1: predicted 150, reserved 400, 0 of 600 survived, all copied"
+  expect heap.reserve() == 400
+  expect heap.collect() is Report { predicted: 0, reserve: 400, .. }
+}
+
+test "a larger prediction is left alone, and the reserve shrinks to the least" {
+  var heap = new_heap(100)
+  expect heap.reserve() == 238
+  expect heap.collect() is Report { predicted: 190, reserve: 238, next_reserve: 100, .. }
+  expect reserves_after(edit heap, 10) == List.filled(10, 100)
+  expect new_heap(239).reserve() == 239
+}
+
+test "a search that fits the least reserve is copied, and the reserve then rises and falls" {
+  var heap = idle_heap(200)
+  root_list(edit heap, 18)
+  expect "{churn_until_collected(edit heap)}"
+    == "#6: predicted 20, reserved 200, 200 of 800 survived, all copied"
+  expect heap.reserve() == 250
+
+  heap.pop_root()
+  expect reserves_after(edit heap, 4) == [238, 238, 238, 200]
+}
+
+test "with no least reserve, the same search falls back" {
+  var heap = idle_heap(0)
+  root_list(edit heap, 18)
+  report = churn_until_collected(edit heap)
+  expect report.number == 6 and report.reserve == 25 and report.fell_back()
+}
+
+test "a search that outgrows the least reserve falls back, and survives intact" {
+  var heap = idle_heap(200)
+  heap.data(try heap.root(0)).fill(99)
+  root_list(edit heap, 30)
+  report = churn_until_collected(edit heap)
+  expect report.number == 6 and report.fell_back() and report.survived == 320
+  expect heap.reserve() == 400
+
+  expect heap.data(try heap.root(0)) == [99; 18]
+  var next = heap.root(1)
+  for number in reverse 0..30 {
+    cell = try next
+    expect heap.data(cell) == [u32(number); 7]
+    next = heap.link(cell, 0)
+  }
+
+  expect next is none
+}
