@@ -1,5 +1,5 @@
 // A least reserve takes the place of a prediction and margin that come to less.
-import thinreserve { Collector, Policy, Report, Words }
+import thinreserve { Collector, OutOfMemory, Policy, Report, Words }
 
 fn new_heap(least_reserve: Words, capacity: Words = 1000) -> Collector {
   Collector.new(capacity, Policy { least_reserve })
@@ -99,4 +99,57 @@ test "a search that outgrows the least reserve falls back, and survives intact" 
   }
 
   expect next is none
+}
+
+test "the least reserve stops at half of the heap, and the prediction is for the other half" {
+  var heap = new_heap(each(500, 501, 1000, 0xffff_ffff))
+  expect heap.reserve() == 500
+  expect churn_until_collected(edit heap) is Report { predicted: 125, reserve: 500, .. }
+  expect reserves_after(edit heap, 6) == List.filled(6, 500)
+}
+
+test "the least reserve stops at its share of the free space" {
+  (max_share_percent, first, later) = each((30, 300, 270), (0, 0, 0))
+  var heap = Collector.new(1000, Policy { max_share_percent, least_reserve: 400 })
+  expect heap.reserve() == first
+  root_object(edit heap, 100)
+  expect heap.collect().next_reserve == later
+}
+
+test "the least reserve gives way to a request, and returns at the next collection" {
+  (request, reserve) = each((300, 400), (600, 201), (750, 100), (751, 0), (900, 0))
+  var heap = new_heap(400)
+  root_object(edit heap, 100)
+  _ = heap.allocate(links: 0, data: 498)
+  _ = heap.allocate(links: 0, data: request - 2)
+  expect heap.collections == 1 and heap.reserve() == reserve
+  expect heap.collect().next_reserve == 400
+}
+
+test "a crowded heap has no reserve, and gets the least back once its survivors fit" {
+  var heap = new_heap(450)
+  root_object(edit heap, 402)
+  expect heap.collect().next_reserve == 0
+
+  // For three more collections, the forecast remembers that 402 of 550 words survived.
+  heap.pop_root()
+  expect reserves_after(edit heap, 5) == [477, 477, 477, 450, 450]
+}
+
+test "the least reserve is set aside after a refused request, or a slide for many links" {
+  var heap = idle_heap(200)
+  expect heap.allocate(links: 0, data: 979) fails OutOfMemory { live: 20, .. }
+  expect heap.collections == 6 and heap.reserve() == 200
+
+  _ = heap.allocate(links: 0, data: 698)
+  _ = heap.allocate_from(List.filled(257, heap.root(0)), [])
+  expect heap.report(7) is some(Report { survived: 20, copied: 0, next_reserve: 200, .. })
+}
+
+test "a long idle spell doesn't wear the least reserve down" {
+  var heap = idle_heap(400)
+  for _ in 0..2000 {
+    expect churn_until_collected(edit heap).next_reserve == 400
+    expect heap.collect().next_reserve == 400
+  }
 }
