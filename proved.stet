@@ -6,7 +6,7 @@ import ./internal/handles
 import ./internal/layout { header_size, null }
 import ./internal/model { Snapshot }
 import ./internal/placement { Placement }
-import ./thinreserve { Collector, Handle, Ref, Words }
+import ./thinreserve { Collector, Handle, Policy, Ref, Words }
 
 pub type Start = root(Size) | handle(Handle)
 
@@ -172,6 +172,40 @@ pub fn forecast_falls(
   for size in survived { rates.observe(size, space: capacity) }
   prove 100 * rates.rate() <= percent * whole
   rates.plan(capacity, live: 0, request: 0).predicted
+}
+
+// Once four collections in a row have found nothing live, no more than the least reserve is left.
+pub fn reserve_falls(edit rates: Forecast, capacity: Words) -> Words {
+  claim result <= rates.policy.least_reserve
+
+  _ = forecast_falls(edit rates, [0; 4], capacity, percent: 0)
+  rates.plan(capacity, live: 0, request: 0).reserve
+}
+
+// Rule 12. Here busy is a heap that's new or has just collected, and idle is that heap just after
+// any later collection, however many came between. If that one found no more live, and left the
+// heap no fuller, it has all of the least reserve that it had.
+pub proof fn idling_keeps_least_reserve(busy: Collector, idle: Collector) {
+  require busy.has_planned(busy.used), idle.has_planned(idle.used)
+  require idle.policy() == busy.policy(), idle.capacity() == busy.capacity()
+  require idle.survived() <= busy.survived(), idle.used <= busy.used
+  claim idle.reserve() >= min(busy.policy().least_reserve, busy.reserve())
+}
+
+// Rule 13. Here plain has no least reserve, and raised differs from it only in that.
+pub proof fn reached_least_reserve_changes_nothing(
+  plain: Forecast,
+  raised: Forecast,
+  capacity: Words,
+  live: Words,
+  request: Words,
+) {
+  require plain.policy == Policy { ..raised.policy, least_reserve: 0 },
+    plain.rate() == raised.rate()
+  require live + request <= capacity
+  claim if raised.policy.least_reserve <= plain.plan(capacity, live, request).reserve {
+    raised.plan(capacity, live, request) == plain.plan(capacity, live, request)
+  }
 }
 
 spec fn start_of(heap: Collector, path: Path) -> Int {

@@ -164,8 +164,10 @@ internal spec fn Collector.cleared(self) -> Int {
   if @last_report is some(report) { report.cleared } else { 0 }
 }
 
+internal spec fn Collector.policy(self) -> Policy { @forecast.policy }
+
 // What a collection makes of the reserve, once the program has used this much.
-spec fn Collector.has_planned(self, used: Int) -> Bool {
+internal spec fn Collector.has_planned(self, used: Int) -> Bool {
   @forecast.allots(@plan, @capacity(), live: @survived(), free: @capacity() - used)
     and @reserve_holds_survivors(used)
     and @leaves_room(used)
@@ -276,7 +278,7 @@ pub fn Collector.new(
   claim result.id == id and result.capacity() == capacity and result.history.size() == reports_kept
   claim result.collections == 0 and result.fallbacks == 0 and result.forecast.policy == policy
   claim result.forecast == Forecast.new(policy) and result.origin == first_origin(id)
-  claim result.forecast.allots(result.plan, capacity, live: 0, free: capacity)
+  claim result.survived() == 0 and result.has_planned(0)
   claim result.forecast.predicts(result.plan.predicted, 0, result.space)
 
   first_forecast = Forecast.new(policy)
