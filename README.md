@@ -94,17 +94,25 @@ fn main() {
 **Time.** No call on handles collects, and each takes constant time on average. In each collection, a strong handle costs what a root does, plus copying one word twice. A weak one costs a look at its object's header, and after a fallback, at its mark too. Cleared and released handles cost a collection nothing. In bench/handles.stet, with 100,000 to 10 million handles, a strong or weak one adds 1 to 4 ns to a collection. Making one takes 15 to 55 ns, and taking and releasing it 12 ns. Its handles are in address order, so expect a cache miss for each when they're scattered over a large heap.
 
 ## How the reserve is sized
-The prediction applies the highest survival rate of the last four collections to the program's space, and is never less than what just survived. The reserve is that plus a margin, up to half of the heap, and up to its *room*: `max_share_percent` of the words that the survivors and any new object leave free, rounded down.
+The prediction applies the highest survival rate of the last four collections to the program's space, and is never less than what just survived. The reserve is that plus a margin, or else the *least reserve* if that's more. Either goes only up to half of the heap, and up to its *room*: `max_share_percent` of the words that the survivors and any new object leave free, rounded down.
 
 If the survivors are larger than the room, there's no reserve, and the program gets all of the free space. By default, that's once just over 40% of the heap is live. Each collection decides afresh, so the reserve returns at the first one whose survivors fit.
 
-`Policy` has three settings:
+`Policy` has four settings:
 
 | Setting | Default | Meaning |
 |-|-:|-|
 | `first_guess_percent` | 25 | The survival rate that's assumed before the first collection. |
 | `margin_percent` | 25 | How much is added to the prediction. |
 | `max_share_percent` | 67 | The most of the free space that the reserve may take. With 0, a full heap is always collected by sliding. 100 counts as 99, so that the program always has some space. A larger share keeps the reserve in a fuller heap, which can be slow: with 49% live, 99 collects about 70 times as often as the default. |
+| `least_reserve` | 0 | The words that are set aside when the prediction and its margin come to less, from 0 to 2^32 - 1. It isn't added to them, gets no margin, and doesn't raise the prediction. |
+
+### Choosing a least reserve
+After four quiet collections the reserve has shrunk to almost nothing, so the next burst of work falls back. If you know how large a burst is, set `least_reserve` to all that's live at its peak, headers included, and a little more. In test/patrons.stet, a heap of 1,000,000 words has 2,000 live while it's idle, and each search holds 150,000 more. With `Policy { least_reserve: 160_000 }` none of its 100 searches falls back, and with 0 they all do. A burst that outgrows the least reserve just falls back, and loses nothing.
+
+**It costs collections, and no more memory.** The program does without those words even while it's idle, so it collects more often. That heap has 838,000 words to fill between idle collections, in place of about 995,000, so it collects 19% more often. With half of the heap reserved, it's twice as often.
+
+**It gives way to the limits above,** so no allocation fails because of it. It's cut to half of the heap and to the room, and there's no reserve while the survivors are larger than the room. So a large allocation that collects can cut it until the next collection, and with `max_share_percent: 0` it does nothing. `reserve()` and the reports give what's really set aside. Keep it well inside the room: by default, a burst of more than about 40% of the heap needs a larger heap.
 
 ## Speed
 bench/main.stet keeps 4 MiB of trees alive while it allocates 800 MiB of 20-byte nodes. These are medians of seven runs on one x86-64 machine, with the number of collections in parentheses. All three columns are this collector, under different policies.
@@ -134,7 +142,8 @@ The proofs are of the code that runs, at every capacity. Those about objects sup
 - **A call on handles changes just the handle that it's about,** as the table above says, and no object or root. It never collects. Each handle that's made differs from all that the heap made before. `take_cleared` gives only a cleared handle that's unreleased and hasn't been given, and gives none only if there's no such handle. `handle_count` goes up by one for each handle made, and down by one for each released.
 - **A released handle is never valid again, and one from a heap with another id never is.** A call that's given one can't return, apart from `is_valid`. Calls on handles panic only for that, for making one from a Ref that isn't to one of the heap's objects, or at the limit of 2^55.
 - **The prediction** is the highest of the last four survival rates, applied to the program's space, up to rounding. If more than that just survived, it's that amount instead. Each rate is what really survived a collection, whether it was copied or slid.
-- **The reserve** is the prediction plus its margin, unless that's more than half of the heap, or more than its room. Then it's the smaller of those two. But if the survivors are larger than the room, it's 0. So after any collection, it holds everything that just survived or there's none at all, and the program always gets a hundredth of the free space.
+- **The reserve** is the prediction plus its margin, or the least reserve if that's larger, unless it's more than half of the heap, or more than its room. Then it's the smaller of those two. But if the survivors are larger than the room, it's 0. So after any collection, it holds everything that just survived or there's none at all, and the program always gets a hundredth of the free space.
+- **Going idle doesn't cost the least reserve.** A collection leaves as much of it as any earlier one did, or as the new heap had, if it finds no more live and leaves the heap no fuller. Only a collection changes the reserve. A least reserve that's no more than the reserve would have been, such as 0, changes neither that nor the prediction.
 - **Each collection has a report,** which is kept until `reports_kept` later ones replace it. It has the prediction and reserve that were in force, and the true size of the survivors. A collection falls back just if they don't fit in the free space, except that `allocate_from` copies nothing when it collects for an object with more than 256 links. That's a fallback if anything survives, and with nothing live it isn't.
 
 ## What's only tested
