@@ -1,7 +1,7 @@
 # Notes
 
 ## Open questions
-- Should the least reserve outrank the limits on the reserve? Its ticket doesn't mention them, so they win: it's cut to half of the heap (rule 5) and to the room (rules 3, 4 and 8), and there's none while the survivors exceed the room (rule 4). So a least reserve that only just fits its room can be cut, or lost, at an idle collection with a little more live or a larger request. It returns at the first collection that has room for it.
+- Should the least reserve outrank the limits on the reserve? Its ticket doesn't mention them, so they win: it's cut to half of the heap (rule 5) and to the room (`max_share_percent`, and rules 3, 4 and 8), and there's none while the survivors exceed the room (rule 4). So a least reserve that only just fits its room can be cut, or lost, at an idle collection with a little more live or a larger request. It returns at the first collection that has room for it.
 
 ## Rules that must always hold
 1. Nothing that I can reach from a root or a strong handle is lost or changed by a collection, wherever the reserve runs out.
@@ -15,8 +15,8 @@
 9. A Ref from a heap with another id never reads or changes anything in mine, and is never stored in it.
 10. After any collection, copied or fallen back, a weak handle gives the same object as before if that's live, and is cleared if it isn't. It never leads to another object.
 11. A released handle, or one from a heap with another id, never reads or changes anything in mine.
-12. In a new heap, and after any collection, the reserve is at least my least reserve, as far as its room and half of the heap allow, unless rule 4 leaves none. So going idle, for however long, doesn't cost me the least reserve that I had.
-13. A least reserve of 0, or one that the prediction and its margin already reach, changes no reserve or report.
+12. In a new heap, and after any collection, the reserve is at least my least reserve, as far as its room and half of the heap allow, unless rule 4 leaves none. So going idle, for however long, doesn't cost me the least reserve that I had, so long as no more survives and the heap is left no fuller.
+13. My least reserve is never added to the prediction and its margin. When they reach it, it changes no reserve or report.
 
 ## Other rules
 - A survival rate is measured against all the space that the program was given, so collecting early doesn't inflate the reserve.
