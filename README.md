@@ -141,10 +141,12 @@ The proofs are of the code that runs, at every capacity. Those about objects sup
 - **A handle follows its object.** After any collection, copied or slid, a strong handle gives the same object as before. So does a weak one if that's live, and otherwise it's cleared, and counted in the report. A cleared handle stays cleared, and every handle keeps its tag.
 - **A call on handles changes just the handle that it's about,** as the table above says, and no object or root. It never collects. Each handle that's made differs from all that the heap made before. `take_cleared` gives only a cleared handle that's unreleased and hasn't been given, and gives none only if there's no such handle. `handle_count` goes up by one for each handle made, and down by one for each released.
 - **A released handle is never valid again, and one from a heap with another id never is.** A call that's given one can't return, apart from `is_valid`. Calls on handles panic only for that, for making one from a Ref that isn't to one of the heap's objects, or at the limit of 2^55.
-- **The prediction** is the highest of the last four survival rates, applied to the program's space, up to rounding. If more than that just survived, it's that amount instead. Each rate is what really survived a collection, whether it was copied or slid.
-- **The reserve** is the prediction plus its margin, or the least reserve if that's larger, unless it's more than half of the heap, or more than its room. Then it's the smaller of those two. But if the survivors are larger than the room, it's 0. So after any collection, it holds everything that just survived or there's none at all, and the program always gets a hundredth of the free space.
-- **Going idle doesn't cost the least reserve.** A collection leaves as much of it as any earlier one did, or as the new heap had, if it finds no more live and leaves the heap no fuller. Only a collection changes the reserve. A least reserve that's no more than the reserve would have been, such as 0, changes neither that nor the prediction.
-- **Each collection has a report,** which is kept until `reports_kept` later ones replace it. It has the prediction and reserve that were in force, and the true size of the survivors. A collection falls back just if they don't fit in the free space, except that `allocate_from` copies nothing when it collects for an object with more than 256 links. That's a fallback if anything survives, and with nothing live it isn't.
+- **The prediction** is the highest of the last four survival rates, applied to the program's space, up to rounding. If more than that just survived, it's that amount instead. A rate is what really survived a collection, copied or slid, out of all the space that the program had been given. A new heap uses the first guess.
+- **The reserve** is the prediction plus its margin, or the least reserve if that's larger. It's cut to half of the heap and to its [room](#how-the-reserve-is-sized), and it's 0 if the survivors are larger than the room. So after any collection, it holds everything that just survived or there's none at all, and the program gets at least a hundredth of the free space. Only a collection changes it.
+- **Going idle keeps the least reserve, so long as it fits its room.** A collection leaves as much of it as any earlier one did, if it finds no more live and leaves the heap no fuller. The object that caused the collection counts toward that. So if the least reserve only just fits, even an idle allocation can cut it, or leave no reserve.
+- **A least reserve that's already reached changes neither the reserve nor the prediction,** given the same survival rates. But while it applies, the program has less space, so the same survivors make a higher rate. The next few reserves can then be larger than they'd have been without it.
+- **Each collection has a report,** which is kept until `reports_kept` later ones replace it. It has the prediction and reserve that were in force, and the true size of the survivors.
+- **A collection falls back exactly when the survivors don't fit** in the reserve and the space that the program hadn't used yet. The exception is when `allocate_from` collects for an object with more than 256 links. That falls back if anything survives, however large the reserve is.
 
 ## What's only tested
 - How much a fallback copied before it stopped, the numbers in `OutOfMemory`, and how reports and errors print.
