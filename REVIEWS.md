@@ -14,8 +14,8 @@
 Each uses the default policy, apart from the settings that it names.
 
 1. **Should two heaps be able to share an id by default?** Make two with `Collector.new(1000)`, with an object that holds 111 in `a`, and one that holds 222 in `b`. Given b's Ref, `a.is_current` is true, `a.data` reads 111, and a write changes a's object. Their first handles are equal, so releasing b's in `a` releases a's own, and its object is collected. Nothing panics.
-2. **Should going idle be able to cost a least reserve that only just fits its room?** The ticket says that it mustn't, and NOTES.md asks this too. Both heaps here have 1000 words.
-   - *Lost:* the least reserve is 400, and one rooted object has 400 words. After five calls of `collect()`, the reserve is 402. Make unrooted objects of 10 words for 20 collections. The reserve goes to 0 and stays there, and the last 19 fall back, though no more is live. Rule 4 requires that, so it and the ticket disagree here.
+2. **Should going idle be able to cost the least reserve, when that or the survivors only just fit the room?** The ticket says that it mustn't, and NOTES.md asks this too. Both heaps here have 1000 words.
+   - *Lost:* the least reserve is 400, and one rooted object has 400 words. After five calls of `collect()`, the reserve is 402. Make unrooted objects of 10 words for 20 collections. The reserve goes to 0 and stays there, and the last 19 fall back, though no more is live. Rule 4 requires that, so it and the ticket disagree here. A least reserve of 100 is lost in the same way, though it's well inside the room, which NOTES.md's question doesn't say.
    - *Cut:* the least reserve is 460, and one rooted object has 300 words. After six idle collections for objects of 10 words, the reserve is 460. One for an object of 50 words cuts it to 435. A search that then holds 150 more words falls back, though 450 is within the least reserve. Without the larger objects, it's all copied.
    - The ticket's own heap is far from this. An idle object of 800,000 words cut its reserve to 132,660, and the next search was still copied.
 3. **Should `allocate_from` fall back for more than 256 links, even when the reserve is ample?** In the ticket's heap, with 2,000 words live and a least reserve of 160,000, make unrooted objects with it for 100 collections. With 256 links none falls back, and with 257 they all do. Nothing is lost.
