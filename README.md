@@ -143,7 +143,7 @@ The proofs are of the code that runs, at every capacity. Those about objects sup
 - **A released handle is never valid again, and one from a heap with another id never is.** A call that's given one can't return, apart from `is_valid`. Calls on handles panic only for that, for making one from a Ref that isn't to one of the heap's objects, or at the limit of 2^55.
 - **The prediction** is the highest of the last four survival rates, applied to the program's space, up to rounding. If more than that just survived, it's that amount instead. A rate is what really survived a collection, copied or slid, out of all the space that the program had been given. A new heap uses the first guess.
 - **The reserve** is the prediction plus its margin, or the least reserve if that's larger. It's cut to half of the heap and to its [room](#how-the-reserve-is-sized), and it's 0 if the survivors are larger than the room. So after any collection, it holds everything that just survived or there's none at all, and the program gets at least a hundredth of the free space. Only a collection changes it.
-- **Going idle keeps the least reserve, so long as it fits its room.** A collection leaves as much of it as any earlier one did, if it finds no more live and leaves the heap no fuller. The object that caused the collection counts toward that. So if the least reserve only just fits, even an idle allocation can cut it, or leave no reserve.
+- **Going idle keeps the least reserve, except at the edge of the room.** A collection leaves as much of it as any earlier one did, if it finds no more live and leaves the heap no fuller. The object that caused the collection counts toward that. So even an idle allocation can cut a least reserve that only just fits the room, or leave no reserve if the survivors only just fit.
 - **A least reserve that's already reached changes neither the reserve nor the prediction,** given the same survival rates. But while it applies, the program has less space, so the same survivors make a higher rate. The next few reserves can then be larger than they'd have been without it.
 - **Each collection has a report,** which is kept until `reports_kept` later ones replace it. It has the prediction and reserve that were in force, and the true size of the survivors.
 - **A collection falls back exactly when the survivors don't fit** in the reserve and the space that the program hadn't used yet. The exception is when `allocate_from` collects for an object with more than 256 links. That falls back if anything survives, however large the reserve is.
