@@ -25,3 +25,22 @@ Each uses the default policy, apart from the settings that it names.
 README.md said more than the claims in two places, and is corrected. NOTES.md wasn't changed, and its rule 13 can be misread as the second was.
 - "Going idle doesn't cost the least reserve" is proved only if the heap is left no fuller, which counts the object that caused the collection. See 2 above.
 - That a least reserve which is already reached changes nothing is proved only for the same survival rates. In the ticket's case 4, a least reserve of 200 gives reserves of 238, where with 0 they're 204. The ticket asks for 238, so the code is right.
+
+## 2027-01-09, at db12ac3
+**No bug found.** This review looked where the one above didn't. That one's four questions are still open, and three more are listed below.
+
+### What was tried
+- Misuse in optimized code, since the tests that expect a panic can't run optimized. There were 38 wrong calls, in a plain build and in a release. They had Refs made stale by a copy, a fallback, a slide or a refusal, another id's Refs and handles, released handles, and indexes and settings out of range. Each panicked, and each returned when it was given good arguments.
+- Getting round the checks from an importing project: holding `data` across a collection, collecting in the middle of a write to it, copying a heap, forging a Ref and setting `used`. The compiler refused them all.
+- Other builds. The tests that can run optimized, as Wasm and as JavaScript pass. bench/day.stet prints the same digests with `--no-avx512` and `--min`, and a tenth of it does with `--dev`. An importing project can be released with no grant to the package, and `stet prove deps` passes there.
+- A heap of 2^32 - 1 words with id 255, an object of 2.2 billion words, and 3,000 handles to objects above that. Four collections by `allocate_from`, with 200 or 1,000 links, kept every link and handle right.
+- A new heap's plan, under 441,168 pairings of capacity and policy. Each reserve was exact, and each prediction was within 2 words of the rule.
+- Steady programs with 1 to 66% live, and objects from 10 words to a third of the heap. Once settled, they fell back only where rule 4 leaves no reserve.
+- A heap for each patron, 2,000 of them in tasks and 100,000 in turn. The tasks' lists were intact, and the process stayed under 4 MB. Two million handles work as a map's keys in half a second.
+
+### For the owner to decide
+Each uses the default policy.
+
+1. **Should a new heap really take its memory, so that a collection can't run short?** Rule 7 says that a collection needs none beyond what the heap took when it was made. That's true of address space, but Linux only supplies a page when it's first written. `Collector.new(10_000_000)` is 40 MB, and adds 0.3 MB to what's resident. Fill it up to its reserve with a rooted list of 10-word objects, and 32 MB is resident. `collect()` then takes that to 41 MB. So a terminal with too little memory would start well, and run short in a patron's first large search. Only the growth was seen, since no shortage was set up.
+2. **Should comparing a stale Ref give a wrong answer without a panic?** README.md names this gap. In a heap of 1000 words, root a ring of 10 objects, and note `start = heap.root(0)`. At each step, make an unrooted object, move the root to the next in the ring, and stop when it equals `start`. With objects of 10 words, that takes 10 steps. With 100 words, a collection comes first, and the walk never ends: it was stopped after a million steps. A `Set<Ref>` of visited objects also compiles, and forgets them at a collection. Every call that takes a stale Ref would have caught the mistake.
+3. **Should a request that's larger than the whole heap collect before it's refused?** NOTES.md says that it does. In a heap of 1000 words, root an object, and catch the refusal of a request for 5,000. Reading the object by its Ref then panics, and a weak handle to an unrooted object has been cleared. So `allocate_from([record], too_much) catch _ { heap.allocate_from([record], []) }` always panics. In a heap of 10 million words with 90% live, each such refusal takes 17 ms.
