@@ -1,0 +1,15 @@
+#!/bin/sh
+# Checks that a heap takes no more memory once it's made. Each run is a new process.
+set -e
+if [ ! -r /proc/self/status ]; then
+  echo "resident memory is read from Linux's /proc" > "$SKIP_FILE"
+  exit 0
+fi
+
+status=0
+stet build test/memory/cases.stet -o tmp/memory-cases
+for name in fallback copy_all wide_object many_reports; do
+  tmp/memory-cases $name || { echo "case $name failed"; status=1; }
+done
+
+exit $status
