@@ -12,4 +12,9 @@ for name in fallback copy_all wide_object many_reports; do
   tmp/memory-cases $name || { echo "case $name failed"; status=1; }
 done
 
+stet build test/memory/drawn.stet -o tmp/memory-drawn
+for seed in $(seq 24); do
+  tmp/memory-drawn $seed || { echo "seed $seed failed"; status=1; }
+done
+
 exit $status
