@@ -10,7 +10,7 @@
 4. After any collection, the reserve holds everything that just survived, unless that's more than its room. Then there's no reserve at all. The room is `max_share_percent` (100 counts as 99) of the words that the survivors and any granted request leave free, rounded down.
 5. The reserve never takes more than half of my heap, and shrinks when little survives, down to my least reserve.
 6. Every collection has a report, with what was predicted and whether it fell back.
-7. A collection needs no memory beyond what the heap took when it, its roots and its handles were made.
+7. Once my heap, roots and handles are made, all of their memory is resident, and no allocation or collection needs any more.
 8. Whatever my policy, a collection leaves me at least a hundredth of the free space to work in.
 9. A Ref from a heap with another id never reads or changes anything in mine, and is never stored in it.
 10. After any collection, copied or fallen back, a weak handle gives the same object as before if that's live, and is cleared if it isn't. It never leads to another object.

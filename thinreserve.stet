@@ -13,6 +13,7 @@ import ./internal/marking { Marker }
 import ./internal/model { Snapshot }
 import ./internal/placement { Placement }
 import ./internal/reports { History }
+import ./internal/resident
 import ./internal/sliding
 
 pub type Words = layout.Words
@@ -266,6 +267,7 @@ internal spec fn Collector.is_fresh(self, target: Ref?) -> Bool {
 }
 
 // The capacity is for objects and the reserve together. The fallback's tables take 5.5% more.
+// It writes to all of that memory, so that it's resident, which takes time in proportion.
 // The heap refuses the Refs of any heap with a different id.
 pub fn Collector.new(
   capacity: Words,
@@ -285,13 +287,13 @@ pub fn Collector.new(
   plan = first_forecast.plan(capacity, live: 0, request: 0)
   Collector {
     id,
-    words: List.filled(first_address + capacity + padding, u32(0)),
+    words: resident.filled(first_address + capacity + padding, u32(0)),
     marker: Marker.new(capacity),
     forecast: first_forecast,
     plan,
     space: capacity - plan.reserve,
     history: History.new(reports_kept),
-    roots: List.filled(spare_roots, null),
+    roots: resident.filled(spare_roots, null),
     handles: Table.new(u8(id)),
     origin: first_origin(id),
   }

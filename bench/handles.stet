@@ -10,7 +10,7 @@ fn each_of(count: Int, start: MonotonicTime) -> Text {
   "{(F64((Clock.monotonic() - start).micros()) * 1000.0 / F64(count)).to_fixed(1)} ns"
 }
 
-// The first collection touches new memory, so this times the second.
+// The first collection warms the caches, so this times the second.
 fn time_collection(edit heap: Collector, count: Int) -> Text {
   heap.collect()
   start = Clock.monotonic()

@@ -13,6 +13,7 @@ import ./layout { Words, damaged, first_address, header_size, null, padding }
 import ./marks { Marks, is_marked }
 import ./model { Snapshot }
 import ./placement { Placement }
+import ./resident
 
 // The stack has one entry for this many words of heap. An object that doesn't fit on it is found
 // again by a pass over the marks. Each pass follows a full stack of newly marked objects, which
@@ -113,7 +114,7 @@ pub fn Marker.new(capacity: Words) -> Marker {
 
   Marker {
     marks: Marks.new(first_address + capacity),
-    stack: List.filled(capacity / words_per_stack_entry + 1, null),
+    stack: resident.filled(capacity / words_per_stack_entry + 1, null),
   }
 }
 

@@ -4,6 +4,7 @@
 part proofs/marks
 
 import ./layout { Words, damaged }
+import ./resident
 
 const block_size = 64
 const all_bits = u64.max_value()
@@ -51,7 +52,7 @@ pub spec fn Marks.is_tallied(self, end: Int) -> Bool {
 pub fn Marks.new(capacity: Size) -> Marks {
   claim result.list().size > capacity + block_size and none_from(result.list(), 0)
 
-  Marks { blocks: List.filled(capacity / block_size + 2, Block {}) }
+  Marks { blocks: resident.filled(capacity / block_size + 2, Block {}) }
 }
 
 // The number of words that it has bits for.

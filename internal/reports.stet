@@ -1,6 +1,7 @@
 // What each collection predicted and found.
 
 import ./layout { Words }
+import ./resident
 
 pub data Report {
   number: Int,  // A heap's first collection is number 1.
@@ -43,7 +44,7 @@ pub spec fn History.entry(self, number: Int) -> Report? {
 pub fn History.new(size: Size) -> History {
   claim result.size() == size
 
-  History { ring: List.filled(size, none) }
+  History { ring: resident.filled(size, none) }
 }
 
 pub fn History.add(edit self, report: Report) {
