@@ -7,12 +7,12 @@ if [ ! -r /proc/self/status ]; then
 fi
 
 status=0
-stet build test/memory/cases.stet -o tmp/memory-cases
+stet build bench/memory/cases.stet -o tmp/memory-cases
 for name in fallback copy_all wide_object many_reports; do
   tmp/memory-cases $name || { echo "case $name failed"; status=1; }
 done
 
-stet build test/memory/drawn.stet -o tmp/memory-drawn
+stet build bench/memory/drawn.stet -o tmp/memory-drawn
 for seed in $(seq 24); do
   tmp/memory-drawn $seed || { echo "seed $seed failed"; status=1; }
 done
