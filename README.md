@@ -43,6 +43,7 @@ demo/main.stet is a library terminal that prints its reports as survival rises a
 | `link`, `set_link`, `link_count`, `data` | Read and change an object. |
 | `push_root`, `pop_root`, `root`, `set_root`, `root_count`, `truncate_roots` | Manage the stack of roots. Only what they or strong handles reach survives. |
 | `is_current(object)` | Says whether a Ref can still be used. |
+| `is_same(first, second)` | Says whether two Refs lead to the same object, in constant time. Either may be none. |
 | `collect()` | Collects now, and returns the report. |
 | `report(number)` | Gives a collection's prediction, reserve and survivors, how many handles it `cleared`, and whether it `fell_back()`. The latest 64 are kept by default. |
 | `used`, `reserve()`, `collections`, `fallbacks` | Say how the heap is doing. |
@@ -75,7 +76,8 @@ fn main() {
   for number in 0..1_000_000 { _ = look_up(edit heap, edit index, u32(number % 100_000)) }
 
   Console.print("{heap.collect()}")
-  is_shared = look_up(edit heap, edit index, 7) == heap.root(screen)
+  record = look_up(edit heap, edit index, 7)
+  is_shared = heap.is_same(record, heap.root(screen))
   Console.print("{index.size} record is left, and the screen shares it: {is_shared}")
 }
 ```

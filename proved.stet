@@ -84,7 +84,7 @@ fn view(heap: Collector, path: Path, other: Path) -> View? {
   View {
     link_count: heap.link_count(object),
     data: copy heap.data(object),
-    is_shared: follow(heap, other) == object,
+    is_shared: heap.is_same(follow(heap, other), object),
   }
 }
 

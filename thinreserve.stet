@@ -812,6 +812,18 @@ pub fn Collector.is_current(self, object: Ref) -> Bool {
   @offset(object) <= u32.max_value()
 }
 
+// Whether both lead to the same object, or both are none. It panics if either isn't current.
+pub inline fn Collector.is_same(self, first: Ref?, second: Ref?) -> Bool {
+  claim never panics except [refuse_stale]
+  claim before refuse_stale() { not (@is_fresh(first) and @is_fresh(second)) }
+  claim @is_fresh(first) and @is_fresh(second) and result == (@address(first) == @address(second))
+  claim if @is_sound() and @holds(first) and @holds(second) and result {
+    (first is none) == (second is none)
+  }
+
+  @to_link(first) == @to_link(second)
+}
+
 pub inline fn Collector.link_count(self, object: Ref) -> Size {
   claim @is_fresh(object) and result == @snapshot().word(@address(object) + 1)
 

@@ -17,7 +17,7 @@ test "links and data are kept apart" {
   heap.set_link(first, 0, second)
   heap.data(first).fill(7)
   heap.data(second)[0] = 9
-  expect heap.link(first, 0) == second and heap.link(second, 0) is none
+  expect heap.is_same(heap.link(first, 0), second) and heap.link(second, 0) is none
   expect heap.data(first) == [7, 7] and heap.data(second) == [9]
 }
 
@@ -27,8 +27,8 @@ test "the roots are a stack" {
   expect heap.push_root(none) == 0
   expect heap.push_root(object) == 1
   heap.set_root(0, object)
-  expect heap.pop_root() == object
-  expect heap.root_count() == 1 and heap.root(0) == object
+  expect heap.is_same(heap.pop_root(), object)
+  expect heap.root_count() == 1 and heap.is_same(heap.root(0), object)
   heap.truncate_roots(0)
   expect heap.root_count() == 0
 }
@@ -55,7 +55,7 @@ test "a collection keeps a cycle that a root reaches, and frees one that none do
   heap.collect()
 
   moved = heap.root(0) else panic("the root was set")
-  expect heap.used == 4 and heap.link(moved, 0) == moved and heap.data(moved) == [42]
+  expect heap.used == 4 and heap.is_same(heap.link(moved, 0), moved) and heap.data(moved) == [42]
   expect heap.is_current(moved) and not heap.is_current(kept)
 }
 
@@ -103,7 +103,8 @@ test "an object of any shape is written exactly, even at the very end of a dirty
 
   links = List.filled_by(link_count, index => heap.root(index % 3))
   full = heap.allocate_from(links, data)
-  expect List.filled_by(heap.link_count(full), index => heap.link(full, index)) == links
+  expect heap.link_count(full) == link_count
+  for index, target in links { expect heap.is_same(heap.link(full, index), target) }
   expect heap.data(full) == data and heap.data(try heap.root(1)) == [1]
 
   blank = heap.allocate(link_count, data.size)

@@ -24,7 +24,7 @@ fn count_results(heap: Collector, ring: Size) -> Int {
   var count = 1, at: Ref = last
 
   // allow(may-not-terminate): the links form a ring, so they lead back to last.
-  while heap.link(at, next) is some(following) and following != last {
+  while heap.link(at, next) is some(following) and not heap.is_same(following, last) {
     count += 1
     at = following
   }

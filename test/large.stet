@@ -23,14 +23,13 @@ fn check_ring(heap: Collector, cells: Int) {
   var at = heap.root(0)
   for number in 0..cells {
     cell = at else fail Broken { what: "the link to cell {number}" }
-    if heap.data(cell)[0] != number or (number > 0 and heap.link(cell, 1) != heap.root(0)) {
-      fail Broken { what: "cell {number}" }
-    }
+    links_to_first = number == 0 or heap.is_same(heap.link(cell, 1), heap.root(0))
+    if heap.data(cell)[0] != number or not links_to_first { fail Broken { what: "cell {number}" } }
 
     at = heap.link(cell, 0)
   }
 
-  if at != heap.root(0) { fail Broken { what: "the link that closes the ring" } }
+  if not heap.is_same(at, heap.root(0)) { fail Broken { what: "the link that closes the ring" } }
 }
 
 fn main() {

@@ -4,12 +4,12 @@ import tasks
 import thinreserve { Collector, HeapId, Policy, Ref, Words }
 
 test "one heap doesn't read another's Ref" {
-  sim.allow_panics(1)
+  sim.allow_panics(2)
   var first = Collector.new(100, id: 1), second = Collector.new(100, id: 2)
   mine = first.allocate_from([], [111])
   theirs = second.allocate_from([], [222])
 
-  expect mine != theirs
+  expect tasks.isolated(() => first.is_same(mine, theirs)) fails tasks.StopReport { .. }
   expect first.is_current(mine) and not first.is_current(theirs)
   expect second.is_current(theirs) and not second.is_current(mine)
   expect tasks.isolated(() => first.data(mine)[0]) returns 111
@@ -27,7 +27,16 @@ fn heap_with_object(id: HeapId, collections: Int) -> (Collector, Ref) {
 
 const id_pairs: List<(HeapId, HeapId)> = [(0, 255), (255, 0), (3, 4), (4, 3)]
 
-type Use = link | link_count | data | push_root | set_root | link_from | link_to
+type Use =
+  | link
+  | link_count
+  | data
+  | push_root
+  | set_root
+  | link_from
+  | link_to
+  | same_first
+  | same_second
 
 fn use_ref(id: HeapId, collections: Int, use: Use, given: Ref) {
   (built, own) = heap_with_object(id, collections)
@@ -40,6 +49,8 @@ fn use_ref(id: HeapId, collections: Int, use: Use, given: Ref) {
     :set_root => heap.set_root(0, given)
     :link_from => heap.set_link(given, 0, own)
     :link_to => heap.set_link(own, 0, given)
+    :same_first => _ = heap.is_same(given, own)
+    :same_second => _ = heap.is_same(own, given)
   }
 }
 
@@ -51,7 +62,7 @@ test "every call refuses a Ref from a heap with another id, even one that's gone
   (heap, mine) = heap_with_object(id, collections)
   theirs = heap_with_object(other_id, collections: each(0, 1)).1
 
-  expect mine != theirs and heap.is_current(mine) and not heap.is_current(theirs)
+  expect heap.is_current(mine) and not heap.is_current(theirs)
   expect tasks.isolated(() => use_ref(id, collections, use, mine)) succeeds
   expect tasks.isolated(() => use_ref(id, collections, use, theirs)) fails tasks.StopReport {
     reason: :panic,

@@ -93,7 +93,8 @@ test "each handle is a new one, and can be a map's key" {
   expect heap.collect().survived == 10
   first = numbers.keys()[0]
   for handle, number in numbers {
-    expect (handle == first) == (number == 0) and heap.target(handle) == heap.target(first)
+    expect (handle == first) == (number == 0)
+    expect heap.is_same(heap.target(handle), heap.target(first))
     expect heap.tag(handle) == u32.max_value()
   }
 }
@@ -139,7 +140,10 @@ test "a weak handle is cleared by the first collection that its object doesn't s
   first = heap.collect()
   root = try heap.root(0)
   expect first.survived == 20 and first.cleared == 2
-  expect made.map(handle => heap.target(handle)) == [root, heap.link(root, 0), none, none]
+  for index, target in [root, heap.link(root, 0), none, none] {
+    expect heap.is_same(heap.target(made[index]), target)
+  }
+
   expect "{first}"
     == "#1: predicted 190, reserved 238, 20 of 40 survived, all copied, cleared 2 handles"
   expect heap.take_tags() == [3, 4]
@@ -175,7 +179,7 @@ test "weak handles follow a ring that's half copied, and those among it are clea
   var at = if strong is some(handle) { heap.target(handle) } else { heap.root(0) }
   for step in 0..=60 {
     handle = ring[(start + step) % 60]
-    expect heap.target(handle) == at and heap.label(handle) == heap.tag(handle)
+    expect heap.is_same(heap.target(handle), at) and heap.label(handle) == heap.tag(handle)
     at = heap.link(try at, 0)
   }
 }
@@ -233,7 +237,9 @@ test "a new object's links keep a weak handle's object through the collection th
   report = try heap.report(1)
   expect report.survived == 10 and report.cleared == 1 and report.fell_back() == (count == 300)
   expect heap.target(large) is none and heap.label(small) == 1
-  for index in 0..count { expect heap.link(wide, index) == heap.target(small) }
+  for index in 0..count {
+    expect heap.is_same(heap.link(wide, index), heap.target(small))
+  }
 }
 
 test "they keep it even if the allocation fails, but only for that collection" {
@@ -283,7 +289,10 @@ test "an index of weak handles serves a million lookups, and keeps just the root
   index.drop_cleared()
   expect Set.of(index.handles.keys()) == Set.of(latest)
   expect index.heap.handle_count() == index.handles.size
-  for root, number in latest { expect index.heap.root(root) == index.look_up(number) }
+  for root, number in latest {
+    record = index.look_up(number)
+    expect index.heap.is_same(index.heap.root(root), record)
+  }
 }
 
 // Any two of these differ only by their id.

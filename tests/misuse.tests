@@ -13,6 +13,8 @@ type Mistake =
   | push_stale
   | allocate_from_stale
   | stale_among_others
+  | stale_against_itself
+  | stale_against_none
   | link_past_end
   | link_before_start
   | read_past_end
@@ -38,6 +40,8 @@ fn run(mistake: Mistake?) {
     :push_stale => heap.push_root(stale)
     :allocate_from_stale => _ = heap.allocate_from([stale], [])
     :stale_among_others => _ = heap.allocate_from([current, stale, none], [])
+    :stale_against_itself => _ = heap.is_same(stale, stale)
+    :stale_against_none => _ = heap.is_same(stale, none)
     :link_past_end => heap.set_link(current, 1, none)
     :link_before_start => heap.set_link(current, -1, none)
     :read_past_end => _ = heap.link(current, 1)

@@ -75,7 +75,7 @@ pub fn PlainHeap.matches(self, heap: Collector) -> Bool {
     id = plain_link else return false
     object = link else return false
     if partners.get(id) is some(partner) {
-      if partner != object { return false }
+      if not heap.is_same(partner, object) { return false }
       continue
     }
 
