@@ -44,6 +44,7 @@ demo/main.stet is a library terminal that prints its reports as survival rises a
 | `push_root`, `pop_root`, `root`, `set_root`, `root_count`, `truncate_roots` | Manage the stack of roots. Only what they or strong handles reach survives. |
 | `is_current(object)` | Says whether a Ref can still be used. |
 | `is_same(first, second)` | Says whether two Refs lead to the same object, in constant time. Either may be none. |
+| `RefSet.new(heap)`, `add(heap, object)`, `has(heap, object)`, `size()` | Keep a set of objects until the next collection. `add` says whether the object was new to it. |
 | `collect()` | Collects now, and returns the report. |
 | `report(number)` | Gives a collection's prediction, reserve and survivors, how many handles it `cleared`, and whether it `fell_back()`. The latest 64 are kept by default. |
 | `used`, `reserve()`, `collections`, `fallbacks` | Say how the heap is doing. |

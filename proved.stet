@@ -6,7 +6,7 @@ import ./internal/handles
 import ./internal/layout { header_size, null }
 import ./internal/model { Snapshot }
 import ./internal/placement { Placement }
-import ./thinreserve { Collector, Handle, Policy, Ref, Words }
+import ./thinreserve { Collector, Handle, Policy, Ref, RefSet, Words }
 
 pub type Start = root(Size) | handle(Handle)
 
@@ -156,6 +156,34 @@ pub fn collecting_makes_stale(edit heap: Collector, object: Ref) -> Bool {
 
   heap.collect()
   not heap.is_current(object)
+}
+
+// A collection makes a RefSet stale too.
+pub fn collecting_makes_set_stale(edit heap: Collector, set: RefSet) {
+  claim if set.is_fresh(old heap) { not set.is_fresh(heap) }
+
+  heap.collect()
+}
+
+// Here other is a heap as it was when the set was made for it, and heap is in any state at all.
+pub proof fn other_heaps_set_is_refused(heap: Collector, other: Collector, theirs: RefSet) {
+  require heap.id != other.id, theirs.is_fresh(other)
+  claim not theirs.is_fresh(heap)
+}
+
+// A set never takes one object for another: it has just the objects that were added.
+pub fn set_finds_just_its_objects(heap: Collector, added: [Ref], sought: Ref) -> Bool {
+  claim result == added.any(object => heap.address(object) == heap.address(sought))
+
+  var set = RefSet.new(heap)
+  for index, object in added {
+    invariant set.has_address(heap.address(sought))
+      == added[..index].any(done => heap.address(done) == heap.address(sought))
+
+    set.add(heap, object)
+  }
+
+  set.has(heap, sought)
 }
 
 // Once four collections in a row have found that little survives, the prediction is as low,

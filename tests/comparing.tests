@@ -2,7 +2,7 @@
 // of comparing that don't build.
 import sim
 import tasks
-import thinreserve { Collector, Ref }
+import thinreserve { Collector, Ref, RefSet }
 
 // Root 0 has a ring of 10 objects of 10 words. Each links to the next, and then to the one before.
 fn heap_with_ring() -> Collector {
@@ -81,4 +81,63 @@ test "objects with the same contents are told apart, and another heap's is refus
   }
 
   expect heap.is_same(none, none) and heap.collections == 0
+}
+
+// Follows every link from root 0.
+fn visit_all(heap: Collector) -> RefSet {
+  var visited = RefSet.new(heap), waiting: List<Ref?> = [heap.root(0)]
+  while waiting.pop() is some(link) {
+    object = link else continue
+    if not visited.add(heap, object) { continue }
+    for index in 0..heap.link_count(object) { waiting.push(heap.link(object, index)) }
+  }
+
+  visited
+}
+
+test "a set of visited objects has each of a ring's once, and so does a new one after collecting" {
+  var heap = heap_with_ring()
+  expect visit_all(heap).size() == 10
+  heap.collect()
+  visited = visit_all(heap)
+  expect visited.size() == 10 and visited.has(heap, try heap.root(0))
+
+  unvisited = heap.allocate(links: 2, data: 6)
+  expect not visited.has(heap, unvisited) and heap.collections == 1
+}
+
+type SetMistake = stale_set | stale_object | foreign_set | foreign_object
+
+// The root's object has the same address in both heaps, before and after collecting.
+fn use_set(mistake: SetMistake?, is_adding: Bool) {
+  var heap = heap_with_ring(), other = Collector.new(1000, id: 1)
+  foreign = other.allocate(links: 2, data: 6)
+  stale = heap.root(0) else panic("the root was set")
+  stale_set = visit_all(heap)
+  heap.collect()
+
+  var set = match mistake {
+    some(:stale_set) => stale_set
+    some(:foreign_set) => RefSet.new(other)
+    else => visit_all(heap)
+  }
+
+  object = match mistake {
+    some(:stale_object) => stale
+    some(:foreign_object) => foreign
+    else => heap.root(0) else panic("the root was set")
+  }
+
+  _ = if is_adding { set.add(heap, object) } else { set.has(heap, object) }
+}
+
+test "a set panics if it or the object is from before a collection, or from another heap" {
+  sim.allow_panics(1)
+  mistake = each(SetMistake.all)
+  is_adding = each(false, true)
+  expect tasks.isolated(() => use_set(none, is_adding)) succeeds
+  expect tasks.isolated(() => use_set(mistake, is_adding)) fails tasks.StopReport {
+    reason: :panic,
+    ..,
+  }
 }

@@ -1,5 +1,5 @@
 // A plain version of the heap, in which nothing moves and nothing is freed.
-import thinreserve { Collector, Handle, Ref, Strength }
+import thinreserve { Collector, Handle, Ref, RefSet, Strength }
 
 pub data PlainObject { links: List<Int?>, data: List<u32> }
 
@@ -63,7 +63,7 @@ pub fn PlainHeap.copied_words(self, room: Int) -> Int {
 pub fn PlainHeap.matches(self, heap: Collector) -> Bool {
   if heap.root_count() != @roots.size or heap.handle_count() != @handles.size { return false }
 
-  var partners = Map<Int, Ref>(), paired = Set<Ref>()
+  var partners = Map<Int, Ref>(), paired = RefSet.new(heap)
   var waiting = List.filled_by(@roots.size, index => (@roots[index], heap.root(index)))
   for handle, plain in @handles {
     if not heap.is_valid(handle) or heap.tag(handle) != plain.tag { return false }
@@ -79,9 +79,9 @@ pub fn PlainHeap.matches(self, heap: Collector) -> Bool {
       continue
     }
 
-    if paired.has(object) { return false }
+    if paired.has(heap, object) { return false }
     partners[id] = object
-    paired.add(object)
+    paired.add(heap, object)
 
     plain = @objects[id]
     if heap.data(object) != plain.data or heap.link_count(object) != plain.links.size {
