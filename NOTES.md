@@ -17,11 +17,13 @@
 11. A released handle, or one from a heap with another id, never reads or changes anything in mine.
 12. In a new heap, and after any collection, the reserve is at least my least reserve, as far as its room and half of the heap allow, unless rule 4 leaves none. So going idle, for however long, doesn't cost me the least reserve that I had, so long as no more survives and the heap is left no fuller.
 13. My least reserve is never added to the prediction and its margin. When they reach it, it changes no reserve or report.
+14. No comparison ever tells me that one object is two, or that two are one. Comparing a stale Ref, or one from a heap with another id, panics or doesn't build.
 
 ## Other rules
 - A survival rate is measured against all the space that the program was given, so collecting early doesn't inflate the reserve.
 - Copies may use any room that's free, so an early `collect()` can copy more than the reserve without falling back.
 - A failed allocation always collects first, even if the request is larger than the heap. So it makes every Ref stale, and has a report.
+- `is_same` refuses a stale Ref even against itself or none. A `RefSet` is stale after a collection even if it's empty, and its `size()` still gives what it had.
 - No call collects more than once.
 - If `allocate_from` has to collect for an object with more than 256 links, it slides every survivor and copies none, since holding that many links would take memory (rule 7). That's reported as a fallback if anything survives. With nothing live, it isn't one.
 - A report whose collection cleared handles prints with that at its end, as in "all copied, cleared 2 handles".

@@ -23,7 +23,7 @@ fn main() {
 
 **A `Ref` lasts until the next collection, and any allocation may collect.** Keep what you need in a root or a [handle](#handles), and read it back afterward.
 
-**Give each heap its own `id`, from 0 to 255.** A heap treats a Ref from a heap with another id as stale, and its handles as invalid, even after that heap is gone. Heaps with the same id aren't told apart, not even by `is_current` or `is_valid`, and the default id is 0. Their Refs can read and damage each other's objects, and their handles can be equal. A terminal with a heap for each patron can number them in turn:
+**Give each heap its own `id`, from 0 to 255.** A heap treats a Ref from a heap with another id as stale, and its handles as invalid, even after that heap is gone. Heaps with the same id aren't told apart, not even by `is_current`, `is_same` or `is_valid`, and the default id is 0. Their Refs can read and damage each other's objects, and their handles can be equal. A terminal with a heap for each patron can number them in turn:
 
 ```stet
 fn heap_for(patrons_served: Size) -> Collector { Collector.new(10_000, id: patrons_served % 256) }
@@ -48,6 +48,38 @@ demo/main.stet is a library terminal that prints its reports as survival rises a
 | `collect()` | Collects now, and returns the report. |
 | `report(number)` | Gives a collection's prediction, reserve and survivors, how many handles it `cleared`, and whether it `fell_back()`. The latest 64 are kept by default. |
 | `used`, `reserve()`, `collections`, `fallbacks` | Say how the heap is doing. |
+
+## Comparing objects
+Only a heap can tell whether a Ref is stale, so ask it: `heap.is_same(a, b)` says whether two Refs lead to the same object, and panics if either is stale or another heap's. `link is none` says whether a link is none. Both take constant time, and never collect. `a == b` doesn't build, for Refs or anything that holds one, and a Ref can't be the key of a Set or a Map. Handles have `==`, and can be keys.
+
+```stet
+import local/thinreserve { Collector, RefSet }
+
+fn main() {
+  var heap = Collector.new(1000)
+  last = heap.allocate(links: 1, data: 7)
+  at = heap.push_root(last)
+  for _ in 1..10 { heap.set_root(at, heap.allocate_from([heap.root(at)], [0; 7])) }
+  heap.set_link(last, 0, heap.root(at))
+
+  // This walk round the ring allocates, so it keeps its start in a root, and reads that back.
+  start = heap.push_root(heap.root(at))
+  var steps = 0
+  while heap.root(at) is some(object) {
+    heap.set_root(at, heap.link(object, 0))
+    _ = heap.allocate(links: 0, data: 98)
+    steps += 1
+    if heap.is_same(heap.root(at), heap.root(start)) { break }
+  }
+
+  // This one doesn't, so it can keep a set of the objects that it has visited.
+  var visited = RefSet.new(heap), next = heap.root(start)
+  while next is some(object) and visited.add(heap, object) { next = heap.link(object, 0) }
+  Console.print("{steps} steps, {visited.size()} objects")
+}
+```
+
+A `RefSet` lasts until the next collection, as a Ref does. After that, `add` and `has` panic, so make a new one. It keeps nothing alive, and takes its memory from the system as it grows, like any Set.
 
 ## Handles
 A `Handle` follows one object across collections, until you release it. A *strong* one keeps its object alive, as a root does, but is no part of the stack of roots. A *weak* one keeps nothing alive, and is *cleared* by the first collection at which its object isn't live. Live means reached from a root, from a strong handle, or from the links given to the allocation that caused the collection, even if that allocation fails. Until then, a weak handle gives its object intact, and you may root it again.
@@ -142,7 +174,9 @@ The proofs are of the code that runs, at every capacity. Those about objects sup
 - **Setting a link, a root or a word of data changes nothing else,** and reading one gives what's stored there.
 - **Collecting and allocating always end, and never ask for more memory.** That the heap's own is already resident is only tested. They panic only for a Ref that's stale or another heap's, or once the heap's collections have covered about 2^55 words between them.
 - **A collection makes every Ref stale, and a stale Ref is never stored** in a link or a root, or used to read or write an object. The call panics instead.
-- **A Ref from a heap with another id is refused** in the same way, however often either heap has collected. `is_current` is false for it, and it equals none of this heap's Refs. Each Ref that a call returns is current in its own heap.
+- **A Ref from a heap with another id is refused** in the same way, however often either heap has collected. `is_current` is false for it. Each Ref that a call returns is current in its own heap.
+- **`is_same` never says that one object is two, or that two are one.** It's true just for the same object, or for two nones, and Refs that are read back after a collection get the same answer as before. It panics just if either Ref is stale or from a heap with another id.
+- **A `RefSet` has just the objects that were added to it,** each counted once. `add` and `has` can't return after a collection, with a heap that has another id, or for a Ref that isn't current.
 - **A handle follows its object.** After any collection, copied or slid, a strong handle gives the same object as before. So does a weak one if that's live, and otherwise it's cleared, and counted in the report. A cleared handle stays cleared, and every handle keeps its tag.
 - **A call on handles changes just the handle that it's about,** as the table above says, and no object or root. It never collects. Each handle that's made differs from all that the heap made before. `take_cleared` gives only a cleared handle that's unreleased and hasn't been given, and gives none only if there's no such handle. `handle_count` goes up by one for each handle made, and down by one for each released.
 - **A released handle is never valid again, and one from a heap with another id never is.** A call that's given one can't return, apart from `is_valid`. Calls on handles panic only for that, for making one from a Ref that isn't to one of the heap's objects, or at the limit of 2^55.
@@ -156,14 +190,15 @@ The proofs are of the code that runs, at every capacity. Those about objects sup
 ## What's only tested
 - How much a fallback copied before it stopped, the numbers in `OutOfMemory`, and how reports and errors print.
 - A new heap's memory is resident, and allocating and collecting add nothing to it. test/memory.sh checks that on Linux, to within 1 MB, with drawn heaps and programs.
+- The language's own ways of comparing don't answer for a Ref. test/comparing.sh tries 14 of them.
 - The id changes no reserve, report or capacity.
 - A released handle's memory is used again. What handles cost in bytes and time is only measured.
-- `Collector.new`, and the calls on links, data, roots and reports, don't panic when they're used properly.
+- `Collector.new`, and the calls on links, data, roots, reports and a `RefSet`, don't panic when they're used properly.
 
 The tests also compare the heap with a plain one in which nothing moves, on generated programs, and on rings and random graphs with the reserve running out at every word. The programs and random graphs are run with handles too.
 
 ## What's checked as it runs
-Using a stale Ref, one from a heap with another id, an invalid handle, or an index outside an object or the roots, is checked on every call, and panics. But `==` doesn't check: a stale Ref just differs from every current one, even for the same object.
+Using a stale Ref or `RefSet`, one from a heap with another id, an invalid handle, or an index outside an object or the roots, is checked on every call, and panics. The compiler lets one `==` through, of two stored functions that hold Refs as arguments, and that panics even if they're current.
 
 A collection panics if it notices the damage from a Ref of another heap with the same id, but it often won't notice.
 

@@ -135,7 +135,7 @@ pub fn read_data(heap: Collector, object: Ref) -> [u32] {
 pub proof fn other_heaps_ref_is_refused(heap: Collector, mine: Ref, other: Collector, theirs: Ref) {
   require heap.id != other.id, other.is_fresh(theirs)
   claim not heap.is_fresh(theirs) and not heap.is_current(theirs)
-  claim if heap.is_fresh(mine) { mine != theirs }
+  claim if heap.is_fresh(mine) { heap.address(mine) != heap.address(theirs) }
 }
 
 // Rule 11. Here other is a heap as it was when it made theirs, and heap is in any state at all.

@@ -8,6 +8,7 @@ import ./internal/collection { is_collection }
 import ./internal/copying
 import ./internal/forecast { Forecast, Plan }
 import ./internal/handles { Entry, Table, out_of_handles, refuse_invalid, state_of }
+import ./internal/incomparable { Incomparable }
 import ./internal/layout { damaged, first_address, header_size, null, padding }
 import ./internal/marking { Marker }
 import ./internal/model { Snapshot }
@@ -36,7 +37,10 @@ pub type HeapId = Int where 0 <= it <= 255
 // collect, so keep what you need in a root or a handle, and read it back. Using a stale Ref panics.
 //
 // A heap with another id treats it as stale. Heaps with the same id aren't told apart.
-pub type Ref { position: Position }
+//
+// Only its heap can tell whether it's stale, so it has no `==`, and can't be a key. Use is_same, or
+// a RefSet.
+pub type Ref { no_equals: Incomparable = Incomparable.new(), position: Position }
 
 // An object's address plus the heap's origin. Each collection moves the origin past every position
 // so far, and each id has its own range of positions. So a single comparison shows that a Ref is
@@ -50,8 +54,6 @@ fn first_origin(id: HeapId) -> Origin { id * positions_per_id }
 
 // Any address can be added to this without reaching the next id's positions.
 fn last_origin(id: HeapId) -> Origin { first_origin(id) + (positions_per_id - (1 << 32)) }
-
-pub Ref is Equal
 
 pub data OutOfMemory { requested: Int, live: Words, capacity: Words }
 
@@ -1045,7 +1047,11 @@ inline fn Collector.make_spare_root(edit self) {
 
 // A set of one heap's objects, such as those that a walk has visited. Like a Ref, it lasts until
 // the next collection. Adding to it or searching it then panics, as it does with another id's heap.
-pub type RefSet { origin: Origin, links: Set<u32> = Set() }
+pub type RefSet {
+  no_equals: Incomparable = Incomparable.new(),
+  origin: Origin,
+  links: Set<u32> = Set(),
+}
 
 // Whether it was made for a heap with this id, and nothing has been collected since.
 internal spec fn RefSet.is_fresh(self, heap: Collector) -> Bool { @origin == heap.origin }

@@ -11,13 +11,14 @@ stet new . tool empty
 stet add "$package" local/thinreserve
 
 status=0
+program=src/main.stet
 
 # Runs the program on standard input.
 expect_refusal() {
-  cat > src/main.stet
-  if stet run src/main.stet > output.txt 2>&1 ||
-    ! grep -Eq 'error: (not-comparable|unmet-trait)|Panic at .*Ref' output.txt; then
-    echo "$1 wasn't refused: $(cat output.txt)"
+  cat > $program
+  if output=$(stet run $program 2>&1) ||
+    ! echo "$output" | grep -Eq 'error: (not-comparable|unmet-trait)|Panic at .*Ref'; then
+    echo "$1 wasn't refused: $output"
     status=1
   fi
 }
@@ -100,5 +101,14 @@ are_equal(a, b)
 Set.of([a]).has(b)
 Map.of_pairs([(a, 1)]).has(b)
 END
+
+# The package's own demo and tests can't compare Refs either.
+cd "$package"
+mkdir -p tmp
+program=tmp/comparing.stet
+expect_refusal 'a == b, inside the package,' <<END
+$(comparison Ref 'current, stale' 'a == b' | sed 's#local/##')
+END
+rm $program
 
 exit $status

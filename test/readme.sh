@@ -10,7 +10,7 @@ stet new . tool empty
 stet add "$package" local/thinreserve
 
 # Each import starts another program.
-for number in 1 2; do
+for number in 1 2 3; do
   awk -v number=$number '
     /^```/ { is_code = !is_code; next }
     is_code && /^import/ { program++ }
@@ -22,6 +22,7 @@ done
 diff - tmp/example.txt <<END
 #3: predicted 176, reserved 220, 200 of 2768 survived, all copied
 the last is 4900
+10 steps, 10 objects
 #51: predicted 50, reserved 63, 50 of 245050 survived, all copied, cleared 4900 handles
 1 record is left, and the screen shares it: true
 END
