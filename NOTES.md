@@ -1,8 +1,5 @@
 # Notes
 
-## Open questions
-- Should the least reserve outrank the limits on the reserve? Its ticket doesn't mention them, so they win: it's cut to half of the heap (rule 5) and to the room (`max_share_percent`, and rules 3, 4 and 8), and there's none while the survivors exceed the room (rule 4). So a least reserve that only just fits its room can be cut, or lost, at an idle collection with a little more live or a larger request. It returns at the first collection that has room for it.
-
 ## Rules that must always hold
 1. Nothing that I can reach from a root or a strong handle is lost or changed by a collection, wherever the reserve runs out.
 2. No object becomes two. Links that shared an object still share it, even in a cycle that was half copied.
@@ -16,13 +13,12 @@
 10. After any collection, copied or fallen back, a weak handle gives the same object as before if that's live, and is cleared if it isn't. It never leads to another object.
 11. A released handle, or one from a heap with another id, never reads or changes anything in mine.
 12. In a new heap, and after any collection, the reserve is at least my least reserve, as far as its room and half of the heap allow, unless rule 4 leaves none. So going idle, for however long, doesn't cost me the least reserve that I had, so long as no more survives and the heap is left no fuller.
-13. My least reserve is never added to the prediction and its margin. When they reach it, it changes no reserve or report.
+13. My least reserve is never added to the prediction and its margin. When they reach it, it changes no reserve or report, for the same survival rates.
 14. No comparison ever tells me that one object is two, or that two are one. Comparing a stale Ref, or one from a heap with another id, panics or doesn't build.
 
 ## Other rules
 - A survival rate is measured against all the space that the program was given, so collecting early doesn't inflate the reserve.
 - Copies may use any room that's free, so an early `collect()` can copy more than the reserve without falling back.
-- A failed allocation always collects first, even if the request is larger than the heap. So it makes every Ref stale, and has a report.
 - `is_same` refuses a stale Ref even against itself or none. A `RefSet` is stale after a collection even if it's empty, and its `size()` still gives what it had.
 - No call collects more than once.
 - If `allocate_from` has to collect for an object with more than 256 links, it slides every survivor and copies none, since holding that many links would take memory (rule 7). That's reported as a fallback if anything survives. With nothing live, it isn't one.

@@ -23,6 +23,8 @@ fn main() {
 
 **A `Ref` lasts until the next collection, and any allocation may collect.** Keep what you need in a root or a [handle](#handles), and read it back afterward.
 
+**A refusal makes every Ref stale.** An allocation always collects before it fails with `OutOfMemory`, even if the request is larger than the whole heap. That collection has a report, and clears weak handles, like any other. So after you catch one, read your Refs back from roots or handles before you try again.
+
 **Give each heap its own `id`, from 0 to 255.** A heap treats a Ref from a heap with another id as stale, and its handles as invalid, even after that heap is gone. Heaps with the same id aren't told apart, not even by `is_current`, `is_same` or `is_valid`, and the default id is 0. Their Refs can read and damage each other's objects, and their handles can be equal. A terminal with a heap for each patron can number them in turn:
 
 ```stet

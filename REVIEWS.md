@@ -44,3 +44,6 @@ Each uses the default policy.
 1. **Should a new heap really take its memory, so that a collection can't run short?** Rule 7 says that a collection needs none beyond what the heap took when it was made. That's true of address space, but Linux only supplies a page when it's first written. `Collector.new(10_000_000)` is 40 MB, and adds 0.3 MB to what's resident. Fill it up to its reserve with a rooted list of 10-word objects, and 32 MB is resident. `collect()` then takes that to 41 MB. So a terminal with too little memory would start well, and run short in a patron's first large search. Only the growth was seen, since no shortage was set up.
 2. **Should comparing a stale Ref give a wrong answer without a panic?** README.md names this gap. In a heap of 1000 words, root a ring of 10 objects, and note `start = heap.root(0)`. At each step, make an unrooted object, move the root to the next in the ring, and stop when it equals `start`. With objects of 10 words, that takes 10 steps. With 100 words, a collection comes first, and the walk never ends: it was stopped after a million steps. A `Set<Ref>` of visited objects also compiles, and forgets them at a collection. Every call that takes a stale Ref would have caught the mistake.
 3. **Should a request that's larger than the whole heap collect before it's refused?** NOTES.md says that it does. In a heap of 1000 words, root an object, and catch the refusal of a request for 5,000. Reading the object by its Ref then panics, and a weak handle to an unrooted object has been cleared. So `allocate_from([record], too_much) catch _ { heap.allocate_from([record], []) }` always panics. In a heap of 10 million words with 90% live, each such refusal takes 17 ms.
+
+## The owner's answers
+All seven questions above are settled. A new heap now takes its memory, and a stale Ref can't be compared. The other five stay as README.md gives them.

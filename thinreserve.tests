@@ -89,6 +89,14 @@ test "a request of any size is refused without harm" {
   expect heap.allocate(links: 0, data: 15) succeeds
 }
 
+test "a refusal makes every Ref stale, even if the request is larger than the heap" {
+  var heap = Collector.new(20)
+  object = heap.allocate_from([], [7])
+  heap.push_root(object)
+  expect heap.allocate(links: 0, data: each(16, 5000)) fails OutOfMemory { .. }
+  expect heap.collections == 1 and not heap.is_current(object)
+}
+
 expect "{OutOfMemory { requested: 9, live: 95, capacity: 100 }}"
   == "no room for 9 words: 95 of the heap's 100 are live"
 
