@@ -230,18 +230,7 @@ pub simd fn Marker.mark_uncopied(
 
     decreases @work().left()
 
-    spec (work_then, words_then) = (@work(), words)
     @revisit(edit words, span, shift, heap, copies)
-    proof still_resolving(
-      heap,
-      copies,
-      work_then,
-      words_then,
-      @work(),
-      words,
-      finished,
-      progress.free,
-    )
   }
 
   proof if is_fair { all_are_marked(heap, copies, @work(), words) }
