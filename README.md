@@ -33,7 +33,7 @@ fn heap_for(patrons_served: Size) -> Collector { Collector.new(10_000, id: patro
 
 An id then comes round again after 256 patrons, so by then the heap that had it, and all its Refs and handles, have to be gone. If one heap lasts all day, keep an id for it alone.
 
-**A heap takes all of its memory when it's made.** `Collector.new` writes to the program's space, the reserve, the fallback's tables and the room for reports, so they're all resident. Allocating and collecting add nothing to that, and roots and handles take theirs when they're made. So making a heap takes time in proportion to its size: about 0.2 ms for each MB on one x86-64 machine, or 8 ms for 10 million words. A system can still swap that memory out, or compress it, since the heap doesn't lock it in.
+**A heap takes all of its memory when it's made.** `Collector.new` writes to the program's space, the reserve, the fallback's tables and the room for reports, so they're all resident. Allocating and collecting add nothing to that, and roots and handles take theirs when they're made. So making a heap takes time in proportion to its size: on one x86-64 virtual machine, usually 0.2 ms for each MB, or 8 ms for 10 million words, and at worst five times that. A system can still swap that memory out, or compress it, since the heap doesn't lock it in.
 
 demo/main.stet is a library terminal that prints its reports as survival rises and falls. Build it with `stet build demo/main.stet -o tmp/demo`.
 
@@ -174,7 +174,7 @@ The proofs are of the code that runs, at every capacity. Those about objects sup
 - **Nothing is lost, changed or duplicated.** After a collection, the heap has each object that the roots reached, exactly once, and no others. Its data is the same, and its links and the roots lead to the same objects as before. That holds wherever the reserve runs out, and if the mark stack fills. Strong handles, and the links that are passed to `allocate_from`, count as roots.
 - **An allocation fails exactly when the live objects and the request together exceed the heap,** and the live objects survive that too. Otherwise it makes just the object that was asked for. It collects only if that would reach into the reserve.
 - **Setting a link, a root or a word of data changes nothing else,** and reading one gives what's stored there.
-- **Collecting and allocating always end, and never ask for more memory.** That the heap's own is already resident is only tested. They panic only for a Ref that's stale or another heap's, or once the heap's collections have covered about 2^55 words between them.
+- **Collecting and allocating always end, and never ask for more memory.** They panic only for a Ref that's stale or another heap's, or once the heap's collections have covered about 2^55 words between them. That the heap's own memory is already resident is only tested.
 - **A collection makes every Ref stale, and a stale Ref is never stored** in a link or a root, or used to read or write an object. The call panics instead.
 - **A Ref from a heap with another id is refused** in the same way, however often either heap has collected. `is_current` is false for it. Each Ref that a call returns is current in its own heap.
 - **`is_same` never says that one object is two, or that two are one.** It's true just for the same object, or for two nones, and Refs that are read back after a collection get the same answer as before. It panics just if either Ref is stale or from a heap with another id.
