@@ -16,7 +16,7 @@ pub data Path { start: Start, links: List<Size> }
 // What a program can see at the end of a path, and whether another path ends there too.
 data View { link_count: Size, data: List<u32>, is_shared: Bool }
 
-// Rules 1, 2 and 10, by the calls that a program makes: no path leads to anything else afterward,
+// Rules 1 and 6, by the calls that a program makes: no path leads to anything else afterward,
 // and two paths share an object just if they did before. That leaves out only a path from a weak
 // handle whose object isn't live, which the next rule covers.
 pub fn collecting_changes_no_path(edit heap: Collector, path: Path, other: Path) -> Bool {
@@ -41,7 +41,7 @@ pub fn collecting_changes_no_path(edit heap: Collector, path: Path, other: Path)
   view(heap, path, other) == seen
 }
 
-// Rule 10: a handle that gave an object gives none afterward just if it's weak and that isn't live.
+// Rule 6: a handle that gave an object gives none afterward just if it's weak and that isn't live.
 // One that gave none still does.
 pub fn collecting_clears_just_the_dead(edit heap: Collector, handle: Handle) -> (Ref?, Ref?) {
   claim if (old heap).is_sound() {
@@ -130,7 +130,7 @@ pub fn read_data(heap: Collector, object: Ref) -> [u32] {
   heap.data(object)
 }
 
-// Rule 9. Here other is a heap as it was when it returned theirs, and heap is in any state at all,
+// Rule 7. Here other is a heap as it was when it returned theirs, and heap is in any state at all,
 // so it doesn't matter how often either has collected, or whether other still exists.
 pub proof fn other_heaps_ref_is_refused(heap: Collector, mine: Ref, other: Collector, theirs: Ref) {
   require heap.id != other.id, other.is_fresh(theirs)
@@ -138,7 +138,7 @@ pub proof fn other_heaps_ref_is_refused(heap: Collector, mine: Ref, other: Colle
   claim if heap.is_fresh(mine) { heap.address(mine) != heap.address(theirs) }
 }
 
-// Rule 11. Here other is a heap as it was when it made theirs, and heap is in any state at all.
+// Rule 7. Here other is a heap as it was when it made theirs, and heap is in any state at all.
 pub proof fn other_heaps_handle_is_refused(
   heap: Collector,
   mine: Handle,
@@ -210,7 +210,7 @@ pub fn reserve_falls(edit rates: Forecast, capacity: Words) -> Words {
   rates.plan(capacity, live: 0, request: 0).reserve
 }
 
-// Rule 12. Here busy is a heap that's new or has just collected, and idle is that heap just after
+// Rule 3. Here busy is a heap that's new or has just collected, and idle is that heap just after
 // any later collection, however many came between. If that one found no more live, and left the
 // heap no fuller, it has all of the least reserve that it had.
 pub proof fn idling_keeps_least_reserve(busy: Collector, idle: Collector) {
@@ -220,7 +220,7 @@ pub proof fn idling_keeps_least_reserve(busy: Collector, idle: Collector) {
   claim idle.reserve() >= min(busy.policy().least_reserve, busy.reserve())
 }
 
-// Rule 13. Here plain has no least reserve, and raised differs from it only in that.
+// Rule 3. Here plain has no least reserve, and raised differs from it only in that.
 pub proof fn reached_least_reserve_changes_nothing(
   plain: Forecast,
   raised: Forecast,

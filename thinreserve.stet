@@ -176,7 +176,7 @@ internal spec fn Collector.has_planned(self, used: Int) -> Bool {
     and @leaves_room(used)
 }
 
-// Rule 4: the reserve holds all that just survived, or else that's more than its room, and it's 0.
+// Rule 3: the reserve holds all that just survived, or else that's more than its room, and it's 0.
 spec fn Collector.reserve_holds_survivors(self, used: Int) -> Bool {
   room = (@capacity() - used) * min(@forecast.policy.max_share_percent, 99) / 100
   if @survived() <= room { @plan.reserve >= @survived() } else { @plan.reserve == 0 }

@@ -1,4 +1,4 @@
-// A heap takes all of its memory when it's made, so that a collection can't run short (rule 7).
+// A heap takes all of its memory when it's made, so that a collection can't run short (rule 5).
 
 // Makes a list whose memory is resident. The system only supplies a page when it's first written,
 // and List.filled doesn't write zeros. test/memory.sh checks that the optimizer keeps these writes.
