@@ -1,14 +1,10 @@
 // A reserve that can't hold the survivors is given up, until they fit again.
-import thinreserve { Collector, OutOfMemory, Ref }
-
-// The size includes the header.
-fn allocate_words(edit heap: Collector, size: Size) -> ignorable Ref {
-  heap.allocate(links: 0, data: size - 2)
-}
+import thinreserve { Collector, OutOfMemory }
+import ./helpers { make_object }
 
 fn heap_with_root(size: Size) -> Collector {
   var heap = Collector.new(1000)
-  heap.push_root(allocate_words(edit heap, size))
+  heap.push_root(make_object(edit heap, size))
   heap
 }
 
@@ -28,7 +24,7 @@ test "with one more word there's no reserve, but survival is measured and copies
 
 test "a crowded heap collects only when it's full" {
   var heap = heap_with_root(600)
-  for _ in 0..1000 { allocate_words(edit heap, 10) }
+  for _ in 0..1000 { make_object(edit heap, 10) }
   expect heap.collections == 25 and heap.fallbacks == 25 and heap.reserve() == 0
 }
 
@@ -37,21 +33,21 @@ test "the reserve returns at the first collection whose survivors fit" {
   heap.collect()
   expect heap.reserve() == 0
 
-  heap.set_root(0, allocate_words(edit heap, 100))
+  heap.set_root(0, make_object(edit heap, 100))
   expect heap.collect().copied == 100 and heap.reserve() == 495
 }
 
 test "a request that's granted takes from the reserve's room" {
   (request, reserve) = each((750, 100), (751, 0), (900, 0))
   var heap = heap_with_root(100)
-  allocate_words(edit heap, 600)
-  allocate_words(edit heap, request)
+  make_object(edit heap, 600)
+  make_object(edit heap, request)
   expect heap.collections == 1 and heap.reserve() == reserve
 }
 
 test "a request that's refused takes nothing from the reserve's room" {
   var heap = heap_with_root(100)
-  allocate_words(edit heap, 600)
-  expect allocate_words(edit heap, 901) fails OutOfMemory { live: 100, .. }
+  make_object(edit heap, 600)
+  expect make_object(edit heap, 901) fails OutOfMemory { live: 100, .. }
   expect heap.collections == 1 and heap.reserve() == 140
 }

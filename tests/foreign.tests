@@ -2,6 +2,7 @@
 import sim
 import tasks
 import thinreserve { Collector, HeapId, Policy, Ref, Words }
+import ./helpers { allocate_with_links, id_pairs }
 
 test "one heap doesn't read another's Ref" {
   sim.allow_panics(2)
@@ -24,8 +25,6 @@ fn heap_with_object(id: HeapId, collections: Int) -> (Collector, Ref) {
   object = heap.root(0) else panic("the root was set")
   (heap, object)
 }
-
-const id_pairs: List<(HeapId, HeapId)> = [(0, 255), (255, 0), (3, 4), (4, 3)]
 
 type Use =
   | link
@@ -70,14 +69,9 @@ test "every call refuses a Ref from a heap with another id, even one that's gone
   }
 }
 
-fn allocate_with(id: HeapId, collections: Int, must_collect: Bool, links: [Ref?]) {
+fn allocate_in_heap(id: HeapId, collections: Int, must_collect: Bool, links: [Ref?]) {
   var heap = heap_with_object(id, collections).0
-  if must_collect {
-    _ = heap.allocate(0, heap.capacity() - heap.reserve() - heap.used - 2)
-  }
-
-  _ = heap.allocate_from(links, [])
-  expect heap.collections == collections + Int(must_collect)
+  allocate_with_links(edit heap, links, must_collect)
 }
 
 test "allocate_from refuses another id's Ref at any place among any number of links" {
@@ -90,12 +84,12 @@ test "allocate_from refuses another id's Ref at any place among any number of li
   theirs = heap_with_object(other_id, collections: each(0, 1)).1
 
   links = List.filled(count, some(mine))
-  expect tasks.isolated(() => allocate_with(id, collections, must_collect, links)) succeeds
+  expect tasks.isolated(() => allocate_in_heap(id, collections, must_collect, links)) succeeds
   sim.allow_panics(count)
   for at in 0..count {
     mixed = List.filled_by(count, index => some(if index == at { theirs } else { mine }))
     expect tasks.isolated(
-      () => allocate_with(id, collections, must_collect, mixed)
+      () => allocate_in_heap(id, collections, must_collect, mixed)
     ) fails tasks.StopReport { reason: :panic, .. }
   }
 }

@@ -3,13 +3,7 @@ import random
 import sim
 import tasks
 import thinreserve { Collector, Handle, HeapId, OutOfMemory, Ref }
-
-// An object of this size, whose data is all one label.
-fn Collector.labeled(edit self, size: Size, label: u32, links: Size = 0) -> Ref {
-  object = @allocate(links, size - 2 - links) catch _ { panic("the object fits") }
-  @data(object).fill(label)
-  object
-}
+import ./helpers { id_pairs, make_object }
 
 // The label of a handle's object, if it has one and that's intact.
 fn Collector.label(self, handle: Handle) -> u32? {
@@ -41,7 +35,7 @@ fn Collector.use_handle(edit self, handle: Handle, use: Use) {
 fn release_second(more: Int) -> (Collector, List<Handle>) {
   var heap = Collector.new(1000), made = List<Handle>()
   for label in u32(1)..=3 {
-    made.push(heap.make_handle(heap.labeled(100, label), :strong, tag: label))
+    made.push(heap.make_handle(make_object(edit heap, 100, label), :strong, tag: label))
   }
 
   expect heap.root_count() == 0
@@ -83,7 +77,7 @@ test "every call on a released handle panics, however many have been made since"
 
 test "each handle is a new one, and can be a map's key" {
   var heap = Collector.new(1000), numbers = Map<Handle, Int>()
-  object = heap.labeled(10, 1)
+  object = make_object(edit heap, 10, 1)
   for number in 0..5 {
     numbers[heap.make_handle(object, :strong, tag: u32.max_value())] = number
   }
@@ -101,9 +95,9 @@ test "each handle is a new one, and can be a map's key" {
 
 test "the stack of roots never touches a strong handle" {
   var heap = Collector.new(1000)
-  heap.push_root(heap.labeled(10, 1))
-  handle = heap.make_handle(heap.labeled(10, 2), :strong, tag: 0)
-  expect heap.push_root(heap.labeled(10, 3)) == 1
+  heap.push_root(make_object(edit heap, 10, 1))
+  handle = heap.make_handle(make_object(edit heap, 10, 2), :strong, tag: 0)
+  expect heap.push_root(make_object(edit heap, 10, 3)) == 1
 
   expect heap.collect().survived == 30 and heap.root_count() == 2
   expect heap.data(try heap.pop_root())[0] == 3 and heap.data(try heap.pop_root())[0] == 1
@@ -114,12 +108,12 @@ test "many strong handles and roots outlast a collection for any number of links
   count = each(0, 256, 257)
   var heap = Collector.new(4000), made = List<Handle>()
   for label in u32(0)..300 {
-    made.push(heap.make_handle(heap.labeled(3, label), :strong, tag: label))
-    heap.push_root(heap.labeled(3, 1000 + label))
+    made.push(heap.make_handle(make_object(edit heap, 3, label), :strong, tag: label))
+    heap.push_root(make_object(edit heap, 3, 1000 + label))
   }
 
-  item = heap.labeled(heap.capacity() - heap.reserve() - heap.used - 1000, 7)
-  _ = heap.labeled(1000, 0)
+  item = make_object(edit heap, heap.capacity() - heap.reserve() - heap.used - 1000, 7)
+  make_object(edit heap, 1000, 0)
   wide = heap.allocate_from(List.filled(count, some(item)), [])
   expect heap.collections == 1
   for index in 0..count { expect heap.data(try heap.link(wide, index))[0] == 7 }
@@ -130,7 +124,7 @@ test "many strong handles and roots outlast a collection for any number of links
 
 test "a weak handle is cleared by the first collection that its object doesn't survive" {
   var heap = Collector.new(1000)
-  objects = List.filled_by(4, index => heap.labeled(10, u32(index), links: 2))
+  objects = List.filled_by(4, index => make_object(edit heap, 10, u32(index), links: 2))
   made = List.filled_by(4, index => heap.make_handle(objects[index], :weak, tag: u32(index + 1)))
   heap.push_root(objects[0])
   for (from, index, to) in [(0, 0, 1), (2, 0, 3), (3, 0, 2), (2, 1, 0)] {
@@ -158,7 +152,7 @@ test "a weak handle is cleared by the first collection that its object doesn't s
 test "weak handles follow a ring that's half copied, and those among it are cleared" {
   var heap = Collector.new(1000), ring = List<Handle>(), others = List<Handle>()
   for label in u32(0)..70 {
-    handle = heap.make_handle(heap.labeled(10, label, links: 1), :weak, tag: label)
+    handle = heap.make_handle(make_object(edit heap, 10, label, links: 1), :weak, tag: label)
     if label % 7 == 3 { others.push(handle) } else { ring.push(handle) }
   }
 
@@ -186,7 +180,7 @@ test "weak handles follow a ring that's half copied, and those among it are clea
 
 test "turning a handle weak frees its object's room, and a cleared handle stays cleared" {
   var heap = Collector.new(1000)
-  handle = heap.make_handle(heap.labeled(600, 1), :strong, tag: 0)
+  handle = heap.make_handle(make_object(edit heap, 600, 1), :strong, tag: 0)
   expect heap.allocate(links: 0, data: 498) fails OutOfMemory { requested: 500, live: 600, .. }
 
   heap.set_strength(handle, :weak)
@@ -207,8 +201,8 @@ test "turning a handle weak frees its object's room, and a cleared handle stays 
 
 test "until it's cleared, a weak handle's object can be kept again, with all that it links to" {
   var heap = Collector.new(1000)
-  x = heap.labeled(10, 1, links: 1)
-  heap.set_link(x, 0, heap.labeled(10, 2))
+  x = make_object(edit heap, 10, 1, links: 1)
+  heap.set_link(x, 0, make_object(edit heap, 10, 2))
   handle = heap.make_handle(x, :weak, tag: 0)
   if each(false, true) {
     heap.set_strength(handle, :strong)
@@ -224,8 +218,8 @@ test "until it's cleared, a weak handle's object can be kept again, with all tha
 // Makes objects of 10 and 740 words, which have only weak handles.
 fn small_and_large() -> (Collector, Handle, Handle) {
   var heap = Collector.new(1000)
-  small = heap.make_handle(heap.labeled(10, 1), :weak, tag: 0)
-  large = heap.make_handle(heap.labeled(740, 2), :weak, tag: 0)
+  small = heap.make_handle(make_object(edit heap, 10, 1), :weak, tag: 0)
+  large = heap.make_handle(make_object(edit heap, 740, 2), :weak, tag: 0)
   (heap, small, large)
 }
 
@@ -260,7 +254,7 @@ fn Index.look_up(edit self, number: u32) -> Ref {
     return @heap.target(handle) else panic("the cleared handles were dropped")
   }
 
-  record = @heap.labeled(50, number)
+  record = make_object(edit @heap, 50, number)
   @handles[number] = @heap.make_handle(record, :weak, tag: number)
   record
 }
@@ -298,7 +292,7 @@ test "an index of weak handles serves a million lookups, and keeps just the root
 // Any two of these differ only by their id.
 fn heap_with_handle(id: HeapId) -> (Collector, Ref, Handle) {
   var heap = Collector.new(1000, id: id)
-  object = heap.labeled(10, 1)
+  object = make_object(edit heap, 10, 1)
   handle = heap.make_handle(object, :strong, tag: 7)
   (heap, object, handle)
 }
@@ -307,8 +301,6 @@ fn use_in_heap(id: HeapId, handle: Handle, use: Use) {
   var heap = heap_with_handle(id).0
   heap.use_handle(handle, use)
 }
-
-const id_pairs: List<(HeapId, HeapId)> = [(1, 2), (2, 1), (0, 255), (255, 0)]
 
 test "every call refuses a handle from a heap with another id" {
   sim.allow_panics(1)

@@ -1,13 +1,9 @@
 // A least reserve takes the place of a prediction and margin that come to less.
 import thinreserve { Collector, OutOfMemory, Policy, Report, Words }
+import ./helpers { churn_until_collected, make_object }
 
 fn new_heap(least_reserve: Words, capacity: Words = 1000) -> Collector {
   Collector.new(capacity, Policy { least_reserve })
-}
-
-// The size includes the header.
-fn root_object(edit heap: Collector, size: Size) {
-  heap.push_root(heap.allocate(links: 0, data: size - 2))
 }
 
 // Roots a list of objects of 10 words, each of which is filled with its number.
@@ -16,12 +12,6 @@ fn root_list(edit heap: Collector, count: Int) {
   for number in 0..count {
     heap.set_root(list, heap.allocate_from([heap.root(list)], [u32(number); 7]))
   }
-}
-
-fn churn_until_collected(edit heap: Collector) -> ignorable Report {
-  number = heap.collections + 1
-  while heap.collections < number { _ = heap.allocate(links: 0, data: 8) }
-  heap.report(number) else panic("the latest report is kept")
 }
 
 // Collects this many times, and returns the reserve after each.
@@ -38,7 +28,7 @@ fn reserves_after(edit heap: Collector, collections: Int) -> ignorable List<Word
 // A heap that has collected five times with just 20 words live.
 fn idle_heap(least_reserve: Words) -> Collector {
   var heap = new_heap(least_reserve)
-  root_object(edit heap, 20)
+  heap.push_root(make_object(edit heap, 20))
   reserves = reserves_after(edit heap, 5)
   if least_reserve > 0 { expect reserves.all(reserve => reserve == least_reserve) }
   heap
@@ -112,14 +102,14 @@ test "the least reserve stops at its share of the free space" {
   (max_share_percent, first, later) = each((30, 300, 270), (0, 0, 0))
   var heap = Collector.new(1000, Policy { max_share_percent, least_reserve: 400 })
   expect heap.reserve() == first
-  root_object(edit heap, 100)
+  heap.push_root(make_object(edit heap, 100))
   expect heap.collect().next_reserve == later
 }
 
 test "the least reserve gives way to a request, and returns at the next collection" {
   (request, reserve) = each((300, 400), (600, 201), (750, 100), (751, 0), (900, 0))
   var heap = new_heap(400)
-  root_object(edit heap, 100)
+  heap.push_root(make_object(edit heap, 100))
   _ = heap.allocate(links: 0, data: 498)
   _ = heap.allocate(links: 0, data: request - 2)
   expect heap.collections == 1 and heap.reserve() == reserve
@@ -128,7 +118,7 @@ test "the least reserve gives way to a request, and returns at the next collecti
 
 test "a crowded heap has no reserve, and gets the least back once its survivors fit" {
   var heap = new_heap(450)
-  root_object(edit heap, 402)
+  heap.push_root(make_object(edit heap, 402))
   expect heap.collect().next_reserve == 0
 
   // For three more collections, the forecast remembers that 402 of 550 words survived.

@@ -2,6 +2,7 @@
 import sim
 import tasks
 import thinreserve { Collector, Policy }
+import ./helpers { allocate_with_links }
 
 type Mistake =
   | read_stale
@@ -60,19 +61,15 @@ test "a stale Ref, or an index outside its object or the roots, panics" {
 }
 
 // Makes an object whose link at stale_at is stale. The others are current or none.
-fn allocate_with_links(count: Size, stale_at: Int?, must_collect: Bool) {
+fn allocate_with_stale(count: Size, stale_at: Int?, must_collect: Bool) {
   var heap = Collector.new(1000)
   stale = heap.allocate(links: 0, data: 1)
   heap.push_root(stale)
   heap.collect()
-  if must_collect {
-    _ = heap.allocate(0, heap.capacity() - heap.reserve() - heap.used - 2)
-  }
 
   var links = List.filled_by(count, index => if index % 3 == 2 { none } else { heap.root(0) })
   if stale_at is some(index) { links[index] = stale }
-  _ = heap.allocate_from(links, []) catch _ { return }
-  expect heap.collections == 1 + Int(must_collect)
+  allocate_with_links(edit heap, links, must_collect)
 }
 
 test "a stale Ref panics at any place among any number of links" {
@@ -80,9 +77,9 @@ test "a stale Ref panics at any place among any number of links" {
   count = each(1, 2, 3, 4, 5, 9, 300)
   stale_at = each(0, 1, count / 2, count - 1) % count
   must_collect = each(false, true)
-  expect tasks.isolated(() => allocate_with_links(count, none, must_collect)) succeeds
+  expect tasks.isolated(() => allocate_with_stale(count, none, must_collect)) succeeds
   expect tasks.isolated(
-    () => allocate_with_links(count, stale_at, must_collect)
+    () => allocate_with_stale(count, stale_at, must_collect)
   ) fails tasks.StopReport { .. }
 }
 

@@ -1,19 +1,9 @@
 import thinreserve { Collector, Policy, Report }
-
-// Keeps count objects of 10 words each.
-fn keep_objects(edit heap: Collector, count: Int) {
-  for _ in 0..count { heap.push_root(heap.allocate(links: 0, data: 8)) }
-}
-
-fn churn_until_collected(edit heap: Collector) -> Report {
-  number = heap.collections + 1
-  while heap.collections < number { _ = heap.allocate(links: 0, data: 8) }
-  heap.report(number) else panic("the latest report is kept")
-}
+import ./helpers { churn_until_collected, root_objects }
 
 test "a wrong guess is reported, and the next reserve holds what really survived" {
   var heap = Collector.new(1100, Policy { first_guess_percent: 8 })
-  keep_objects(edit heap, 30)
+  root_objects(edit heap, 30, size: 10)
 
   first = churn_until_collected(edit heap)
   expect first == Report {
@@ -36,24 +26,24 @@ test "a wrong guess is reported, and the next reserve holds what really survived
 
 test "a steady program falls back only once, with up to 40% of the heap live" {
   var heap = Collector.new(10_000, Policy { first_guess_percent: 0 })
-  keep_objects(edit heap, each(1, 50, 200, 333, 400))
-  for _ in 0..12 { _ = churn_until_collected(edit heap) }
+  root_objects(edit heap, each(1, 50, 200, 333, 400), size: 10)
+  for _ in 0..12 { churn_until_collected(edit heap) }
   expect heap.fallbacks == 1
 }
 
 test "the program gets the reserve back once its objects stop surviving" {
   var heap = Collector.new(10_000)
-  keep_objects(edit heap, 300)
+  root_objects(edit heap, 300, size: 10)
   expect churn_until_collected(edit heap).next_reserve >= 3000
 
   heap.truncate_roots(10)
-  for _ in 0..8 { _ = churn_until_collected(edit heap) }
+  for _ in 0..8 { churn_until_collected(edit heap) }
   expect 100 <= heap.reserve() < 140
 }
 
 test "collecting early doesn't inflate the reserve" {
   var heap = Collector.new(10_000)
-  keep_objects(edit heap, 10)
+  root_objects(edit heap, 10, size: 10)
   heap.collect()
   expect heap.collect().next_reserve < 200
 }
@@ -69,7 +59,7 @@ test "only the latest reports are kept" {
 
 test "a crowded heap doesn't collect on every allocation, even if the reserve may take it all" {
   var heap = Collector.new(20_000, Policy { max_share_percent: 100 })
-  keep_objects(edit heap, each(990, 1000, 1200))
+  root_objects(edit heap, each(990, 1000, 1200), size: 10)
   earlier = heap.collect().number
 
   // At least 8000 words are free, so even a hundredth of them holds 40 of these objects.
@@ -87,7 +77,7 @@ test "the prediction is for the space that the program gets, when the reserve is
 
 test "a spike in survival is predicted in full, though the reserve stops at half" {
   var heap = Collector.new(100_000, Policy { first_guess_percent: 0 })
-  keep_objects(edit heap, 9000)
+  root_objects(edit heap, 9000, size: 10)
   expect churn_until_collected(edit heap).survived == 90_000
 
   heap.truncate_roots(0)
