@@ -3,6 +3,7 @@
 import sim
 import tasks
 import thinreserve { Collector, Ref, RefSet }
+import ./helpers { make_object, refusal_of }
 
 // Root 0 has a ring of 10 objects of 10 words. Each links to the next, and then to the one before.
 fn heap_with_ring() -> Collector {
@@ -140,4 +141,48 @@ test "a set panics if it or the object is from before a collection, or from anot
     reason: :panic,
     ..,
   }
+}
+
+fn add_to(take set: RefSet, heap: Collector, object: Ref) -> Bool { set.add(heap, object) }
+
+test "a set keeps nothing alive, and a collection leaves it its size but stale, even if it's empty" {
+  sim.allow_panics(2)
+  var heap = Collector.new(1000)
+  var filled = RefSet.new(heap)
+  empty = RefSet.new(heap)
+  for _ in 0..3 {
+    garbage = make_object(edit heap, 10)
+    filled.add(heap, garbage)
+  }
+
+  expect "{heap.collect()}" == "#1: predicted 190, reserved 238, 0 of 30 survived, all copied"
+  expect filled.size() == 3
+
+  object = make_object(edit heap, 10)
+  expect tasks.isolated(() => add_to(RefSet.new(heap), heap, object)) returns true
+  expect tasks.isolated(() => filled.has(heap, object)) fails tasks.StopReport {
+    reason: :panic,
+    ..,
+  }
+
+  expect tasks.isolated(() => add_to(empty, heap, object)) fails tasks.StopReport {
+    reason: :panic,
+    ..,
+  }
+}
+
+test "a refusal makes a set stale" {
+  sim.allow_panics(1)
+  var heap = Collector.new(1000)
+  var stale = RefSet.new(heap)
+  heap.push_root(make_object(edit heap, 10))
+  stale.add(heap, try heap.root(0))
+  expect refusal_of(edit heap, 5000) == "no room for 5000 words: 10 of the heap's 1000 are live"
+
+  object = try heap.root(0)
+  expect tasks.isolated(() => stale.has(heap, object)) fails tasks.StopReport { reason: :panic, .. }
+  var fresh = RefSet.new(heap)
+  expect fresh.add(heap, object)
+  expect not fresh.add(heap, object)
+  expect fresh.size() == 1
 }

@@ -1,6 +1,6 @@
 // A reserve that can't hold the survivors is given up, until they fit again.
 import thinreserve { Collector, OutOfMemory }
-import ./helpers { make_object }
+import ./helpers { make_object, refusal_of }
 
 fn heap_with_root(size: Size) -> Collector {
   var heap = Collector.new(1000)
@@ -50,4 +50,19 @@ test "a request that's refused takes nothing from the reserve's room" {
   make_object(edit heap, 600)
   expect make_object(edit heap, 901) fails OutOfMemory { live: 100, .. }
   expect heap.collections == 1 and heap.reserve() == 140
+}
+
+test "a heap that's smaller than a header refuses even an empty object" {
+  capacity = each(0, 1)
+  var heap = Collector.new(capacity)
+  expect refusal_of(edit heap, 2) == "no room for 2 words: 0 of the heap's {capacity} are live"
+  expect "{try heap.report(1)}" == "#1: predicted 0, reserved 0, 0 of 0 survived, all copied"
+}
+
+test "a heap of two words holds just one empty object" {
+  var heap = Collector.new(2)
+  heap.push_root(heap.allocate(links: 0, data: 0))
+  expect refusal_of(edit heap, 2) == "no room for 2 words: 2 of the heap's 2 are live"
+  expect "{try heap.report(1)}"
+    == "#1: predicted 0, reserved 0, 2 of 2 survived, fell back after copying 0"
 }

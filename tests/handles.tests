@@ -337,3 +337,25 @@ test "making a handle from a stale Ref, or another id's, panics" {
     }
   }
 }
+
+test "a collection for 256 links copies and one for 257 slides, and both keep the same objects" {
+  (count, how, used) = each((256, "all copied", 288), (257, "fell back after copying 0", 289))
+  var heap = Collector.new(1000)
+  make_object(edit heap, 700)
+  root = heap.push_root(make_object(edit heap, 10, 1))
+  strong = heap.make_handle(make_object(edit heap, 10, 2), :strong, tag: 0)
+  linked = heap.make_handle(make_object(edit heap, 10, 3), :weak, tag: 0)
+  dead = heap.make_handle(make_object(edit heap, 10, 4), :weak, tag: 0)
+  wide = heap.allocate_from(List.filled(count, heap.target(linked)), [])
+
+  expect "{try heap.report(1)}"
+    == "#1: predicted 190, reserved 238, 30 of 740 survived, {how}, cleared 1 handle"
+  expect heap.used == used and heap.data(try heap.root(root)) == [1; 8]
+  expect heap.label(strong) == 2 and heap.label(linked) == 3
+  for index in 0..count {
+    expect heap.is_same(heap.link(wide, index), heap.target(linked))
+  }
+
+  expect heap.take_cleared() == dead
+  expect heap.take_cleared() is none
+}

@@ -20,6 +20,14 @@ pub fn root_objects(edit heap: Collector, count: Int, size: Size) {
   for _ in 0..count { heap.push_root(make_object(edit heap, size)) }
 }
 
+// Roots a list of objects of 10 words, each of which is filled with its number.
+pub fn root_list(edit heap: Collector, count: Int) {
+  list = heap.push_root(none)
+  for number in 0..count {
+    heap.set_root(list, heap.allocate_from([heap.root(list)], [u32(number); 7]))
+  }
+}
+
 // Makes garbage until that causes a collection.
 pub fn churn_until_collected(edit heap: Collector) -> ignorable Report {
   number = heap.collections + 1
@@ -36,4 +44,10 @@ pub fn allocate_with_links(edit heap: Collector, links: [Ref?], must_collect: Bo
 
   _ = heap.allocate_from(links, [])
   expect heap.collections == collections + Int(must_collect)
+}
+
+// Asks for an object of this size, and returns how its refusal prints, or none if it fits.
+pub fn refusal_of(edit heap: Collector, size: Size) -> Text? {
+  make_object(edit heap, size) catch error { return "{error}" }
+  none
 }

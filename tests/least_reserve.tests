@@ -1,17 +1,9 @@
 // A least reserve takes the place of a prediction and margin that come to less.
 import thinreserve { Collector, OutOfMemory, Policy, Report, Words }
-import ./helpers { churn_until_collected, make_object }
+import ./helpers { churn_until_collected, make_object, root_list }
 
 fn new_heap(least_reserve: Words, capacity: Words = 1000) -> Collector {
   Collector.new(capacity, Policy { least_reserve })
-}
-
-// Roots a list of objects of 10 words, each of which is filled with its number.
-fn root_list(edit heap: Collector, count: Int) {
-  list = heap.push_root(none)
-  for number in 0..count {
-    heap.set_root(list, heap.allocate_from([heap.root(list)], [u32(number); 7]))
-  }
 }
 
 // Collects this many times, and returns the reserve after each.

@@ -1,5 +1,5 @@
-import thinreserve { Collector, Policy, Report }
-import ./helpers { churn_until_collected, root_objects }
+import thinreserve { Collector, Policy, Report, object_size }
+import ./helpers { churn_until_collected, make_object, root_list, root_objects }
 
 test "a wrong guess is reported, and the next reserve holds what really survived" {
   var heap = Collector.new(1100, Policy { first_guess_percent: 8 })
@@ -93,4 +93,35 @@ test "a report mentions handles only if it cleared some" {
   for _ in 0..count { _ = heap.make_handle(object, :weak, tag: 0) }
   expect "{heap.collect()}"
     == "#1: predicted 190, reserved 238, 0 of 10 survived, all copied{ending}"
+}
+
+test "truncating the roots never adds any, and the next report counts just those that are left" {
+  expect object_size(links: 3, data: 5) == 10
+  var heap = Collector.new(1000)
+  for _ in 0..3 { heap.push_root(heap.allocate(links: 3, data: 5)) }
+  expect heap.used == 30
+
+  heap.truncate_roots(5)
+  expect heap.root_count() == 3
+  heap.truncate_roots(1)
+  expect "{heap.collect()}" == "#1: predicted 190, reserved 238, 10 of 30 survived, all copied"
+  expect heap.push_root(none) == 1
+}
+
+test "a report can mention both a fallback and cleared handles" {
+  var heap = Collector.new(1000)
+  root_list(edit heap, 60)
+  for _ in 0..10 {
+    _ = heap.make_handle(make_object(edit heap, 10), :weak, tag: 0)
+  }
+
+  expect "{heap.collect()}"
+    == "#1: predicted 190, reserved 238, 600 of 700 survived, fell back after copying 300, "
+      + "cleared 10 handles"
+}
+
+test "a heap that keeps no reports still returns one from collect" {
+  var heap = Collector.new(1000, reports_kept: 0)
+  expect "{heap.collect()}" == "#1: predicted 190, reserved 238, 0 of 0 survived, all copied"
+  expect heap.report(1) is none and heap.collections == 1
 }
