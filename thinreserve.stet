@@ -611,8 +611,8 @@ fn Collector.collect_for(edit self, request: Int, held: Size) -> ignorable Repor
     @moves.has_moved(earlier.weak_links(), @handles.weak_links())
   }
 
-  cleared = @handles.finish_collection(@roots[@roots_used..@strong_end()], earlier, @moves)
-  report = @finish_collection(request, copied: progress.copied(), slid, cleared, heap)
+  cleared = @handles.follow_survivors(@roots[@roots_used..@strong_end()], earlier, @moves)
+  report = @report_and_plan(request, copied: progress.copied(), slid, cleared, heap)
   proof if is_fair {
     handles.handles_survive(earlier, @handles, heap, @snapshot(), @moves, cleared, @roots_used)
   }
@@ -706,8 +706,8 @@ fn Collector.slide_for(edit self, request: Int, links: [Ref?]) {
     @moves.has_moved(earlier.strong_links(), @roots[@roots_used..@strong_end()])
   }
 
-  cleared = @handles.finish_collection(@roots[@roots_used..@strong_end()], earlier, @moves)
-  @finish_collection(request, copied: 0, slid, cleared, heap)
+  cleared = @handles.follow_survivors(@roots[@roots_used..@strong_end()], earlier, @moves)
+  @report_and_plan(request, copied: 0, slid, cleared, heap)
   proof if is_fair {
     handles.handles_survive(earlier, @handles, heap, @snapshot(), @moves, cleared, @roots_used)
   }
@@ -727,7 +727,7 @@ spec fn Collector.has_collected(self, earlier: Collector, request: Int) -> Bool 
 }
 
 // Reports on a collection, and sets a reserve that leaves room for the request, if that can fit.
-fn Collector.finish_collection(
+fn Collector.report_and_plan(
   edit self,
   request: Int,
   copied: Words,
@@ -861,7 +861,7 @@ pub inline fn Collector.set_link(edit self, object: Ref, index: Int, target: Ref
 pub inline fn Collector.data(self, object: Ref) -> edit [u32] {
   address = @address_of(object)
   start = address + header_size + layout.link_count(@words, address)
-  @words[start..address + layout.object_size(@words, address)]
+  @words[start..address + layout.size_at(@words, address)]
 }
 
 // The roots are a stack of links that the program holds. Returns the new root's index.

@@ -227,7 +227,7 @@ pub simd fn copy_survivors(
     proof enter_copy(heap, copies, words, scan, scan, scan)
     links = scan + header_size
     (links_end, end) = layout.extent(words, scan, free)
-    ahead = layout.look_ahead_distance(layout.object_size(words, scan))
+    ahead = layout.look_ahead_distance(layout.size_at(words, scan))
     scan = end
     for at in links..links_end {
       invariant base <= free and scan <= free <= words.size - padding
@@ -288,7 +288,7 @@ inline fn evacuate(
   layout.check_address(link, base)
 
   // An object that was already copied has size 0, so the same steps serve for it with no branch.
-  size = layout.object_size(words, link)
+  size = layout.size_at(words, link)
   earlier_address = layout.forwarding_address(words, link)
   if free + size > words.size - padding { return none }
 

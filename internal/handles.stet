@@ -220,7 +220,7 @@ pub fn Table.weak_links(self) -> edit [u32] { @links[@end(:strong)..@end(:weak)]
 
 // Ends a collection, which has moved the strong handles' objects to these addresses, and updated
 // the weak links. Clears the handles that it left null, and returns how many there were.
-pub fn Table.finish_collection(
+pub fn Table.follow_survivors(
   edit self,
   strong: [u32],
   earlier: ProofOnly<Table>,

@@ -45,12 +45,13 @@ pub inline fn check_address(address: Int, end: Size) {
 // Returns where an object's links end, and where it ends, which can't be past end.
 pub inline fn extent(words: [u32], address: Size, end: Size) -> (Size, Size) {
   links_end = address + header_size + link_count(words, address)
-  object_end = address + object_size(words, address)
+  object_end = address + size_at(words, address)
   if links_end > object_end or object_end > end { damaged() }
   (links_end, object_end)
 }
 
-pub inline fn object_size(words: [u32], address: Int) -> Words { words[address] }
+// Reads an object's size from its header.
+pub inline fn size_at(words: [u32], address: Int) -> Words { words[address] }
 
 pub inline fn link_count(words: [u32], address: Int) -> Words { words[address + 1] }
 

@@ -204,7 +204,7 @@ pub simd fn Marker.mark_uncopied(
     proof copying.enter_copy(heap, copies, words, scan, finished, scan)
     links = scan + header_size
     (links_end, end) = layout.extent(words, scan, progress.free)
-    ahead = layout.look_ahead_distance(layout.object_size(words, scan))
+    ahead = layout.look_ahead_distance(layout.size_at(words, scan))
     proof skip_data(heap, copies, @work(), words, finished, scan, links)
     scan = end
     @resolve_links(
@@ -367,8 +367,8 @@ inline fn Marker.visit(
 
   if @marks.has(link) { return link }
 
-  if link + layout.object_size(words, link) > first_address + shift { damaged() }
-  @marks.add(link, layout.object_size(words, link))
+  if link + layout.size_at(words, link) > first_address + shift { damaged() }
+  @marks.add(link, layout.size_at(words, link))
   if layout.link_count(words, link) > 0 {
     layout.prefetch_target(words, header_size + Int(link))
     @push(link)

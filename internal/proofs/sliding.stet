@@ -15,21 +15,21 @@ spec fn with_marked(heap: Snapshot, placed: Placement, marked: [Bool], address: 
 spec fn has_placed(
   heap: Snapshot,
   copies: Placement,
-  survivors: Placement,
+  moves: Placement,
   marked: [Bool],
   end: Int,
 ) -> Bool {
   opaque
 
   claim if result {
-    survivors.fits(heap) and survivors.end() == copies.end() + count_to(marked, end)
+    moves.fits(heap) and moves.end() == copies.end() + count_to(marked, end)
   }
 
-  survivors.fits(heap)
-    and survivors.end() == copies.end() + count_to(marked, end)
-    and (every to in 0..copies.end() { survivors.source(to) == copies.source(to) })
+  moves.fits(heap)
+    and moves.end() == copies.end() + count_to(marked, end)
+    and (every to in 0..copies.end() { moves.source(to) == copies.source(to) })
     and every at in 0..heap.end() {
-      survivors.target(at)
+      moves.target(at)
         == if at < end and is_marked(marked, at) {
           copies.end() + count_to(marked, at)
         } else {
@@ -41,48 +41,48 @@ spec fn has_placed(
 pub spec fn is_sliding(
   heap: Snapshot,
   copies: Placement,
-  survivors: Placement,
+  moves: Placement,
   marked: [Bool],
 ) -> Bool {
   copies.fits(heap)
     and marks_fit(heap, copies, marked)
-    and has_placed(heap, copies, survivors, marked, heap.end())
+    and has_placed(heap, copies, moves, marked, heap.end())
 }
 
-spec fn Moves.can_use(self, bitmap: Marks) -> Bool { bitmap.is_tallied(first_address + @shift) }
+spec fn Slide.can_use(self, bitmap: Marks) -> Bool { bitmap.is_tallied(first_address + @shift) }
 
-spec fn Moves.fits(self, heap: Snapshot, copies: Placement) -> Bool {
+spec fn Slide.fits(self, heap: Snapshot, copies: Placement) -> Bool {
   @shift == copying.shift(heap) and first_address + @copied == copies.end()
 }
 
 spec fn is_ready(
   heap: Snapshot,
   copies: Placement,
-  survivors: Placement,
+  moves: Placement,
   bitmap: Marks,
-  moves: Moves,
+  slide: Slide,
 ) -> Bool {
-  is_sliding(heap, copies, survivors, bitmap.list())
-    and moves.fits(heap, copies)
-    and moves.can_use(bitmap)
-    and copies.end() + moves.shift < bitmap.list().size
+  is_sliding(heap, copies, moves, bitmap.list())
+    and slide.fits(heap, copies)
+    and slide.can_use(bitmap)
+    and copies.end() + slide.shift < bitmap.list().size
 }
 
-spec fn destination(link: Int, marked: [Bool], moves: Moves) -> Int {
+spec fn destination(link: Int, marked: [Bool], slide: Slide) -> Int {
   if link == null { return null }
-  if link - moves.shift >= first_address {
-    link - moves.shift
+  if link - slide.shift >= first_address {
+    link - slide.shift
   } else {
-    first_address + moves.copied + count_to(marked, link)
+    first_address + slide.copied + count_to(marked, link)
   }
 }
 
-spec fn can_move(link: Int, marked: [Bool], moves: Moves) -> Bool {
-  link < marked.size and destination(link, marked, moves) <= 0xffff_ffff
+spec fn can_move(link: Int, marked: [Bool], slide: Slide) -> Bool {
+  link < marked.size and destination(link, marked, slide) <= 0xffff_ffff
 }
 
-spec fn can_all_move(words: [u32], from: Size, end: Int, marked: [Bool], moves: Moves) -> Bool {
-  every at in from..min(end, words.size) { can_move(words[at], marked, moves) }
+spec fn can_all_move(words: [u32], from: Size, end: Int, marked: [Bool], slide: Slide) -> Bool {
+  every at in from..min(end, words.size) { can_move(words[at], marked, slide) }
 }
 
 spec fn are_updated(
@@ -91,10 +91,10 @@ spec fn are_updated(
   from: Int,
   end: Int,
   marked: [Bool],
-  moves: Moves,
+  slide: Slide,
 ) -> Bool {
   words.size == before.size and every at in 0..words.size {
-    words[at] == if from <= at < end { destination(before[at], marked, moves) } else { before[at] }
+    words[at] == if from <= at < end { destination(before[at], marked, slide) } else { before[at] }
   }
 }
 
@@ -102,7 +102,7 @@ spec fn are_updated(
 spec fn copies_are_updated(
   heap: Snapshot,
   copies: Placement,
-  survivors: Placement,
+  moves: Placement,
   words: [u32],
   end: Int,
 ) -> Bool {
@@ -111,7 +111,7 @@ spec fn copies_are_updated(
   0 <= shift and copies.end() + shift <= words.size and every to in first_address..copies.end() {
     words[to + shift]
       == if to + shift < end {
-        survivors.moved_word(heap, survivors.source(to))
+        moves.moved_word(heap, moves.source(to))
       } else {
         marking.marked_word(heap, copies, copies.source(to))
       }
@@ -122,14 +122,14 @@ spec fn copies_are_updated(
 // belong.
 spec fn have_slid(
   heap: Snapshot,
-  survivors: Placement,
+  moves: Placement,
   words: [u32],
   copied: Int,
   gathered: Int,
   end: Int,
 ) -> Bool {
-  survivors.fills(heap, words, first_address + copied, first_address + copied + gathered, -copied)
-    and survivors.fills(heap, words, first_address + copied + gathered, copied + end, 0)
+  moves.fills(heap, words, first_address + copied, first_address + copied + gathered, -copied)
+    and moves.fills(heap, words, first_address + copied + gathered, copied + end, 0)
 }
 
 spec fn is_run(heap: Snapshot, marked: [Bool], start: Int, end: Int) -> Bool {
@@ -179,42 +179,42 @@ proof fn start_sliding(heap: Snapshot, copies: Placement, marked: [Bool]) {
 proof fn about_survivor(
   heap: Snapshot,
   copies: Placement,
-  survivors: Placement,
+  moves: Placement,
   marked: [Bool],
   at: Int,
 ) {
-  require is_sliding(heap, copies, survivors, marked)
-  claim survivors.target(at)
+  require is_sliding(heap, copies, moves, marked)
+  claim moves.target(at)
     == if is_marked(marked, at) { copies.end() + count_to(marked, at) } else { copies.target(at) }
   claim if copies.has(at) {
     not is_marked(marked, at) and first_address <= copies.target(at) < copies.end()
   }
 
   claim if is_marked(marked, at) {
-    first_address <= at < heap.end() and survivors.source(survivors.target(at)) == at
+    first_address <= at < heap.end() and moves.source(moves.target(at)) == at
   }
 
-  claim if 0 <= at < copies.end() { survivors.source(at) == copies.source(at) }
+  claim if 0 <= at < copies.end() { moves.source(at) == copies.source(at) }
 }
 
 proof fn destination_is_right(
   heap: Snapshot,
   copies: Placement,
-  survivors: Placement,
+  moves: Placement,
   marked: [Bool],
-  moves: Moves,
+  slide: Slide,
   link: Int,
 ) {
-  require is_sliding(heap, copies, survivors, marked), moves.fits(heap, copies)
+  require is_sliding(heap, copies, moves, marked), slide.fits(heap, copies)
   claim if is_kept(copies, marked, link) {
-    destination(resolved(heap, copies, link), marked, moves) == survivors.target(link)
+    destination(resolved(heap, copies, link), marked, slide) == moves.target(link)
   }
 
-  claim if link == null or copies.has(link) { survivors.target(link) == copies.target(link) }
+  claim if link == null or copies.has(link) { moves.target(link) == copies.target(link) }
   claim if is_kept(copies, marked, link)
       and heap.is_target(link)
-      and copies.end() + moves.shift < marked.size {
-    can_move(resolved(heap, copies, link), marked, moves)
+      and copies.end() + slide.shift < marked.size {
+    can_move(resolved(heap, copies, link), marked, slide)
   }
 
   model.about_object(heap, link)
@@ -223,7 +223,7 @@ proof fn destination_is_right(
 proof fn start_updating(
   heap: Snapshot,
   copies: Placement,
-  survivors: Placement,
+  moves: Placement,
   marked: [Bool],
   words: [u32],
   finished: Int,
@@ -231,23 +231,17 @@ proof fn start_updating(
 ) {
   shift = copying.shift(heap)
 
-  require is_sliding(heap, copies, survivors, marked),
+  require is_sliding(heap, copies, moves, marked),
     copying.copies_hold(heap, copies, words, finished, free),
     free == copies.end() + shift
 
-  claim copies_are_updated(heap, copies, survivors, words, finished)
+  claim copies_are_updated(heap, copies, moves, words, finished)
 }
 
-proof fn enter_copy(
-  heap: Snapshot,
-  copies: Placement,
-  survivors: Placement,
-  words: [u32],
-  at: Int,
-) {
+proof fn enter_copy(heap: Snapshot, copies: Placement, moves: Placement, words: [u32], at: Int) {
   to = at - copying.shift(heap)
 
-  require copies.fits(heap), copies_are_updated(heap, copies, survivors, words, at)
+  require copies.fits(heap), copies_are_updated(heap, copies, moves, words, at)
   require first_address <= to < copies.end(), copies.is_boundary(heap, to)
 
   claim 0 <= at < words.size - 1
@@ -259,34 +253,34 @@ proof fn enter_copy(
 proof fn copy_can_move(
   heap: Snapshot,
   copies: Placement,
-  survivors: Placement,
+  moves: Placement,
   marked: [Bool],
-  moves: Moves,
+  slide: Slide,
   words: [u32],
   start: Int,
   links: Size,
   links_end: Int,
   end: Int,
 ) {
-  free = copies.end() + moves.shift
+  free = copies.end() + slide.shift
 
-  require is_sliding(heap, copies, survivors, marked),
-    moves.fits(heap, copies),
+  require is_sliding(heap, copies, moves, marked),
+    slide.fits(heap, copies),
     marking.copies_are_closed(heap, copies, marked, free)
-  require copies_are_updated(heap, copies, survivors, words, start),
+  require copies_are_updated(heap, copies, moves, words, start),
     copying.are_last_links(heap, copies, links, links_end, end)
   require heap.end() <= start <= links, end <= free < marked.size
 
-  claim can_all_move(words, links, links_end, marked, moves)
+  claim can_all_move(words, links, links_end, marked, slide)
 
-  prove every at in links..links_end { can_move(words[at], marked, moves) } by {
+  prove every at in links..links_end { can_move(words[at], marked, slide) } by {
     destination_is_right(
       heap,
       copies,
-      survivors,
-      marked,
       moves,
-      heap.word(copies.source(at - moves.shift)),
+      marked,
+      slide,
+      heap.word(copies.source(at - slide.shift)),
     )
   }
 }
@@ -295,9 +289,9 @@ proof fn copy_can_move(
 proof fn copy_is_updated(
   heap: Snapshot,
   copies: Placement,
-  survivors: Placement,
+  moves: Placement,
   marked: [Bool],
-  moves: Moves,
+  slide: Slide,
   before: [u32],
   words: [u32],
   start: Int,
@@ -308,23 +302,23 @@ proof fn copy_is_updated(
   shift = copying.shift(heap)
   free = copies.end() + shift
 
-  require is_sliding(heap, copies, survivors, marked),
-    moves.fits(heap, copies),
+  require is_sliding(heap, copies, moves, marked),
+    slide.fits(heap, copies),
     marking.copies_are_closed(heap, copies, marked, free)
-  require copies_are_updated(heap, copies, survivors, before, start),
-    are_updated(before, words, links, links_end, marked, moves)
+  require copies_are_updated(heap, copies, moves, before, start),
+    are_updated(before, words, links, links_end, marked, slide)
   require copying.has_no_links(heap, copies, start, links),
     copying.are_last_links(heap, copies, links, links_end, end),
     links <= end
 
-  claim copies_are_updated(heap, copies, survivors, words, end)
+  claim copies_are_updated(heap, copies, moves, words, end)
 }
 
 // The next run after a gap is made of whole objects, which belong side by side.
 proof fn about_run(
   heap: Snapshot,
   copies: Placement,
-  survivors: Placement,
+  moves: Placement,
   marked: [Bool],
   gap: Int,
   start: Int,
@@ -332,7 +326,7 @@ proof fn about_run(
 ) {
   first = copies.end() + count_to(marked, gap)
 
-  require is_sliding(heap, copies, survivors, marked),
+  require is_sliding(heap, copies, moves, marked),
     gap <= start <= end,
     not is_marked(marked, gap),
     not is_marked(marked, end)
@@ -342,12 +336,12 @@ proof fn about_run(
 
   claim is_run(heap, marked, start, end) and end <= heap.end()
   claim count_to(marked, end) == count_to(marked, gap) + end - start
-  claim every to in first..first + end - start { survivors.source(to) == start + to - first }
+  claim every to in first..first + end - start { moves.source(to) == start + to - first }
 
   marking.first_mark_is_object(heap, copies, marked, gap, start)
   marks.count_over_gap(marked, gap, start)
-  prove every to in first..first + end - start { survivors.source(to) == start + to - first } by {
-    about_survivor(heap, copies, survivors, marked, start + to - first)
+  prove every to in first..first + end - start { moves.source(to) == start + to - first } by {
+    about_survivor(heap, copies, moves, marked, start + to - first)
   }
 }
 
@@ -372,15 +366,15 @@ proof fn object_is_in_run(
 pub proof fn survivors_are_closed(
   heap: Snapshot,
   copies: Placement,
-  survivors: Placement,
+  moves: Placement,
   marked: [Bool],
 ) {
   free = copies.end() + copying.shift(heap)
 
-  require is_sliding(heap, copies, survivors, marked),
+  require is_sliding(heap, copies, moves, marked),
     marking.roots_are_kept(heap, copies, marked, heap.roots.size)
   require marking.copies_are_closed(heap, copies, marked, free),
     marking.marked_are_closed(heap, copies, marked)
 
-  claim survivors.is_closed(heap) and marks.none_from(marked, heap.end())
+  claim moves.is_closed(heap) and marks.none_from(marked, heap.end())
 }
