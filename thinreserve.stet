@@ -3,6 +3,8 @@
 
 pub module
 
+part parts/ref_set, parts/refs
+
 import ./internal/blocks
 import ./internal/collection { is_collection }
 import ./internal/copying
@@ -32,28 +34,6 @@ pub type Strength = handles.Strength
 
 // Tells heaps apart. The caller chooses it, since a package can't make one up without a permission.
 pub type HeapId = Int where 0 <= it <= 255
-
-// Refers to an object until the next collection, which moves the objects. Any allocation may
-// collect, so keep what you need in a root or a handle, and read it back. Using a stale Ref panics.
-//
-// A heap with another id treats it as stale. Heaps with the same id aren't told apart.
-//
-// Only its heap can tell whether it's stale, so it has no `==`, and can't be a key. Use is_same, or
-// a RefSet.
-pub type Ref { no_equals: Incomparable = Incomparable.new(), position: Position }
-
-// An object's address plus the heap's origin. Each collection moves the origin past every position
-// so far, and each id has its own range of positions. So a single comparison shows that a Ref is
-// current, is this heap's, and lies inside it.
-type Position = Int where it >= 0
-type Origin = Int where 0 <= it <= 0x7fff_ffff_0000_0000  // Any address can be added to it.
-
-const positions_per_id = 1 << 55
-
-fn first_origin(id: HeapId) -> Origin { id * positions_per_id }
-
-// Any address can be added to this without reaching the next id's positions.
-fn last_origin(id: HeapId) -> Origin { first_origin(id) + (positions_per_id - (1 << 32)) }
 
 pub data OutOfMemory { requested: Int, live: Words, capacity: Words }
 
@@ -347,7 +327,7 @@ pub inline fn Collector.allocate(edit self, links: Size, data: Size) -> Ref fail
   address = @place(links, data)
   blocks.clear(edit @words, address + header_size, links + data)
   proof if (old self).is_sound() { model.is_added(kept, @snapshot(), zeros(links), zeros(data)) }
-  Ref { position: @origin + address }
+  @ref_at(address)
 }
 
 // Makes an object with these links and data. The links' targets needn't be in roots, since they
@@ -394,7 +374,7 @@ pub inline fn Collector.allocate_from(edit self, links: [Ref?], data: [u32]) -> 
     )
   }
 
-  Ref { position: @origin + address }
+  @ref_at(address)
 }
 
 inline fn Collector.write_links(edit self, at: Size, links: [Ref?]) {
@@ -480,7 +460,7 @@ simd fn Collector.collect_and_allocate(edit self, links: [Ref?], data: [u32]) ->
   address = @place(links.size, data.size)
   blocks.write(edit @words, address + header_size + links.size, data)
   proof if is_fair { model.is_added(kept, @snapshot(), moved, data) }
-  Ref { position: @origin + address }
+  @ref_at(address)
 }
 
 inline fn Collector.has_room(self, size: Int) -> Bool { size <= @space - @used }
@@ -787,17 +767,6 @@ fn Collector.report_and_plan(
   report
 }
 
-fn next_origin(id: HeapId, origin: Origin, occupied: Words) -> Origin {
-  claim before worn_out() { origin - first_origin(id) > (1 << 55) - (1 << 34) }
-
-  if origin > last_origin(id) - first_address - occupied { worn_out() }
-  origin + first_address + occupied
-}
-
-fn worn_out() -> never {
-  panic("the heap is worn out: its collections have covered about 2^55 words")
-}
-
 // The report on a collection, numbered from 1 to collections. It's none once reports_kept later
 // ones have replaced it. No call collects more than once.
 pub fn Collector.report(self, number: Int) -> Report? {
@@ -1043,85 +1012,4 @@ pub fn Collector.handle_count(self) -> Size {
 // Makes room for one more root or handle.
 inline fn Collector.make_spare_root(edit self) {
   if @roots_used + @handles.count() + spare_roots >= @roots.size { @roots.push(null) }
-}
-
-// A set of one heap's objects, such as those that a walk has visited. Like a Ref, it lasts until
-// the next collection. Adding to it or searching it then panics, as it does with another id's heap.
-pub type RefSet {
-  no_equals: Incomparable = Incomparable.new(),
-  origin: Origin,
-  links: Set<u32> = Set(),
-}
-
-// Whether it was made for a heap with this id, and nothing has been collected since.
-internal spec fn RefSet.is_fresh(self, heap: Collector) -> Bool { @origin == heap.origin }
-
-internal spec fn RefSet.has_address(self, address: Int) -> Bool {
-  0 <= address <= 0xffff_ffff and @links.has(u32(address))
-}
-
-pub fn RefSet.new(heap: Collector) -> RefSet {
-  claim result.is_fresh(heap) and result.size() == 0
-  claim every address: Int { not result.has_address(address) }
-
-  RefSet { origin: heap.origin }
-}
-
-// Returns true if the object wasn't already in the set.
-pub fn RefSet.add(edit self, heap: Collector, object: Ref) -> ignorable Bool {
-  claim before refuse_stale_set() { not (old self).is_fresh(heap) }
-  claim before refuse_stale() { not heap.is_fresh(object) }
-  claim (old self).is_fresh(heap) and @is_fresh(heap) and heap.is_fresh(object)
-  claim result == not (old self).has_address(heap.address(object))
-  claim @size() == (old self).size() + Int(result)
-  claim every address: Int {
-    @has_address(address) == ((old self).has_address(address) or address == heap.address(object))
-  }
-
-  @links.add(@link_to(heap, object))
-}
-
-pub fn RefSet.has(self, heap: Collector, object: Ref) -> Bool {
-  claim before refuse_stale_set() { not @is_fresh(heap) }
-  claim before refuse_stale() { not heap.is_fresh(object) }
-  claim @is_fresh(heap) and heap.is_fresh(object) and result == @has_address(heap.address(object))
-
-  @links.has(@link_to(heap, object))
-}
-
-pub fn RefSet.size(self) -> Size { @links.size }
-
-fn RefSet.link_to(self, heap: Collector, object: Ref) -> u32 {
-  if @origin != heap.origin { refuse_stale_set() }
-  heap.to_link(object)
-}
-
-fn refuse_stale_set() -> never {
-  panic("a RefSet was kept across a collection: make a new one. Or it is another heap's")
-}
-
-fn refuse_stale() -> never {
-  panic("a Ref was kept across a collection: keep it in a root. Or it is another heap's")
-}
-
-// The target's address. For a stale Ref or another id's, it's more than any address, since a
-// position below the origin wraps around.
-inline fn Collector.offset(self, target: Ref?) -> u64 {
-  // Treating none as a Ref to address 0 leaves no branch on whether there's a target.
-  object = target else Ref { position: @origin + null }
-  u64.wrap(object.position - @origin)
-}
-
-inline fn Collector.address_of(self, object: Ref) -> Size {
-  address = @offset(object)
-  if address > u64(@used) { refuse_stale() }
-  Int(address)
-}
-
-inline fn Collector.to_ref(self, link: u32) -> Ref? {
-  if link == null { none } else { Ref { position: @origin + link } }
-}
-
-inline fn Collector.to_link(self, target: Ref?) -> u32 {
-  u32.of(@offset(target)) else refuse_stale()
 }
