@@ -3,7 +3,7 @@
 
 pub module
 
-part parts/ref_set, parts/refs
+part parts/ref_set, parts/refs, parts/specs
 
 import ./internal/blocks
 import ./internal/collection { is_collection }
@@ -46,9 +46,6 @@ OutOfMemory is Shown {
 // This many slots always follow the roots, and one more for each handle. During a collection they
 // hold the strong handles' links, and then a new object's.
 const spare_roots = 256
-
-// For each word that's in use, the address of its object.
-spec data Owners { list: List<Int> }
 
 // Objects fill the start of words, and new ones are added after them, up to the reserve at the end.
 pub unique type Collector {
@@ -119,134 +116,6 @@ pub unique type Collector {
       if (old self).has_released(handle) { @has_released(handle) }
     }
   }
-
-// The latest collection's report is in the history, and agrees with the heap before and after. The
-// forecast was told what survived of the program's space, and the next prediction follows it.
-spec fn Collector.has_reported(self, earlier: Collector) -> Bool {
-  @last_report is some(report)
-    and @history.size() == earlier.history.size()
-    and (@history.size() == 0 or @history.entry(@collections) == report)
-    and (every number in @collections - @history.size() + 1..@collections {
-      @history.entry(number) == earlier.history.entry(number)
-    })
-    and report.number == @collections
-    and report.occupied == earlier.used
-    and report.predicted == earlier.plan.predicted
-    and report.reserve == earlier.plan.reserve
-    and report.next_reserve == @plan.reserve
-    and @fallbacks == earlier.fallbacks + Int(report.copied < report.survived)
-    and @forecast.has_observed(earlier.forecast, report.survived, earlier.space)
-    and @forecast.predicts(@plan.predicted, report.survived, @space)
-}
-
-internal spec fn Collector.survived(self) -> Int {
-  if @last_report is some(report) { report.survived } else { 0 }
-}
-
-internal spec fn Collector.cleared(self) -> Int {
-  if @last_report is some(report) { report.cleared } else { 0 }
-}
-
-internal spec fn Collector.policy(self) -> Policy { @forecast.policy }
-
-// What a collection makes of the reserve, once the program has used this much.
-internal spec fn Collector.has_planned(self, used: Int) -> Bool {
-  @forecast.allots(@plan, @capacity(), live: @survived(), free: @capacity() - used)
-    and @reserve_holds_survivors(used)
-    and @leaves_room(used)
-}
-
-// Rule 3: the reserve holds all that just survived, or else that's more than its room, and it's 0.
-spec fn Collector.reserve_holds_survivors(self, used: Int) -> Bool {
-  room = (@capacity() - used) * min(@forecast.policy.max_share_percent, 99) / 100
-  if @survived() <= room { @plan.reserve >= @survived() } else { @plan.reserve == 0 }
-}
-
-// Whatever the policy, the program can use a hundredth of the free space before it collects again.
-spec fn Collector.leaves_room(self, used: Int) -> Bool {
-  100 * (@space - used) >= @capacity() - used
-}
-
-internal spec fn Collector.snapshot(self) -> Snapshot {
-  Snapshot {
-    words: @words[..first_address + @used],
-    roots: @roots[..@roots_used],
-    owners: @owners.list,
-  }
-}
-
-// A heap stays sound unless it's given a Ref from another heap with the same id, so the claims
-// about objects start here.
-internal spec fn Collector.is_sound(self) -> Bool {
-  @snapshot().is_sound() and @marker.is_idle() and @handles.leads_into(@snapshot())
-}
-
-// Where the latest collection put the survivors.
-internal spec fn Collector.placement(self) -> Placement { @moves }
-
-internal spec fn Collector.address(self, target: Ref?) -> Int {
-  if target is some(object) { object.position - @origin } else { null }
-}
-
-// Whether this is none, or one of the heap's objects. Each Ref that a sound heap returns is one.
-internal spec fn Collector.holds(self, target: Ref?) -> Bool {
-  target is none or @snapshot().is_object(@address(target))
-}
-
-// A snapshot in which the strong handles are roots too. What it reaches is what's live.
-internal spec fn Collector.rooted(self) -> Snapshot {
-  @snapshot().with_roots(@snapshot().roots + @handles.strong_links())
-}
-
-// The same, with a new object's links as more roots.
-internal spec fn Collector.snapshot_with(self, links: [Ref?]) -> Snapshot {
-  @snapshot().with_roots(@rooted().roots + links.map(target => as_link(@address(target))))
-}
-
-// The latest collection moved each handle with its object, or cleared it, and counted those.
-internal spec fn Collector.has_moved_handles(self, earlier: Collector) -> Bool {
-  @handles.has_followed(earlier.handles, @moves, @cleared())
-}
-
-// Where an earlier state's object is now. There has been one collection since, or none.
-internal spec fn Collector.moved(self, earlier: Collector, target: Ref?) -> u32 {
-  address = earlier.address(target)
-  as_link(if @collections == earlier.collections { address } else { @moves.target(address) })
-}
-
-// What an allocation makes of the objects that were there, which now lie before end. It leaves them
-// alone, or else collects them with the new object's links as more roots.
-internal spec fn Collector.has_kept(self, earlier: Collector, links: [Ref?], end: Int) -> Bool {
-  kept = @snapshot().up_to(end)
-  @is_sound()
-    and @roots_used == earlier.roots_used
-    and if @collections == earlier.collections {
-      kept == earlier.snapshot()
-    } else {
-      is_collection(earlier.snapshot_with(links), kept, @moves)
-        and @has_moved_handles(earlier)
-        and @survived() == earlier.snapshot_with(links).live_words()
-        and (@fallbacks > earlier.fallbacks)
-          == (@survived() > if links.size > spare_roots { 0 } else { @capacity() - earlier.used })
-    }
-}
-
-// The heap ends with this object, which has these contents.
-internal spec fn Collector.ends_with(self, object: Ref, links: [u32], data: [u32]) -> Bool {
-  @holds(object) and @snapshot() == @snapshot().up_to(@address(object)).with_object(links, data)
-}
-
-spec fn zeros(count: Int) -> [u32] { range_list(0, count).map(_ => u32(0)) }
-
-spec fn as_link(address: Int) -> u32 {
-  if 0 <= address <= 0xffff_ffff { u32(address) } else { null }
-}
-
-// Whether the heap accepts this Ref. A call claims it of each Ref that it returns, and of each that
-// it takes, so it can't return if one of those is stale or from a heap with another id.
-internal spec fn Collector.is_fresh(self, target: Ref?) -> Bool {
-  0 <= @address(target) <= 0xffff_ffff
-}
 
 // The capacity is for objects and the reserve together. The fallback's tables take 5.5% more.
 // It writes to all of that memory, so that it's resident, which takes time in proportion.
@@ -693,19 +562,6 @@ fn Collector.slide_for(edit self, request: Int, links: [Ref?]) {
   }
 }
 
-// One collection has left room for the request if that can fit at all.
-spec fn Collector.has_collected(self, earlier: Collector, request: Int) -> Bool {
-  @collections == earlier.collections + 1
-    and @origin == earlier.origin + earlier.snapshot().end()
-    and @capacity() == earlier.capacity()
-    and @roots_used == earlier.roots_used
-    and @handles.has_same_handles(earlier.handles)
-    and (@used + request <= @capacity()) == (request <= @space - @used)
-    and @has_reported(earlier)
-    and @survived() == @used
-    and @has_planned(if request <= @space - @used { @used + request } else { @used })
-}
-
 // Reports on a collection, and sets a reserve that leaves room for the request, if that can fit.
 fn Collector.report_and_plan(
   edit self,
@@ -888,23 +744,6 @@ pub fn Collector.set_root(edit self, index: Int, target: Ref?) {
   claim if (old self).is_sound() and @holds(target) { @is_sound() }
 
   @roots[index] = @to_link(target)
-}
-
-// A handle's state, link and tag, or none if it isn't valid. Each call on a handle claims that it
-// has an entry, so it can't return if the handle is released or from a heap with another id.
-internal spec fn Collector.entry(self, handle: Handle) -> Entry? { @handles.entry(handle) }
-
-internal spec fn Collector.has_made(self, handle: Handle) -> Bool { @handles.has_made(handle) }
-
-internal spec fn Collector.has_released(self, handle: Handle) -> Bool {
-  @handles.has_released(handle)
-}
-
-// Nothing was collected, and no object, root or other handle changed.
-spec fn Collector.changed_only(self, earlier: Collector, handle: Handle) -> Bool {
-  @collections == earlier.collections
-    and @snapshot() == earlier.snapshot()
-    and @handles.changed_only(earlier.handles, handle)
 }
 
 // Makes a new handle, even if the object already has one. The tag is the caller's, to read back.
