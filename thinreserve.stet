@@ -1,9 +1,17 @@
 // A garbage-collected heap of objects, each of which has links to other objects and words of data.
 // All sizes are in 32-bit words.
+//
+// This file has a Collector's public calls, and their claims. The rest of the module is in parts/:
+//
+//     refs         Ref, and how it's encoded
+//     ref_set      RefSet, and its calls
+//     allocating   the steps behind allocate and allocate_from
+//     collecting   a collection from start to end
+//     specs        the terms that the claims use
 
 pub module
 
-part parts/ref_set, parts/refs, parts/specs
+part parts/allocating, parts/collecting, parts/ref_set, parts/refs, parts/specs
 
 import ./internal/blocks
 import ./internal/collection { is_collection }
@@ -42,10 +50,6 @@ OutOfMemory is Shown {
     "no room for {@requested} words: {@live} of the heap's {@capacity} are live"
   }
 }
-
-// This many slots always follow the roots, and one more for each handle. During a collection they
-// hold the strong handles' links, and then a new object's.
-const spare_roots = 256
 
 // Objects fill the start of words, and new ones are added after them, up to the reserve at the end.
 pub unique type Collector {
@@ -117,6 +121,8 @@ pub unique type Collector {
     }
   }
 
+// ## Making a heap
+
 // The capacity is for objects and the reserve together. The fallback's tables take 5.5% more.
 // It writes to all of that memory, so that it's resident, which takes time in proportion.
 // The heap refuses the Refs of any heap with a different id.
@@ -154,6 +160,8 @@ pub fn Collector.capacity(self) -> Words { @words.size - first_address - padding
 
 // The room that's kept from the program, for the next collection's copies.
 pub fn Collector.reserve(self) -> Words { @plan.reserve }
+
+// ## Allocating
 
 // The room that an object takes in the heap.
 pub inline fn object_size(links: Size, data: Size) -> Int { header_size + links + data }
@@ -246,110 +254,7 @@ pub inline fn Collector.allocate_from(edit self, links: [Ref?], data: [u32]) -> 
   @ref_at(address)
 }
 
-inline fn Collector.write_links(edit self, at: Size, links: [Ref?]) {
-  proved require at + links.size <= @words.size
-  claim never panics except [refuse_stale]
-  claim before refuse_stale() { links.any(target => not (old self).is_fresh(target)) }
-  claim identical(self, Collector { ..old self, words: @words })
-    and blocks.agree(@words, old @words, 0, at)
-  claim every index, target in links {
-    @words.get(at + index) is some(link) and link == @address(target)
-  }
-
-  if links.size > 3 {
-    for index, target in links { @words[at + index] = @to_link(target) }
-  } else if links.size > 0 {
-    // The first, middle and last cover up to three links, with no branch on how many there are.
-    middle = links.size >> 1
-    last = links.size - 1
-    (a, b, c) = (@offset(links[0]), @offset(links[middle]), @offset(links[last]))
-    if (a | b | c) > u32.max_value() { refuse_stale() }
-    @words[at] = u32(a)
-    @words[at + middle] = u32(b)
-    @words[at + last] = u32(c)
-  }
-}
-
-// Keeps the links' targets alive while the objects move. It's simd so that it isn't inlined, which
-// would cost the callers of allocate_from registers even when nothing collects.
-simd fn Collector.collect_and_allocate(edit self, links: [Ref?], data: [u32]) -> Ref
-    fails OutOfMemory {
-  spec before = (old self).snapshot_with(links)
-  spec is_fair = (old self).is_sound() and links.all(target => (old self).holds(target))
-
-  claim never panics except [damaged, worn_out, refuse_stale]
-  claim before damaged() { not is_fair }
-  claim links.all(target => (old self).is_fresh(target))
-  claim if succeeds { @is_fresh(result) }
-  claim @has_reported(old self) and @has_planned(@used)
-  claim if is_fair {
-    fails == (before.live_words() + 2 + links.size + data.size > @capacity())
-      and if succeeds {
-        @has_kept(old self, links, @address(result))
-          and @ends_with(result, links.map(target => @moved(old self, target)), data)
-      } else {
-        @has_kept(old self, links, @snapshot().end()) and @used == before.live_words()
-      }
-  }
-
-  proof model.new_roots_are_sound(@snapshot(), before.roots)
-  prove if is_fair { before.is_sound() }
-  size = object_size(links.size, data.size)
-  if links.size <= spare_roots {
-    held_at = @strong_end()
-    for index, target in links {
-      invariant every done in 0..index { @roots[held_at + done] == @address(links[done]) }
-
-      @roots[held_at + index] = @to_link(target)
-    }
-
-    prove @snapshot() == (old self).snapshot()
-      and @rooted().roots + @roots[held_at..held_at + links.size] == before.roots
-    @collect_for(size, held: links.size)
-    @check_room(size)
-    at = first_address + @used + header_size
-    @words[at..at + links.size].copy_from(@roots[held_at..held_at + links.size])
-  } else {
-    @slide_for(size, links)
-    @check_room(size)
-  }
-
-  spec kept = @snapshot()
-  spec moved = links.map(target => @moved(old self, target))
-  prove if is_fair { is_collection(before, kept, @moves) }
-  proof if is_fair {
-    prove every index in 0..links.size {
-      @words[kept.end() + header_size + index] == moved[index] and kept.is_target(moved[index])
-    } by {
-      prove before.roots[@strong_end() + index] == (old self).address(links[index])
-      collection.root_survives(before, kept, @moves, @strong_end() + index)
-    }
-  }
-
-  address = @place(links.size, data.size)
-  blocks.write(edit @words, address + header_size + links.size, data)
-  proof if is_fair { model.is_added(kept, @snapshot(), moved, data) }
-  @ref_at(address)
-}
-
-inline fn Collector.has_room(self, size: Int) -> Bool { size <= @space - @used }
-
-inline fn Collector.check_room(self, size: Int) fails OutOfMemory {
-  if not @has_room(size) {
-    fail OutOfMemory { requested: size, live: @used, capacity: @capacity() }
-  }
-}
-
-// Adds an object's header, and returns its address. The caller has to fill in the rest.
-inline fn Collector.place(edit self, links: Size, data: Size) -> Size {
-  address = first_address + @used
-  layout.write_header(edit @words, address, object_size(links, data), links)
-  @used += object_size(links, data)
-  @owners = proof_only(
-    Owners { list: @owners.list + range_list(0, header_size + links + data).map(_ => address) }
-  )
-  address
-}
+// ## Collecting
 
 // Frees every object that no root or strong handle reaches.
 pub fn Collector.collect(edit self) -> ignorable Report {
@@ -370,259 +275,6 @@ pub fn Collector.collect(edit self) -> ignorable Report {
   @collect_for(0, held: 0)
 }
 
-// Where the strong handles' links end, while a collection has them after the roots.
-fn Collector.strong_end(self) -> Size { @roots_used + @handles.strong_links().size }
-
-// A collection updates the copies along with the roots, and then hands them back to the table.
-fn Collector.root_strong_handles(edit self) {
-  claim never panics
-  claim identical(self, Collector { ..old self, roots: @roots })
-  claim @roots[..@strong_end()] == (old self).rooted().roots
-    and @snapshot() == (old self).snapshot()
-  claim blocks.agree(@roots, old @roots, @strong_end(), @roots.size)
-
-  @roots[@roots_used..@strong_end()].copy_from(@handles.strong_links())
-}
-
-// Collects, with held more roots in the spare slots from strong_end on.
-fn Collector.collect_for(edit self, request: Int, held: Size) -> ignorable Report {
-  spec held_at = (old self).strong_end()
-  spec before = (old self).snapshot()
-    .with_roots((old self).rooted().roots + (old @roots)[held_at..held_at + held])
-  spec is_fair = (old self).is_sound() and before.is_sound()
-
-  require request >= 0, held <= spare_roots
-  claim never panics except [damaged, worn_out]
-  claim before damaged() { not is_fair }
-  claim @has_collected(old self, request) and @last_report == result
-  claim if is_fair {
-    @is_sound()
-      and is_collection(before, @snapshot(), @moves)
-      and @moves.has_moved_roots(before, @roots[..held_at + held])
-      and @has_moved_handles(old self)
-  }
-
-  // It falls back only if the live objects don't fit in the space that's free.
-  claim if is_fair {
-    result.fell_back() == (before.live_words() > @capacity() - old @used)
-  }
-
-  base = first_address + @used
-  heap: ProofOnly<Snapshot> = proof_only(before)
-  earlier: ProofOnly<Table> = proof_only(@handles)
-  @root_strong_handles()
-  prove if is_fair { before.are_objects(earlier.weak_links()) }
-  edit roots = @roots[..@strong_end() + held]
-  progress = copying.copy_survivors(edit @words, edit roots, base, heap, edit @moves)
-  copies = @moves
-  var slid: Words = 0
-  if not progress.is_complete {
-    proof if is_fair {
-      marking.start_marking(heap, copies, @marker, @words, progress.finished())
-    }
-
-    copying.resolve_weak(edit @handles.weak_links(), @words, progress, heap, copies)
-    @marker.mark_uncopied(edit @words, edit roots, progress, heap, @moves)
-    slid =
-      sliding.slide_marked(edit @words, edit roots, edit @marker.marks, progress, heap, edit @moves)
-    proof if is_fair {
-      sliding.survivors_are_closed(heap, copies, @moves, @marker.marks.list())
-      collection.too_much_is_live(heap, copies, @words.size - padding - progress.free)
-    }
-
-    sliding.update_weak(
-      edit @handles.weak_links(),
-      @marker.marks,
-      progress,
-      heap,
-      copies,
-      @moves,
-      proof_only(earlier.weak_links()),
-    )
-    @marker.marks.clear(base)
-  } else {
-    proof if is_fair {
-      collection.all_are_copied(heap, copies, progress, @words, roots)
-    }
-
-    copying.update_weak(edit @handles.weak_links(), @words, progress, heap, copies)
-  }
-
-  copying.move_copies_home(edit @words, progress)
-
-  // By either path, every survivor is now at its final address, with its links mended.
-  prove if is_fair { @moves.fills(heap, @words, first_address, @moves.end(), 0) }
-  prove if is_fair {
-    @moves.has_moved(earlier.strong_links(), @roots[@roots_used..@strong_end()])
-  }
-
-  prove if is_fair {
-    @moves.has_moved(earlier.weak_links(), @handles.weak_links())
-  }
-
-  cleared = @handles.follow_survivors(@roots[@roots_used..@strong_end()], earlier, @moves)
-  report = @report_and_plan(request, copied: progress.copied(), slid, cleared, heap)
-  proof if is_fair {
-    handles.handles_survive(earlier, @handles, heap, @snapshot(), @moves, cleared, @roots_used)
-  }
-
-  report
-}
-
-// Collects for an object that has too many links for the spare slots. Nothing is copied, so the
-// marks alone say where each target went. If the object fits, this writes its links.
-fn Collector.slide_for(edit self, request: Int, links: [Ref?]) {
-  spec before = (old self).snapshot_with(links)
-  spec is_fair = (old self).is_sound() and before.is_sound()
-  spec links_at = (old self).strong_end()
-
-  require request >= header_size + links.size
-  claim never panics except [damaged, worn_out, refuse_stale]
-  claim before damaged() { not is_fair }
-  claim @has_collected(old self, request) and links.all(target => (old self).is_fresh(target))
-  claim (@fallbacks > old @fallbacks) == (@survived() > 0)
-  claim if is_fair {
-    @is_sound() and is_collection(before, @snapshot(), @moves) and @has_moved_handles(old self)
-  }
-
-  claim if is_fair and @has_room(request) {
-    every index, target in links {
-      @words[first_address + @used + header_size + index]
-        == @moves.target((old self).address(target))
-    }
-  }
-
-  base = first_address + @used
-  progress = copying.Progress { base, free: base, roots_done: 0, scan: base }
-  heap: ProofOnly<Snapshot> = proof_only(before)
-  copies: ProofOnly<Placement> = proof_only(placement.empty(heap))
-  earlier: ProofOnly<Table> = proof_only(@handles)
-  @root_strong_handles()
-  proof if is_fair {
-    copying.start_copying(heap, @words)
-    marking.start_marking(heap, copies, @marker, @words, base)
-  }
-
-  for index, target in links {
-    invariant @marker.marks.list().size == (old @marker).marks.list().size
-    invariant every done in 0..index { @is_fresh(links[done]) }
-    invariant if is_fair {
-      marking.is_resolving(heap, copies, @marker.work(), @words, base, base)
-        and every at in links_at..links_at + index {
-          marking.is_kept(copies, @marker.marks.list(), heap.roots[at])
-        }
-    }
-
-    proof model.root_is_live(heap, links_at + index)
-    @marker.mark_from(edit @words, @to_link(target), @used, heap, copies)
-  }
-
-  edit roots = @roots[..@strong_end()]
-  @moves = copies
-  @marker.mark_uncopied(edit @words, edit roots, progress, heap, copies)
-  slid =
-    sliding.slide_marked(edit @words, edit roots, edit @marker.marks, progress, heap, edit @moves)
-  proof if is_fair {
-    sliding.survivors_are_closed(heap, copies, @moves, @marker.marks.list())
-  }
-
-  if request <= @capacity() - slid {
-    at = first_address + slid + header_size
-    spec slid_words = @words
-    for index, target in links {
-      invariant blocks.agree(@words, slid_words, 0, at)
-      invariant if is_fair {
-        every done in 0..index { @words[at + done] == @moves.target(@address(links[done])) }
-      }
-
-      prove heap.roots[links_at + index] == @address(target)
-      @words[at + index] =
-        sliding.address_after(@to_link(target), @marker.marks, progress, heap, copies, @moves)
-    }
-  }
-
-  sliding.update_weak(
-    edit @handles.weak_links(),
-    @marker.marks,
-    progress,
-    heap,
-    copies,
-    @moves,
-    proof_only(earlier.weak_links()),
-  )
-  @marker.marks.clear(base)
-  prove if is_fair {
-    @moves.has_moved(earlier.strong_links(), @roots[@roots_used..@strong_end()])
-  }
-
-  cleared = @handles.follow_survivors(@roots[@roots_used..@strong_end()], earlier, @moves)
-  @report_and_plan(request, copied: 0, slid, cleared, heap)
-  proof if is_fair {
-    handles.handles_survive(earlier, @handles, heap, @snapshot(), @moves, cleared, @roots_used)
-  }
-}
-
-// Reports on a collection, and sets a reserve that leaves room for the request, if that can fit.
-fn Collector.report_and_plan(
-  edit self,
-  request: Int,
-  copied: Words,
-  slid: Words,
-  cleared: Size,
-  heap: ProofOnly<Snapshot>,
-) -> ignorable Report {
-  spec is_fair = (old @moves).fits(heap)
-    and heap.end() == first_address + old @used
-    and (old @moves).is_closed(heap)
-    and (old @moves).end() == first_address + copied + slid
-    and (old @moves).has_moved_roots(heap, (old self).snapshot().roots)
-    and (old @moves).fills(heap, old @words, first_address, (old @moves).end(), 0)
-
-  require request >= 0
-  claim never panics except [damaged, worn_out]
-  claim before damaged() { not is_fair }
-  claim @has_collected(old self, request) and @used == copied + slid
-  claim @last_report == result and result.copied == copied and result.cleared == cleared
-  claim @words == old @words
-    and @roots == old @roots
-    and @handles == old @handles
-    and @marker == old @marker
-    and @moves == old @moves
-  claim if is_fair { is_collection(heap, @snapshot(), @moves) }
-
-  occupied = @used
-  if copied + slid > occupied { damaged() }
-  Plan { predicted, reserve } = @plan
-  @used = copied + slid
-  @origin = next_origin(@id, @origin, occupied)
-
-  // The rate is of all the space that the program was given, even if it wasn't full. Otherwise two
-  // collections in a row would measure 100%.
-  @forecast.observe(@used, space: @space)
-  granted = if request <= @capacity() - @used { request } else { 0 }
-  plan = @forecast.plan(@capacity(), live: @used, request: granted)
-  (@plan, @space) = (plan, @capacity() - plan.reserve)
-
-  report = Report {
-    number: @collections + 1,
-    occupied,
-    predicted,
-    reserve,
-    survived: @used,
-    copied,
-    next_reserve: @reserve(),
-    cleared,
-  }
-
-  @history.add(report)
-  @collections += 1
-  if slid > 0 { @fallbacks += 1 }
-  @last_report = proof_only(report)
-  @owners = proof_only(Owners { list: collection.new_owners(heap, @moves) })
-  proof if is_fair { collection.arranged_is_collected(heap, @snapshot(), @moves) }
-  report
-}
-
 // The report on a collection, numbered from 1 to collections. It's none once reports_kept later
 // ones have replaced it. No call collects more than once.
 pub fn Collector.report(self, number: Int) -> Report? {
@@ -630,6 +282,8 @@ pub fn Collector.report(self, number: Int) -> Report? {
 
   @history.get(number)
 }
+
+// ## Reading and changing objects
 
 // Whether a Ref can still be used: it's from a heap with this id, and nothing has been collected
 // since it was made.
@@ -689,6 +343,8 @@ pub inline fn Collector.data(self, object: Ref) -> edit [u32] {
   @words[start..address + layout.size_at(@words, address)]
 }
 
+// ## Roots
+
 // The roots are a stack of links that the program holds. Returns the new root's index.
 pub fn Collector.push_root(edit self, target: Ref?) -> ignorable Size {
   spec before = (old self).snapshot()
@@ -745,6 +401,8 @@ pub fn Collector.set_root(edit self, index: Int, target: Ref?) {
 
   @roots[index] = @to_link(target)
 }
+
+// ## Handles
 
 // Makes a new handle, even if the object already has one. The tag is the caller's, to read back.
 pub fn Collector.make_handle(edit self, object: Ref, strength: Strength, tag: u32) -> Handle {
@@ -846,9 +504,4 @@ pub fn Collector.handle_count(self) -> Size {
   claim never panics
 
   @handles.count()
-}
-
-// Makes room for one more root or handle.
-inline fn Collector.make_spare_root(edit self) {
-  if @roots_used + @handles.count() + spare_roots >= @roots.size { @roots.push(null) }
 }
