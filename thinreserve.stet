@@ -15,12 +15,13 @@ part parts/allocating, parts/collecting, parts/ref_set, parts/refs, parts/specs
 
 import ./internal/blocks
 import ./internal/collection { is_collection }
-import ./internal/copying
+import ./internal/copying { Progress }
 import ./internal/forecast { Forecast, Plan }
 import ./internal/handles { Entry, Table, out_of_handles, refuse_invalid, state_of }
 import ./internal/incomparable { Incomparable }
 import ./internal/layout { damaged, first_address, header_size, null, padding }
 import ./internal/marking { Marker }
+import ./internal/marks
 import ./internal/model { Snapshot }
 import ./internal/placement { Placement }
 import ./internal/reports { History }

@@ -1,4 +1,8 @@
 // A collection from start to end. Its phases are in internal/.
+//
+// collect_for copies the survivors, and calls mark_and_slide for any that don't fit. slide_for is
+// for a new object with more than spare_roots links, and calls it for them all. Both begin with
+// root_strong_handles, and finish with end_collection.
 
 part of thinreserve
 
@@ -37,66 +41,32 @@ fn Collector.collect_for(edit self, request: Int, held: Size) -> ignorable Repor
     result.fell_back() == (before.live_words() > @capacity() - old @used)
   }
 
-  base = first_address + @used
   heap: ProofOnly<Snapshot> = proof_only(before)
   earlier: ProofOnly<Table> = proof_only(@handles)
   @root_strong_handles()
   prove if is_fair { before.are_objects(earlier.weak_links()) }
   edit roots = @roots[..@strong_end() + held]
-  progress = copying.copy_survivors(edit @words, edit roots, base, heap, edit @moves)
-  copies = @moves
+  progress =
+    copying.copy_survivors(edit @words, edit roots, first_address + @used, heap, edit @moves)
   var slid: Words = 0
-  if not progress.is_complete {
+  if progress.is_complete {
     proof if is_fair {
-      marking.start_marking(heap, copies, @marker, @words, progress.finished())
+      collection.all_are_copied(heap, @moves, progress, @words, roots)
     }
 
-    copying.resolve_weak(edit @handles.weak_links(), @words, progress, heap, copies)
-    @marker.mark_uncopied(edit @words, edit roots, progress, heap, @moves)
-    slid =
-      sliding.slide_marked(edit @words, edit roots, edit @marker.marks, progress, heap, edit @moves)
-    proof if is_fair {
-      sliding.survivors_are_closed(heap, copies, @moves, @marker.marks.list())
-      collection.too_much_is_live(heap, copies, @words.size - padding - progress.free)
-    }
-
-    sliding.update_weak(
-      edit @handles.weak_links(),
-      @marker.marks,
-      progress,
-      heap,
-      copies,
-      @moves,
-      proof_only(earlier.weak_links()),
-    )
-    @marker.marks.clear(base)
+    copying.update_weak(edit @handles.weak_links(), @words, progress, heap, @moves)
   } else {
     proof if is_fair {
-      collection.all_are_copied(heap, copies, progress, @words, roots)
+      collection.too_much_is_live(heap, @moves, @words.size - padding - progress.free)
+      marking.start_marking(heap, @moves, @marker, @words, progress.finished())
     }
 
-    copying.update_weak(edit @handles.weak_links(), @words, progress, heap, copies)
+    copying.resolve_weak(edit @handles.weak_links(), @words, progress, heap, @moves)
+    slid = @mark_and_slide(progress, held, heap, earlier)
   }
 
-  copying.move_copies_home(edit @words, progress)
-
-  // By either path, every survivor is now at its final address, with its links mended.
-  prove if is_fair { @moves.fills(heap, @words, first_address, @moves.end(), 0) }
-  prove if is_fair {
-    @moves.has_moved(earlier.strong_links(), @roots[@roots_used..@strong_end()])
-  }
-
-  prove if is_fair {
-    @moves.has_moved(earlier.weak_links(), @handles.weak_links())
-  }
-
-  cleared = @handles.follow_survivors(@roots[@roots_used..@strong_end()], earlier, @moves)
-  report = @report_and_plan(request, copied: progress.copied(), slid, cleared, heap)
-  proof if is_fair {
-    handles.handles_survive(earlier, @handles, heap, @snapshot(), @moves, cleared, @roots_used)
-  }
-
-  report
+  prove if is_fair { @has_placed_survivors(progress, slid, heap, earlier) }
+  @end_collection(request, progress, slid, heap, earlier)
 }
 
 // Collects for an object that has too many links for the spare slots. Nothing is copied, so the
@@ -123,7 +93,7 @@ fn Collector.slide_for(edit self, request: Int, links: [Ref?]) {
   }
 
   base = first_address + @used
-  progress = copying.Progress { base, free: base, roots_done: 0, scan: base }
+  progress = Progress { base, free: base, roots_done: 0, scan: base }
   heap: ProofOnly<Snapshot> = proof_only(before)
   copies: ProofOnly<Placement> = proof_only(placement.empty(heap))
   earlier: ProofOnly<Table> = proof_only(@handles)
@@ -133,6 +103,7 @@ fn Collector.slide_for(edit self, request: Int, links: [Ref?]) {
     marking.start_marking(heap, copies, @marker, @words, base)
   }
 
+  // The links have no slots among the roots, so their targets are marked first.
   for index, target in links {
     invariant @marker.marks.list().size == (old @marker).marks.list().size
     invariant every done in 0..index { @is_fresh(links[done]) }
@@ -147,15 +118,10 @@ fn Collector.slide_for(edit self, request: Int, links: [Ref?]) {
     @marker.mark_from(edit @words, @to_link(target), @used, heap, copies)
   }
 
-  edit roots = @roots[..@strong_end()]
   @moves = copies
-  @marker.mark_uncopied(edit @words, edit roots, progress, heap, copies)
-  slid =
-    sliding.slide_marked(edit @words, edit roots, edit @marker.marks, progress, heap, edit @moves)
-  proof if is_fair {
-    sliding.survivors_are_closed(heap, copies, @moves, @marker.marks.list())
-  }
+  slid = @mark_and_slide(progress, held: 0, heap, earlier)
 
+  // This has to come before end_collection, which clears the marks.
   if request <= @capacity() - slid {
     at = first_address + slid + header_size
     spec slid_words = @words
@@ -171,25 +137,8 @@ fn Collector.slide_for(edit self, request: Int, links: [Ref?]) {
     }
   }
 
-  sliding.update_weak(
-    edit @handles.weak_links(),
-    @marker.marks,
-    progress,
-    heap,
-    copies,
-    @moves,
-    proof_only(earlier.weak_links()),
-  )
-  @marker.marks.clear(base)
-  prove if is_fair {
-    @moves.has_moved(earlier.strong_links(), @roots[@roots_used..@strong_end()])
-  }
-
-  cleared = @handles.follow_survivors(@roots[@roots_used..@strong_end()], earlier, @moves)
-  @report_and_plan(request, copied: 0, slid, cleared, heap)
-  proof if is_fair {
-    handles.handles_survive(earlier, @handles, heap, @snapshot(), @moves, cleared, @roots_used)
-  }
+  prove if is_fair { @has_placed_survivors(progress, slid, heap, earlier) }
+  @end_collection(request, progress, slid, heap, earlier)
 }
 
 // A collection updates the copies along with the roots, and then hands them back to the table.
@@ -201,6 +150,96 @@ fn Collector.root_strong_handles(edit self) {
   claim blocks.agree(@roots, old @roots, @strong_end(), @roots.size)
 
   @roots[@roots_used..@strong_end()].copy_from(@handles.strong_links())
+}
+
+// Marks the survivors that weren't copied, slides them together, and returns their size. It updates
+// the roots, held more after strong_end, and the weak links. The marks are left set.
+fn Collector.mark_and_slide(
+  edit self,
+  progress: Progress,
+  held: Size,
+  heap: ProofOnly<Snapshot>,
+  earlier: ProofOnly<Table>,
+) -> Words {
+  spec end = (old self).strong_end() + held
+  spec is_fair = (old self).is_ready_to_mark(progress, end, heap, earlier)
+
+  proved require held <= spare_roots and progress.is_within(@words)
+  claim never panics except [damaged]
+  claim before damaged() { not is_fair }
+  claim @handles.differs_only_in_links(old @handles) and @roots.size == (old @roots).size
+  claim @capacity() == (old self).capacity() and @marker.marks.is_tallied(progress.base)
+  claim marking.has_grown((old @marker).marks.list(), @marker.marks.list())
+  claim if is_fair {
+    @has_placed_survivors(progress, result, heap, earlier)
+      and @moves.has_moved_roots(heap, @roots[..end])
+      and sliding.is_sliding(heap, old @moves, @moves, @marker.marks.list())
+  }
+
+  copies = @moves
+  edit roots = @roots[..@strong_end() + held]
+  @marker.mark_uncopied(edit @words, edit roots, progress, heap, copies)
+  slid =
+    sliding.slide_marked(edit @words, edit roots, edit @marker.marks, progress, heap, edit @moves)
+  proof if is_fair {
+    sliding.survivors_are_closed(heap, copies, @moves, @marker.marks.list())
+  }
+
+  sliding.update_weak(
+    edit @handles.weak_links(),
+    @marker.marks,
+    progress,
+    heap,
+    copies,
+    @moves,
+    proof_only(earlier.weak_links()),
+  )
+  slid
+}
+
+// Once every link has its final address, clears any marks, moves the copies home, hands the strong
+// links back to their handles, and reports.
+fn Collector.end_collection(
+  edit self,
+  request: Int,
+  progress: Progress,
+  slid: Words,
+  heap: ProofOnly<Snapshot>,
+  earlier: ProofOnly<Table>,
+) -> ignorable Report {
+  spec is_fair = (old self).has_placed_survivors(progress, slid, heap, earlier)
+    and (old self).has_rooted_handles(heap, earlier)
+
+  proved require request >= 0 and progress.is_within(@words)
+  proved require @handles.differs_only_in_links(earlier)
+  claim never panics except [damaged, worn_out]
+  claim before damaged() { not is_fair }
+  claim @has_collected(old self, request) and @used == progress.copied() + slid
+  claim @last_report == result and result.copied == progress.copied()
+  claim @roots == old @roots and @moves == old @moves
+  claim blocks.agree(@words, old @words, first_address + progress.copied(), @words.size)
+  claim if is_fair {
+    @is_sound()
+      and is_collection(heap, @snapshot(), @moves)
+      and @handles.has_followed(earlier, @moves, @cleared())
+  }
+
+  if not progress.is_complete { @marker.marks.clear(progress.base) }
+  copying.move_copies_home(edit @words, progress)
+
+  // By any path, every survivor is now at its final address, with its links mended.
+  prove if is_fair { @moves.fills(heap, @words, first_address, @moves.end(), 0) }
+  prove if is_fair {
+    @moves.has_moved(earlier.strong_links(), @roots[@roots_used..@strong_end()])
+  }
+
+  cleared = @handles.follow_survivors(@roots[@roots_used..@strong_end()], earlier, @moves)
+  report = @report_and_plan(request, copied: progress.copied(), slid, cleared, heap)
+  proof if is_fair {
+    handles.handles_survive(earlier, @handles, heap, @snapshot(), @moves, cleared, @roots_used)
+  }
+
+  report
 }
 
 // Reports on a collection, and sets a reserve that leaves room for the request, if that can fit.

@@ -172,3 +172,59 @@ spec fn Collector.reserve_holds_survivors(self, used: Int) -> Bool {
 spec fn Collector.leaves_room(self, used: Int) -> Bool {
   100 * (@space - used) >= @capacity() - used
 }
+
+// ## Partway through a collection
+// In each of these, heap and earlier are the objects and the handles that it began with.
+
+// The strong handles' links follow the stack of roots, and no handle dangles.
+spec fn Collector.has_rooted_handles(self, heap: Snapshot, earlier: Table) -> Bool {
+  earlier.leads_into(heap)
+    and @roots_used + earlier.strong_links().size <= heap.roots.size
+    and every at, link in earlier.strong_links() { heap.roots[@roots_used + at] == link }
+}
+
+// Any copying has stopped, and the weak links are resolved. The roots before end are in their
+// slots, and the others' targets have been marked.
+spec fn Collector.is_ready_to_mark(
+  self,
+  progress: Progress,
+  end: Int,
+  heap: Snapshot,
+  earlier: Table,
+) -> Bool {
+  (finished, roots_done) = (progress.finished(), progress.roots_done)
+  not progress.is_complete
+    and progress.base == first_address + @used
+    and progress.describes(heap, @moves)
+    and marking.is_resolving(heap, @moves, @marker.work(), @words, finished, finished)
+    and roots_done <= end <= @roots.size
+    and copying.roots_hold(heap, @moves, @roots[..end], roots_done, roots_done)
+    and (every at in end..heap.roots.size {
+      marking.is_kept(@moves, @marker.marks.list(), heap.roots[at])
+    })
+    and heap.are_objects(earlier.weak_links())
+    and copying.are_resolved(heap, @moves, earlier.weak_links(), @handles.weak_links())
+}
+
+// Every root and link has its final address, and so does each object that was slid. The copies are
+// still in the reserve.
+spec fn Collector.has_placed_survivors(
+  self,
+  progress: Progress,
+  slid: Int,
+  heap: Snapshot,
+  earlier: Table,
+) -> Bool {
+  copies_end = first_address + progress.free - progress.base
+  heap.end() == progress.base
+    and progress.base == first_address + @used
+    and @moves.fits(heap)
+    and @moves.is_closed(heap)
+    and @moves.end() == copies_end + slid
+    and @moves.fills(heap, @words, first_address, copies_end, copying.shift(heap))
+    and @moves.fills(heap, @words, copies_end, @moves.end(), 0)
+    and @moves.has_moved_roots(heap, @roots[..@strong_end()])
+    and @moves.has_moved(earlier.weak_links(), @handles.weak_links())
+    and @marker.has_finished()
+    and marks.none_from(@marker.marks.list(), if progress.is_complete { 0 } else { progress.base })
+}
