@@ -13,6 +13,7 @@ pub module
 
 part parts/allocating, parts/collecting, parts/ref_set, parts/refs, parts/specs
 
+import hint
 import ./internal/blocks
 import ./internal/collection { is_collection }
 import ./internal/copying { Progress }
