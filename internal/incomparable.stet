@@ -3,6 +3,9 @@
 // Private fields only stop `==` in other packages, and a ProofOnly stops it in this one too. But
 // two stored functions compare their arguments in spite of both, so that reaches the trap, and
 // panics. Put the field first, so that it does so whatever the others hold.
+//
+// Nothing reads unread, so its type doesn't matter. It holds an Int because with a ProofOnly<()>,
+// Stet's prover gives up on the claims of calls that use a Ref.
 pub type Incomparable { unread: ProofOnly<Int> = proof_only(0), trap: Trap = Trap {} }
 
 pub inline fn Incomparable.new() -> Incomparable { Incomparable {} }

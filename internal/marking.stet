@@ -32,9 +32,9 @@ pub spec fn Marker.is_idle(self) -> Bool { @has_finished() and marks.none_from(@
 
 pub spec fn Marker.has_finished(self) -> Bool { @depth == 0 and @overflow is none }
 
-// The marks cover the objects before end, and the padding follows them.
+// The marks cover the objects before end, with a block to spare, and the padding follows them.
 pub spec fn Marker.covers(self, words: [u32], end: Int) -> Bool {
-  layout.is_padded(words, end) and end + 64 < @marks.list().size
+  layout.is_padded(words, end) and end + marks.block_size < @marks.list().size
 }
 
 // Whether a link is null, or its target has been copied or marked.
@@ -110,7 +110,7 @@ pub spec fn marked_are_closed(heap: Snapshot, copies: Placement, marked: [Bool])
 }
 
 pub fn Marker.new(capacity: Words) -> Marker {
-  claim result.is_idle() and result.marks.list().size > first_address + capacity + 64
+  claim result.is_idle() and result.marks.list().size > first_address + capacity + marks.block_size
 
   Marker {
     marks: Marks.new(first_address + capacity),
@@ -138,7 +138,7 @@ pub simd fn Marker.mark_uncopied(
 
   require progress.base <= progress.free,
     progress.free + padding <= words.size,
-    progress.base + 64 < @marks.size()
+    progress.base + marks.block_size < @marks.size()
   proved require progress.is_within(words) and @covers(words, progress.base)
   claim terminates
   claim never panics except [damaged]
@@ -436,7 +436,8 @@ simd fn Marker.drain(
   spec is_fair = is_marking(heap, copies, first, old words) and shift == copying.shift(heap)
 
   // Testing these once lets the loop do without guards on its indexes.
-  require first_address + shift + padding <= words.size, first_address + shift + 64 < @marks.size()
+  require first_address + shift + padding <= words.size,
+    first_address + shift + marks.block_size < @marks.size()
   proved require @covers(words, first_address + shift)
   claim terminates
   claim never panics except [damaged]

@@ -6,7 +6,8 @@ part proofs/marks
 import ./layout { Words, damaged }
 import ./resident
 
-const block_size = 64
+// The number of words whose marks share a block.
+pub const block_size = 64
 const all_bits = u64.max_value()
 
 // marked_before is the number of marks in earlier blocks, as of the last call of tally.

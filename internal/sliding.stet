@@ -291,6 +291,10 @@ simd fn slide_runs(
   words.copy_items(first_address, first_address + slide.copied, gathered)
 }
 
+// update_run steps from header to header, so it starts to load the words this far ahead. A prefetch
+// may be past the end of the run, so this doesn't depend on the heap's padding.
+const prefetch_distance = 256
+
 // The run starts at this address in the heap.
 inline fn update_run(
   edit run: [u32],
@@ -326,7 +330,7 @@ inline fn update_run(
       object_is_in_run(heap, copies, marked, start + at, start + run.size)
     }
 
-    run.prefetch(at + 256)
+    run.prefetch(at + prefetch_distance)
     links = at + header_size
     (links_end, end) = layout.extent(run, at, run.size)
     at = end

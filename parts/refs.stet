@@ -44,8 +44,10 @@ inline fn Collector.offset(self, target: Ref?) -> u64 {
 }
 
 inline fn Collector.address_of(self, object: Ref) -> Size {
+  // Objects end at first_address + used, and each has a header, so none starts later than this.
+  last_address = first_address + @used - header_size
   address = @offset(object)
-  if address > u64(@used) { refuse_stale() }
+  if address > u64(last_address) { refuse_stale() }
   Int(address)
 }
 
