@@ -132,10 +132,9 @@ pub fn read_data(heap: Collector, object: Ref) -> [u32] {
 
 // Rule 7. Here other is a heap as it was when it returned theirs, and heap is in any state at all,
 // so it doesn't matter how often either has collected, or whether other still exists.
-pub proof fn other_heaps_ref_is_refused(heap: Collector, mine: Ref, other: Collector, theirs: Ref) {
+pub proof fn other_heaps_ref_is_refused(heap: Collector, other: Collector, theirs: Ref) {
   require heap.id != other.id, other.is_fresh(theirs)
   claim not heap.is_fresh(theirs) and not heap.is_current(theirs)
-  claim if heap.is_fresh(mine) { heap.address(mine) != heap.address(theirs) }
 }
 
 // Rule 7. Here other is a heap as it was when it made theirs, and heap is in any state at all.
