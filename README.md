@@ -217,3 +217,6 @@ A collection panics if it notices the damage from a Ref of another heap with the
 | internal/placement.stet, internal/proofs/ | How each phase keeps track of the survivors. Only someone who changes a phase needs these. |
 
 A phase can't require a sound heap, since a caller may have damaged it. So each names what it needs as `is_fair`, and claims its result, and that it never calls `damaged()`, if that holds.
+
+## Where the tests are
+The files in tests/ and the other .tests files are Stet tests, which `stet test` runs in a sandbox. test/ has scripts, which only run with `--scripts`, for what only a built program shows. test/memory.sh runs the programs in tests/memory/.

@@ -1,5 +1,6 @@
 #!/bin/sh
 # Checks that a heap takes no more memory once it's made. Each run is a new process.
+# Its programs are in tests/memory/, since stet takes any program under test/ for a script.
 set -e
 if [ ! -r /proc/self/status ]; then
   echo "resident memory is read from Linux's /proc" > "$SKIP_FILE"
@@ -7,12 +8,12 @@ if [ ! -r /proc/self/status ]; then
 fi
 
 status=0
-stet build bench/memory/cases.stet -o tmp/memory-cases
+stet build tests/memory/cases.stet -o tmp/memory-cases
 for name in fallback copy_all wide_object many_reports; do
   tmp/memory-cases $name || { echo "case $name failed"; status=1; }
 done
 
-stet build bench/memory/drawn.stet -o tmp/memory-drawn
+stet build tests/memory/drawn.stet -o tmp/memory-drawn
 for seed in $(seq 24); do
   tmp/memory-drawn $seed || { echo "seed $seed failed"; status=1; }
 done

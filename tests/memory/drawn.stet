@@ -1,5 +1,6 @@
 // Draws a heap and a program from the seed that's its argument. All of the memory that the README
 // gives as the heap's cost has to be resident once it's made, and the program mustn't add to that.
+// test/memory.sh builds and runs it.
 import random
 import thinreserve { Collector, Policy, Strength }
 import ./resident { Broken, expect_no_growth }

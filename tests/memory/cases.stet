@@ -1,5 +1,6 @@
 // Each case checks that a heap takes no more memory once it's made. The argument names one, since
 // each needs a new process.
+// test/memory.sh builds and runs it.
 import thinreserve { Collector, Policy }
 import ./resident { Broken, expect_no_growth }
 
