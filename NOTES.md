@@ -13,6 +13,5 @@
 
 ## Other rules
 - No call collects more than once.
-- `is_same` refuses a stale Ref even against itself or none. A `RefSet` is stale after a collection even if it's empty, and its `size()` still gives what it had.
+- A `RefSet` is stale after a collection even if it's empty, and its `size()` still gives what it had.
 - If `allocate_from` has to collect for an object with more than 256 links, it copies nothing, since holding that many links would take memory (rule 5).
-- A report whose collection cleared handles prints with that at its end, as in "all copied, cleared 2 handles".
