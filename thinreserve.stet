@@ -13,7 +13,6 @@ pub module
 
 part parts/allocating, parts/collecting, parts/ref_set, parts/refs, parts/specs
 
-import hint
 import ./internal/blocks
 import ./internal/collection { is_collection }
 import ./internal/copying { Progress }

@@ -71,8 +71,7 @@ fn Collector.collect_for(edit self, request: Int, held: Size) -> ignorable Repor
 
 // Collects for an object that has too many links for the spare slots. Nothing is copied, so the
 // marks alone say where each target went. If the object fits, this writes its links.
-// It's simd, like the phases, so that its loops over the marks get the newer bit instructions.
-simd fn Collector.slide_for(edit self, request: Int, links: [Ref?]) {
+fn Collector.slide_for(edit self, request: Int, links: [Ref?]) {
   spec before = (old self).snapshot_with(links)
   spec is_fair = (old self).is_sound() and before.is_sound()
   spec links_at = (old self).strong_end()
